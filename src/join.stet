@@ -1,0 +1,51 @@
+// Decides which run each hour of a view comes from.
+import ./hours { Hour, Time }
+
+// What readers see: one hour of one run for each time that's forecast.
+pub type View { pub readonly by_time: Map<Time, Hour> = Map() }
+  claim every at, hour in @by_time { hour.valid == at }
+
+// Whether readers get this hour's time from its run or a newer one.
+pub fn View.covers(self, hour: Hour) -> Bool {
+  @by_time.get(hour.valid) is some(shown) and shown.run >= hour.run
+}
+
+pub fn View.shows(self, hour: Hour) -> Bool { @by_time.get(hour.valid) == hour }
+
+pub fn View.in_order(self) -> List<Hour> { @by_time.values().sorted_by(hour => hour.valid) }
+
+// Gives each time to the newest run that has it, from the first hour of the newest run of all.
+pub fn join(offered: [Hour]) -> View {
+  claim every _, hour in result.by_time { offered.has(hour) }
+  claim every at, _ in result.by_time {
+    every hour in offered { hour.run < at }
+  }
+
+  claim every hour in offered {
+    result.covers(hour) or any newer in offered { hour.valid <= newer.run }
+  }
+
+  newest = offered.max_by(hour => hour.run) else return View {}
+  var view = View {}
+  for hour in offered {
+    if hour.valid > newest.run and not view.covers(hour) { view.by_time[hour.valid] = hour }
+  }
+
+  view
+}
+
+// The view that follows this one. Its own hours are offered again even if their files have been
+// lost, since an older run would otherwise take their place.
+pub fn View.advance(self, stored: [Hour]) -> View {
+  // No time goes back to an older run.
+  claim every at, hour in @by_time {
+    if result.by_time.get(at) is some(next) { next.run >= hour.run }
+  }
+
+  // A time only leaves the view when a run that starts no earlier is shown.
+  claim every at, _ in @by_time {
+    result.by_time.has(at) or any _, newer in result.by_time { at <= newer.run }
+  }
+
+  join(@by_time.values() + stored)
+}

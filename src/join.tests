@@ -1,0 +1,30 @@
+fn hours_of(run: Time, leads: Int) -> List<Hour> {
+  List.filled_by(leads, index => Hour { run, valid: run + index + 1 })
+}
+
+fn runs_shown(view: View) -> List<Int> { view.in_order().map(hour => Int(hour.run)) }
+
+expect join([]).in_order().is_empty()
+
+test "a new run leads, and each older one gives what lies beyond" {
+  view = join(hours_of(2, 4) + hours_of(3, 1) + hours_of(0, 8))
+  expect view.in_order().map(hour => Int(hour.valid)) == [4, 5, 6, 7, 8]
+  expect runs_shown(view) == [3, 2, 2, 0, 0]
+}
+
+test "a run that starts after the older one ends replaces it all" {
+  expect runs_shown(join(hours_of(0, 3)).advance(hours_of(100, 2))) == [100, 100]
+}
+
+test "losing the new run's files doesn't bring back the old run" {
+  view = join(hours_of(0, 5) + hours_of(2, 2))
+  expect view.advance(hours_of(0, 5)) == view
+}
+
+type Small = Int where 0 <= it <= 6
+
+test "runs give the same view in any order, and one at a time" (runs: List<(Small, Small)>) {
+  var stepwise = View {}
+  for (run, leads) in runs.reversed() { stepwise = stepwise.advance(hours_of(run, leads)) }
+  expect stepwise == join(runs.flat_map(((run, leads)) => hours_of(run, leads)))
+}
