@@ -1,0 +1,39 @@
+// Derives an hour's rain from its run's running totals.
+import ./grids { Grid }
+import ./hours { Hour }
+
+// The rain that has fallen from the start of a run to the end of one of its hours.
+pub data Total { hour: Hour, grid: Grid }
+
+// How far a total may fall. Models round each hour's file separately, so a dry point can dip.
+pub type Tolerance = F32 where it.is_finite() and it >= 0.0, "must be a number that's 0 or more"
+
+pub table Flaw | message: Str {
+  other_shape  | "has another shape than the hour before"
+  falls        | "falls by more than the rain tolerance"
+}
+
+// `before` is the total an hour earlier. A run's first hour has none, and counts from zero.
+pub fn hourly(total: Total, before: Total?, tolerance: Tolerance) -> Grid {
+  // Totals of different runs are never subtracted, and no hour is skipped.
+  proved require match before {
+    some(earlier) =>
+      earlier.hour.run == total.hour.run and earlier.hour.valid + 1 == total.hour.valid
+    none => total.hour.valid == total.hour.run + 1
+  }
+
+  claim if succeeds {
+    every amount in result.values { amount >= 0.0 }
+  }
+
+  if before is some(earlier) and earlier.grid.shape != total.grid.shape { fail Flaw.other_shape }
+
+  var amounts = List<F32>()
+  for point, so_far in total.grid.values {
+    amount = if before is some(earlier) { so_far - earlier.grid.values[point] } else { so_far }
+    if amount < -tolerance { fail Flaw.falls }
+    amounts.push(if amount > 0.0 { amount } else { 0.0 })
+  }
+
+  Grid { shape: total.grid.shape, values: amounts }
+}
