@@ -1,6 +1,4 @@
-fn row(values: [F32]) -> Grid {
-  Grid { shape: grids.Shape { rows: 1, columns: values.size }, values }
-}
+import ./samples { row }
 
 fn total_at(lead: Int, values: [F32]) -> Total {
   Total { hour: Hour { run: 0, valid: lead }, grid: row(values) }

@@ -1,0 +1,96 @@
+// The folder that the model fills, as RUN/LEAD/FIELD.npy, and the checks on each hour in it.
+import io
+import ./grids { Grid }
+import ./hours { Hour, Time }
+import ./rain
+
+// The model delivers the first of these fields, and the publisher derives the second.
+pub const total_field = "rain_total"
+pub const rain_field = "rain"
+
+pub type FieldName = Text
+  where is_field_name(it), "must be letters, digits, _ or -, and not rain, which is derived"
+
+fn is_field_name(name: Str) -> Bool {
+  is_plain = name.bytes.all(byte => byte.is_letter() or byte.is_digit() or byte is '_' | '-')
+  is_plain and not name.is_empty() and name != rain_field
+}
+
+// What each hour is checked for. It needs a rain total too, whether or not `fields` lists that.
+pub data Checks { fields: List<FieldName>, rain_tolerance: rain.Tolerance }
+
+// Why an hour can't be published yet.
+pub type Holdup = awaited(file: Text) | refused(file: Text, reason: Text)
+
+// Every field of one hour of one run, with its rain. Only `check_hour` makes one.
+pub type CheckedHour { pub readonly hour: Hour, pub readonly fields: Map<Text, Grid> }
+
+pub type Inbox { folder: io.Folder }
+
+pub fn Inbox.open(path: Path) -> Inbox { Inbox { folder: io.Folder.open_to_read(path) } }
+
+// Newest first.
+pub fn Inbox.runs(self) -> List<Time> {
+  @folder.list_names().filter_map(name => hours.parse_time(name)).sorted().reversed()
+}
+
+// The furthest hour that has begun to arrive, whatever is missing before it.
+pub fn Inbox.last_hour(self, run: Time) -> Hour? {
+  run_name = hours.time_name(run)
+  leads = @folder.list_names(run_name) catch io.Error { reason: :missing, .. } { return none }
+  leads.filter_map(lead => hours.parse_hour("{run_name}/{lead}")).max_by(hour => hour.valid)
+}
+
+pub fn Inbox.read_total(self, hour: Hour) -> rain.Total {
+  rain.Total { hour, grid: @read_field(hour, total_field) }
+}
+
+pub fn Inbox.check_hour(self, hour: Hour, before: rain.Total?, checks: Checks) -> CheckedHour {
+  proved require before?.hour == hour.previous()
+
+  // The hour has every field, and none is read from another hour or another run.
+  claim before Inbox.read_field(_, source, _) { source == hour }
+  claim if succeeds {
+    result.hour == hour
+      and result.fields.has(total_field)
+      and result.fields.has(rain_field)
+      and every field in checks.fields { result.fields.has(field) }
+  }
+
+  total = @read_total(hour)
+  var fields = Map<Text, Grid>()
+  fields[total_field] = total.grid
+  fields[rain_field] = rain.hourly(total, before, checks.rain_tolerance) catch flaw {
+    fail Holdup.refused(file_name(hour, total_field), flaw.message)
+  }
+
+  for field in checks.fields {
+    if fields.has(field) { continue }
+    grid = @read_field(hour, field)
+    if grid.shape != total.grid.shape {
+      fail Holdup.refused(file_name(hour, field), "has another shape than {total_field}")
+    }
+
+    fields[field] = grid
+  }
+
+  CheckedHour { hour, fields }
+}
+
+fn file_name(hour: Hour, field: Str) -> Text { "{hour.name()}/{field}.npy" }
+
+fn Inbox.read_field(self, hour: Hour, field: Str) -> Grid {
+  file = file_name(hour, field)
+  contents = @read_if_finished(file) catch e {
+    fail Holdup.refused(file, "can't be read: {e.reason}")
+  }
+
+  finished = contents else fail Holdup.awaited(file)
+  grids.decode(finished) catch flaw { fail Holdup.refused(file, flaw.message) }
+}
+
+// A writer may give a file its full size before its values, so one that's still open has to wait.
+fn Inbox.read_if_finished(self, file: Str) -> List<u8>? {
+  if not @folder.exists(file) or @folder.is_open_for_writing(file) == true { return none }
+  @folder.read(file) catch io.Error { reason: :missing | :changed, .. } { return none }
+}
