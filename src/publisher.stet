@@ -1,0 +1,75 @@
+// One pass of the publisher. A pass remembers nothing of the last one, and works from the files
+// that it finds, so recovering from a crash is just another pass.
+import error
+import io
+import ./hours { Hour }
+import ./inbox { Checks, Inbox }
+import ./intake { Intake }
+import ./join { View }
+import ./notices { Notice }
+import ./runs
+import ./views
+
+pub data Settings { inbox: Path, store: Path, checks: Checks }
+
+// The system releases the lock however the process ends.
+pub type Publisher { settings: Settings, store: io.Folder, lock: io.Lock }
+
+pub fn Publisher.open(take settings: Settings) -> Publisher {
+  if io.is_within(settings.store, settings.inbox) or io.is_within(settings.inbox, settings.store) {
+    fail error.other("the inbox and the store can't be inside one another")
+  }
+
+  store = io.Folder.open_or_create(settings.store)
+  lock = store.lock(0s) catch io.Error { reason: :busy, .. } {
+    fail error.other("another publisher is using {store.name}")
+  }
+
+  store.make_folders(runs.folder)
+  store.make_folders(views.folder)
+  Publisher { settings, store, lock }
+}
+
+pub fn Publisher.pass(self) -> List<Notice> {
+  var log = List<Notice>()
+  @update(edit log) catch e { log.push(:problem("{e}")) }
+  log
+}
+
+fn Publisher.update(self, edit log: List<Notice>) {
+  latest = views.numbers(@store).last()
+  shown = join.join(if latest is some(number) { views.linked_hours(@store, number) } else { [] })
+  var accepted = shown.in_order() + runs.list(@store).filter(hour => runs.is_whole(@store, hour))
+
+  // What's already stored is published even if the inbox is out of reach.
+  @take_deliveries(edit accepted, edit log) catch e { log.push(:problem(e.unquoted())) }
+
+  next = shown.advance(accepted)
+  if next != shown { @add_view(shown, next) }
+  @flip_to_latest(edit log)
+}
+
+fn Publisher.take_deliveries(self, edit accepted: List<Hour>, edit log: List<Notice>) {
+  work = Intake { source: Inbox.open(@settings.inbox), store: @store, checks: @settings.checks }
+  work.extend_runs(edit accepted, edit log)
+}
+
+fn Publisher.add_view(self, shown: View, next: View) {
+  runs.sync(@store, next.in_order().filter(hour => not shown.shows(hour)))
+
+  // `current` may name a view that has been lost, and readers mustn't see its number used again.
+  highest = max(views.numbers(@store).last() else 0, views.current(@store) else 0)
+  views.add(@store, highest + 1, next)
+}
+
+// This also finishes the work of a pass that crashed between adding its view and flipping to it.
+fn Publisher.flip_to_latest(self, edit log: List<Notice>) {
+  latest = views.numbers(@store).last() else return
+  if views.current(@store) == latest {
+    @store.sync()  // The process that flipped it may have been killed before its sync.
+    return
+  }
+
+  views.flip(@store, latest)
+  log.push(:news("published {notices.describe_view(latest, views.linked_hours(@store, latest))}"))
+}
