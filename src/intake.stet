@@ -30,12 +30,16 @@ pub fn Intake.extend_runs(self, edit accepted: List<Hour>, edit log: List<Notice
 
 // An hour is accepted only after the one before it. So a run's furthest accepted hour shows how
 // far it's unbroken, even when the earlier ones are gone.
+pub fn furthest_hour(accepted: [Hour], run: Time) -> Hour? {
+  accepted.filter(hour => hour.run == run).max_by(hour => hour.valid)
+}
+
 fn Intake.extend_run(self, run: Time, edit accepted: List<Hour>) {
   last = @source.last_hour(run) else return
   is_overtaken = accepted.any(hour => hour.run >= run and hour.valid >= last.valid)
   if is_overtaken { return }
 
-  var reach = accepted.filter(hour => hour.run == run).max_by(hour => hour.valid)?.valid else run
+  var reach = furthest_hour(accepted, run)?.valid else run
   while reach < last.valid {
     hour = Hour { run, valid: reach + 1 }
     @copy_in(hour)

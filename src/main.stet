@@ -2,6 +2,7 @@
 import cli
 import ./inbox { Checks, FieldName }
 import ./notices { Notice }
+import ./pruning
 import ./publisher { Publisher, Settings }
 import ./rain
 
@@ -13,6 +14,7 @@ data Options {
   inbox: cli.File,                       // where the model delivers RUN/LEAD/FIELD.npy
   store: cli.File,                       // the publisher's own folder, where readers find current/
   fields: Fields,                        // a field that every hour needs; repeat this for each
+  keep: pruning.ViewCount = 5,           // how many of the latest views to retain
   rain_tolerance: rain.Tolerance = 0.1,  // how far rounding may make a rain total fall
 }
 
@@ -29,7 +31,7 @@ Options is cli.Cli {
 
 fn Options.settings(self) -> Settings {
   checks = Checks { fields: @fields, rain_tolerance: @rain_tolerance }
-  Settings { inbox: @inbox.path(), store: @store.path(), checks }
+  Settings { inbox: @inbox.path(), store: @store.path(), checks, keep: @keep }
 }
 
 fn run(command: Command) -> List<Notice> {

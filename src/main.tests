@@ -1,5 +1,6 @@
 // These tests run the real main on a simulated machine.
-import server/scenarios { CommandResult, check_concurrent, run_command, write_file }
+import io
+import server/scenarios { CommandResult, check_concurrent, main_host, run_command, write_file }
 import ./samples { npy }
 import ./scenes { deliver, names_in, publish, read_view, remove_all, try_publish }
 
@@ -105,5 +106,57 @@ test "a wrong command line is explained" {
 
     expect run_command("publish --inbox in --store store").exit_code == 2
     for wrong in ["-f rain", "--rain-tolerance -1"] { expect try_publish(wrong).exit_code == 2 }
+  })
+}
+
+test "an hour is pruned once the last view that uses it has gone" {
+  with_tool(() => {
+    deliver(0, [1, 2, 3])
+    publish("--keep 2")
+    deliver(1, [1])
+    publish("--keep 2")
+    expect read_view("store/views/000001") == [(1, 0), (2, 0), (3, 0)]
+
+    deliver(1, [2])
+    publish("--keep 2")
+    expect names_in("store/views") == ["000002", "000003"]
+    expect names_in("store/runs/2027010700") == ["003"]
+    expect read_view("store/views/000002") == [(2, 1), (3, 0)]
+  })
+}
+
+test "an overtaken run can carry on, until it leaves the inbox" {
+  with_tool(() => {
+    deliver(0, [1, 2])
+    publish("--keep 1")
+    deliver(1, [1])
+    for lead in ["001", "002"] { remove_all("in/2027010700/{lead}") }
+    publish("--keep 1")
+    deliver(0, [3])
+    publish("--keep 1")
+    expect read_view() == [(2, 1), (3, 0)]
+
+    deliver(1, [2])
+    remove_all("in/2027010700")
+    publish("--keep 1")
+    expect names_in("store/runs") == ["2027010701"]
+  })
+}
+
+test "a view is retained for as long as a reader holds it" {
+  with_tool(() => {
+    deliver(0, [1, 2])
+    publish("--keep 1")
+    hold = main_host().run_function(() => {
+      io.lock("store/current/", shared: true) catch e { panic("{e}") }
+    })
+
+    deliver(1, [1])
+    publish("--keep 1")
+    expect read_view("store/views/000001") == [(1, 0), (2, 0)]
+
+    _ = take hold
+    publish("--keep 1")
+    expect names_in("store/views") == ["000002"]
   })
 }

@@ -7,10 +7,11 @@ import ./inbox { Checks, Inbox }
 import ./intake { Intake }
 import ./join { View }
 import ./notices { Notice }
+import ./pruning
 import ./runs
 import ./views
 
-pub data Settings { inbox: Path, store: Path, checks: Checks }
+pub data Settings { inbox: Path, store: Path, checks: Checks, keep: pruning.ViewCount }
 
 // The system releases the lock however the process ends.
 pub type Publisher { settings: Settings, store: io.Folder, lock: io.Lock }
@@ -41,17 +42,32 @@ fn Publisher.update(self, edit log: List<Notice>) {
   shown = join.join(if latest is some(number) { views.linked_hours(@store, number) } else { [] })
   var accepted = shown.in_order() + runs.list(@store).filter(hour => runs.is_whole(@store, hour))
 
-  // What's already stored is published even if the inbox is out of reach.
+  // Each step goes on even if the last one failed. What's stored can be published while the inbox
+  // is out of reach, and a full disk needs pruning most.
   @take_deliveries(edit accepted, edit log) catch e { log.push(:problem(e.unquoted())) }
-
   next = shown.advance(accepted)
-  if next != shown { @add_view(shown, next) }
-  @flip_to_latest(edit log)
+  @publish(shown, next, edit log) catch e { log.push(:problem("{e}")) }
+  pruning.expire_views(@store, @settings.keep)
+  pruning.prune_hours(@store, next.in_order() + @growing_ends(accepted))
 }
 
 fn Publisher.take_deliveries(self, edit accepted: List<Hour>, edit log: List<Notice>) {
   work = Intake { source: Inbox.open(@settings.inbox), store: @store, checks: @settings.checks }
   work.extend_runs(edit accepted, edit log)
+}
+
+// The furthest hour of each run that's still in the inbox. No view may show it, but the run can yet
+// grow past the newer ones, and would carry on from there.
+fn Publisher.growing_ends(self, accepted: [Hour]) -> List<Hour> {
+  Set.of(accepted.map(hour => hour.run))
+    .keys()
+    .filter(run => io.exists("{@settings.inbox}/{hours.time_name(run)}"))
+    .filter_map(run => intake.furthest_hour(accepted, run))
+}
+
+fn Publisher.publish(self, shown: View, next: View, edit log: List<Notice>) {
+  if next != shown { @add_view(shown, next) }
+  @flip_to_latest(edit log)
 }
 
 fn Publisher.add_view(self, shown: View, next: View) {

@@ -71,3 +71,9 @@ pub fn sync(store: io.Folder, stored: [Hour]) {
   store.sync(folder)
   store.sync()
 }
+
+pub fn remove(store: io.Folder, hour: Hour) { store.remove_tree(path_of(hour)) }
+
+pub fn remove_empty_runs(store: io.Folder) {
+  for run in run_names(store) { _ = store.remove_folder_if_empty("{folder}/{run}") }
+}

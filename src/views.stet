@@ -11,6 +11,7 @@ pub const folder = "views"
 const current_link = "current"
 const next_link = ".next"
 const draft = "views/.draft"
+const trash = "views/.trash"
 
 pub fn path_of(number: Int) -> Text { "{folder}/{number.zero_pad(6)}" }
 
@@ -73,3 +74,13 @@ pub fn flip(store: io.Folder, number: Int) {
   file_details.make_symlink_below(store, next_link, path_of(number))
   store.rename(next_link, current_link)
 }
+
+// A reader holds a view with a shared flock on its folder. The view is renamed first, so that a
+// crash can't leave part of it under its number.
+pub fn remove_unless_held(store: io.Folder, number: Int) {
+  _lock = store.subfolder(path_of(number)).lock(0s) catch io.Error { reason: :busy, .. } { return }
+  empty_trash(store)
+  store.rename(path_of(number), trash)
+}
+
+pub fn empty_trash(store: io.Folder) { store.remove_tree(trash) }
