@@ -18,14 +18,28 @@ pub fn Intake.extend_runs(self, edit accepted: List<Hour>, edit log: List<Notice
       continue
     }
 
-    @extend_run(run, edit accepted) catch e {
-      log.push(match e {
-        Holdup(:awaited(file)) => :news("waiting for {file}")
-        Holdup(:refused(file, reason)) => :problem("{file} {reason}")
-        io.Error(cause) => :problem(cause.unquoted())
-      })
+    if obstacle_to(() => @extend_run(run, edit accepted)) is some(obstacle) { log.push(obstacle) }
+  }
+}
+
+// Copies in a published hour again, from the same run, since its stored files are lost or damaged.
+pub fn Intake.restore(self, hour: Hour) -> Notice {
+  path = runs.path_of(hour)
+  obstacle = obstacle_to(() => @copy_in(hour)) else return :news("restored {path}")
+  :problem("{path} is damaged, and can't be restored: {obstacle.message()}")
+}
+
+// Does the work, and says what stopped it, if anything did.
+fn obstacle_to(work: fn() fails Holdup | io.Error) -> Notice? {
+  work() catch failure {
+    return match failure {
+      Holdup(:awaited(file)) => :news("waiting for {file}")
+      Holdup(:refused(file, reason)) => :problem("{file} {reason}")
+      io.Error(cause) => :problem(cause.unquoted())
     }
   }
+
+  none
 }
 
 // An hour is accepted only after the one before it. So a run's furthest accepted hour shows how

@@ -49,3 +49,26 @@ pub fn View.advance(self, stored: [Hour]) -> View {
 
   join(@by_time.values() + stored)
 }
+
+// Whether no gap comes before this hour: it begins its run, or follows an accepted hour of its run,
+// or a newer run has replaced everything before it.
+fn follows_on(accepted: [Hour], hour: Hour) -> Bool {
+  hour.valid == hour.run + 1 or accepted.any(other => {
+    (other.run == hour.run and other.valid == hour.valid - 1)
+      or (other.run > hour.run and other.valid >= hour.valid - 1)
+  })
+}
+
+// Accepts the stored hours that follow on. Any others are stranded behind an hour that was lost.
+pub fn accept_unbroken(edit accepted: List<Hour>, stored: [Hour]) {
+  claim every hour in accepted {
+    (old accepted).has(hour) or (stored.has(hour) and follows_on(accepted, hour))
+  }
+
+  claim every hour in old accepted { accepted.has(hour) }
+  claim every hour in stored { accepted.has(hour) or not follows_on(old accepted, hour) }
+
+  for hour in stored.sorted_by(each => (-each.run, each.valid)) {
+    if not accepted.has(hour) and follows_on(accepted, hour) { accepted.push(hour) }
+  }
+}

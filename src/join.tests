@@ -28,3 +28,13 @@ test "runs give the same view in any order, and one at a time" (runs: List<(Smal
   for (run, leads) in runs.reversed() { stepwise = stepwise.advance(hours_of(run, leads)) }
   expect stepwise == join(runs.flat_map(((run, leads)) => hours_of(run, leads)))
 }
+
+test "hours beyond a gap are accepted only once a newer run has covered it" {
+  stored = hours_of(0, 5).filter(hour => hour.valid != 3)
+  var accepted = List<Hour>()
+  accept_unbroken(edit accepted, stored.reversed())
+  expect accepted == hours_of(0, 2)
+
+  accept_unbroken(edit accepted, stored + hours_of(1, 2))
+  expect runs_shown(join(accepted)) == [1, 1, 0, 0]
+}

@@ -5,6 +5,12 @@ import ./hours { Hour, time_name }
 // `news` is ordinary progress, and a `problem` is something that a person should look at.
 pub type Notice = news(Text) | problem(Text)
 
+pub fn Notice.message(self) -> Str {
+  match self {
+    :news(message) | :problem(message) => message
+  }
+}
+
 pub fn Notice.print(self) {
   match self {
     :news(message) => Console.print(message)

@@ -40,19 +40,31 @@ pub fn Publisher.pass(self) -> List<Notice> {
 fn Publisher.update(self, edit log: List<Notice>) {
   latest = views.numbers(@store).last()
   shown = join.join(if latest is some(number) { views.linked_hours(@store, number) } else { [] })
-  var accepted = shown.in_order() + runs.list(@store).filter(hour => runs.is_whole(@store, hour))
+  stored = runs.list(@store).filter(hour => runs.is_whole(@store, hour))
+  var accepted = shown.in_order()
+  damaged = accepted.filter(hour => not stored.has(hour))
+  join.accept_unbroken(edit accepted, stored)
 
   // Each step goes on even if the last one failed. What's stored can be published while the inbox
   // is out of reach, and a full disk needs pruning most.
-  @take_deliveries(edit accepted, edit log) catch e { log.push(:problem(e.unquoted())) }
+  @take_deliveries(damaged, edit accepted, edit log) catch e { log.push(:problem(e.unquoted())) }
+  join.accept_unbroken(edit accepted, stored)  // A delivery may have closed a gap.
   next = shown.advance(accepted)
   @publish(shown, next, edit log) catch e { log.push(:problem("{e}")) }
+
+  stranded = stored.filter(hour => not accepted.has(hour))
   pruning.expire_views(@store, @settings.keep)
-  pruning.prune_hours(@store, next.in_order() + @growing_ends(accepted))
+  pruning.prune_hours(@store, next.in_order() + stranded + @growing_ends(accepted))
 }
 
-fn Publisher.take_deliveries(self, edit accepted: List<Hour>, edit log: List<Notice>) {
+fn Publisher.take_deliveries(
+  self,
+  damaged: [Hour],
+  edit accepted: List<Hour>,
+  edit log: List<Notice>,
+) {
   work = Intake { source: Inbox.open(@settings.inbox), store: @store, checks: @settings.checks }
+  for hour in damaged { log.push(work.restore(hour)) }
   work.extend_runs(edit accepted, edit log)
 }
 
