@@ -1,5 +1,5 @@
 // These tests run the real main on what's left after a crash or a loss of files.
-import server/scenarios { CommandResult, write_file }
+import server/scenarios { CommandResult, main_host, write_file }
 import ./main
 import ./scenes { deliver, names_in, publish, read_view, remove_all, try_publish }
 
@@ -69,5 +69,37 @@ test "an hour behind a lost one is kept, but not shown until the gap is filled" 
     deliver(1, [1])
     publish()
     expect read_view() == joined
+  })
+}
+
+fn check_every_view() {
+  for name in names_in("store/views") {
+    // Each of these views ends at the same time, so a part of one would show.
+    if not name.starts_with(".") {
+      view = read_view("store/views/{name}")
+      expect view.size == 5 - view[0].0
+    }
+  }
+}
+
+test "whatever fails, readers have a whole view, and a restart finishes the work" {
+  set_time_limit(300s)
+  with_joined_runs(() => {
+    advanced = [(3, 2), (4, 0)]
+    deliver(2, [1])
+    outcome = simulate(() => try_publish("--keep 1"))
+    seen = read_view()
+    expect seen == advanced or (seen == joined and outcome.exit_code != 0)
+    check_every_view()
+
+    // Once readers have seen the new run, the store alone has to keep them on it.
+    if seen == advanced { remove_all("in/2027010702") }
+    publish("--keep 1")
+    main_host().power_loss()
+    expect read_view() == advanced and names_in("store/views") == ["000003"]
+
+    // The power cut may undo a removal that a kill left unsynced, which the next pass repeats.
+    publish("--keep 1")
+    expect names_in("store/runs/2027010700") == ["004"]
   })
 }
