@@ -5,10 +5,12 @@ import ./notices { Notice }
 import ./pruning
 import ./publisher { Publisher, Settings }
 import ./rain
+import ./status
 
 // Moves readers onto a new forecast run as its hours complete.
 type Command =
-  | publish(Options)  // publish the hours that are ready, and exit
+  | publish(Options)       // publish the hours that are ready, and exit
+  | status(StatusOptions)  // say which runs the current view uses, and whether it's damaged
 
 data Options {
   inbox: cli.File,                       // where the model delivers RUN/LEAD/FIELD.npy
@@ -16,6 +18,10 @@ data Options {
   fields: Fields,                        // a field that every hour needs; repeat this for each
   keep: pruning.ViewCount = 5,           // how many of the latest views to retain
   rain_tolerance: rain.Tolerance = 0.1,  // how far rounding may make a rain total fall
+}
+
+data StatusOptions {
+  store: cli.File,  // the publisher's own folder
 }
 
 type Fields = List<FieldName> where it.size > 0, "is needed at least once"
@@ -29,6 +35,8 @@ Options is cli.Cli {
   rain_tolerance as "--rain-tolerance AMOUNT"
 }
 
+StatusOptions is cli.Cli { store as "--store FOLDER" }
+
 fn Options.settings(self) -> Settings {
   checks = Checks { fields: @fields, rain_tolerance: @rain_tolerance }
   Settings { inbox: @inbox.path(), store: @store.path(), checks, keep: @keep }
@@ -37,6 +45,7 @@ fn Options.settings(self) -> Settings {
 fn run(command: Command) -> List<Notice> {
   match command {
     :publish(options) => Publisher.open(options.settings()).pass()
+    :status(options) => status.of_store(options.store.path())
   }
 }
 

@@ -160,3 +160,33 @@ test "a view is retained for as long as a reader holds it" {
     expect names_in("store/views") == ["000002"]
   })
 }
+
+test "status describes the current view, and any damage to it" {
+  with_tool(() => {
+    deliver(0, [2])
+    publish()
+    expect run_command("status --store store")
+      == CommandResult { exit_code: 1, stderr: "forecast: nothing has been published yet\n" }
+
+    deliver(0, [1])
+    publish()
+    stdout = "view 1\n  2027010701 to 2027010702 from run 2027010700\n"
+    expect run_command("status --store store") == CommandResult { stdout }
+
+    remove_all("store/runs/2027010700/002/wind.npy")
+    expect run_command("status --store store") == CommandResult {
+      exit_code: 1,
+      stdout,
+      stderr: "forecast: runs/2027010700/002 is damaged\n",
+    }
+  })
+}
+
+test "status doesn't mistake a publisher's pruning for damage" {
+  with_tool(() => {
+    deliver(0, [1, 2, 3])
+    publish()
+    deliver(1, [1])
+    check_concurrent("status --store store", "publish {scenes.options} --keep 1")
+  })
+}

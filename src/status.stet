@@ -1,0 +1,26 @@
+// Reports on the current view. It takes no lock, so it can run beside a publisher.
+import io
+import ./notices { Notice }
+import ./runs
+import ./views
+
+pub fn of_store(path: Path) -> List<Notice> {
+  store = io.Folder.open_to_read(path)
+  loop {
+    number = views.current(store) else return [:problem("nothing has been published yet")]
+    findings: List<Notice> = inspect(store, number) catch e { [:problem("{e}")] }
+
+    // If the view has been replaced meanwhile, its pruning may have looked like damage.
+    if views.current(store) == number { return findings }
+  }
+}
+
+fn inspect(store: io.Folder, number: Int) -> List<Notice> {
+  linked = views.linked_hours(store, number)
+  var findings: List<Notice> = [:news(notices.describe_view(number, linked))]
+  for hour in linked {
+    if not runs.is_whole(store, hour) { findings.push(:problem("{runs.path_of(hour)} is damaged")) }
+  }
+
+  findings
+}
