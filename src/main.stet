@@ -6,10 +6,12 @@ import ./pruning
 import ./publisher { Publisher, Settings }
 import ./rain
 import ./status
+import ./watching
 
 // Moves readers onto a new forecast run as its hours complete.
 type Command =
   | publish(Options)       // publish the hours that are ready, and exit
+  | watch(Options)         // keep publishing as files arrive
   | status(StatusOptions)  // say which runs the current view uses, and whether it's damaged
 
 data Options {
@@ -45,6 +47,10 @@ fn Options.settings(self) -> Settings {
 fn run(command: Command) -> List<Notice> {
   match command {
     :publish(options) => Publisher.open(options.settings()).pass()
+    :watch(options) => {
+      watching.run(Publisher.open(options.settings()), options.inbox.path())
+      []
+    }
     :status(options) => status.of_store(options.store.path())
   }
 }

@@ -1,0 +1,70 @@
+import server/scenarios { HostProcess, set_disk_fault, start_command, wait }
+import ./main
+import ./scenes { deliver, read_view, remove_all, try_publish }
+
+with scenarios
+
+fn with_watcher(scene: fn(HostProcess)) {
+  scenarios.run(main.main, autostart: false, () => {
+    deliver(0, [1, 2, 3])
+    watcher = start_command("watch {scenes.options}")
+    wait(2s)
+    expect read_view() == [(1, 0), (2, 0), (3, 0)]
+    scene(watcher)
+    watcher.signal(:term)
+    expect watcher.wait_for_exit(1s) == 143
+  })
+}
+
+test "hours are published as soon as they complete" {
+  with_watcher(_ => {
+    deliver(1, [2])
+    scenes.deliver_total(1, 1)
+    wait(2s)
+    expect read_view() == [(1, 0), (2, 0), (3, 0)]
+
+    scenes.deliver_wind(1, 1)
+    wait(2s)
+    expect read_view() == [(2, 1), (3, 1)]
+  })
+}
+
+test "a holdup is reported once, however long it lasts" {
+  with_watcher(watcher => {
+    deliver(1, [2])
+    wait(1m)
+    expect watcher.stdout().count("waiting for") == 1 and watcher.stderr() == ""
+  })
+}
+
+test "publishing resumes once a full disk has room" {
+  with_watcher(watcher => {
+    deliver(1, [1])
+    set_disk_fault(:full)
+    wait(30s)
+    expect read_view() == [(1, 0), (2, 0), (3, 0)] and watcher.stderr().contains("full")
+
+    set_disk_fault(:ok)
+    wait(12s)
+    expect read_view() == [(2, 1), (3, 0)]
+  })
+}
+
+test "an inbox that's removed and made again is watched again" {
+  with_watcher(_ => {
+    remove_all("in")
+    wait(30s)
+    deliver(1, [1])
+    expect scenarios.becomes_true(12s, () => read_view() == [(2, 1), (3, 0)])
+
+    deliver(1, [2])
+    wait(2s)
+    expect read_view() == [(2, 1), (3, 1)]
+  })
+}
+
+test "a second publisher is turned away" {
+  with_watcher(_ => {
+    expect try_publish().stderr == "forecast: another publisher is using store\n"
+  })
+}
