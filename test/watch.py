@@ -1,0 +1,109 @@
+#!/usr/bin/env python3
+"""Runs the built program's watch command beside a model and several readers, and keeps killing it."""
+import fcntl
+import os
+import random
+import struct
+import subprocess
+import sys
+import threading
+import time
+from concurrent.futures import ThreadPoolExecutor
+from pathlib import Path
+
+sys.dont_write_bytecode = True
+sys.path.insert(0, str(Path(__file__).resolve().parent.parent / "demo"))
+import model
+
+COMMAND = [os.environ["PROGRAM"], *"watch --inbox in --store store -f wind --keep 1".split()]
+finished = threading.Event()
+
+
+def wait_for(condition, seconds):
+    deadline = time.monotonic() + seconds
+    while not condition():
+        assert time.monotonic() < deadline, "the view didn't advance"
+        time.sleep(0.02)
+
+
+def value_in(file):
+    return struct.unpack("<f", file.read_bytes()[-4:])[0]
+
+
+def read_view():
+    """Holds the current view while it checks each hour. Returns the run for each time of day."""
+    while True:
+        view = Path("store", os.readlink("store/current"))
+        try:
+            handle = os.open(view, os.O_RDONLY)
+        except FileNotFoundError:
+            assert Path("store", os.readlink("store/current")) != view, "current leads nowhere"
+            continue
+        fcntl.flock(handle, fcntl.LOCK_SH)
+        if view.exists():
+            break
+        os.close(handle)  # It expired before the lock was taken.
+
+    runs = {}
+    for hour in sorted(view.iterdir()):
+        run, lead = divmod(int(value_in(hour / "wind.npy")), 1000)
+        assert run + lead == int(hour.name[-2:])
+        assert value_in(hour / "rain_total.npy") == (run + 1) * lead
+        assert value_in(hour / "rain.npy") == run + 1
+        runs[run + lead] = run
+        time.sleep(0.01)  # A slow reader is still here when the view is replaced.
+    os.close(handle)
+    assert len(runs) == max(runs) - min(runs) + 1, f"a gap in {runs}"
+    return runs
+
+
+def keep_reading():
+    seen = {}
+    while not finished.is_set():
+        for at, run in read_view().items():
+            assert run >= seen.get(at, run), f"{at}:00 went back to run {run}"
+            seen[at] = run
+
+
+for lead in range(1, 21):
+    model.deliver("in", "2025010700", lead)
+
+publisher = subprocess.Popen(COMMAND)
+try:
+    wait_for(Path("store/current").exists, 60)
+    pool = ThreadPoolExecutor(3)
+    readers = [pool.submit(keep_reading) for _ in range(3)]
+
+    chance = random.Random(1)
+    hours = [(run, lead) for run in (2, 4, 6) for lead in range(1, 21 - 2 * run)]
+    for run, lead in sorted(hours, key=lambda hour: 3 * hour[0] + hour[1] + chance.uniform(0, 4)):
+        model.deliver("in", f"20250107{run:02}", lead)
+        time.sleep(chance.uniform(0, 0.2))
+        for _ in range(chance.randrange(4)):
+            assert publisher.poll() is None, "the publisher stopped by itself"
+            publisher.kill()
+            publisher.wait()
+            publisher = subprocess.Popen(COMMAND)
+            time.sleep(chance.uniform(0, 0.02))
+
+    expected = {at: 6 for at in range(7, 15)} | {15: 4, 16: 4, 17: 2, 18: 2, 19: 0, 20: 0}
+    wait_for(lambda: read_view() == expected, 60)
+
+    # A file that has its full size, but not yet its values, waits until it's closed.
+    folder = Path("in/2025010706/009")
+    folder.mkdir()
+    with open(folder / "wind.npy", "wb", buffering=0) as wind:
+        wind.write(model.npy(0))
+        (folder / "rain_total.npy").write_bytes(model.npy(63))
+        time.sleep(0.5)
+        assert read_view() == expected
+        wind.seek(0)
+        wind.write(model.npy(6009))
+    wait_for(lambda: read_view() == expected | {15: 6}, 60)
+finally:
+    finished.set()
+    publisher.kill()
+    publisher.wait()
+
+for reader in readers:
+    reader.result()
