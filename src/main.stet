@@ -5,8 +5,12 @@ import ./notices { Notice }
 import ./pruning
 import ./publisher { Publisher, Settings }
 import ./rain
+import ./runs
 import ./status
 import ./watching
+
+// Pruning, which checks the views first, is the only caller that may remove a stored hour.
+claim never uses runs.remove except [pruning.prune_hours]
 
 // Moves readers onto a new forecast run as its hours complete.
 type Command =
@@ -17,7 +21,7 @@ type Command =
 data Options {
   inbox: cli.File,                       // where the model delivers RUN/LEAD/FIELD.npy
   store: cli.File,                       // the publisher's own folder, where readers find current/
-  fields: Fields,                        // a field that every hour needs; repeat this for each
+  fields: Fields,                        // a field that every hour needs
   keep: pruning.ViewCount = 5,           // how many of the latest views to retain
   rain_tolerance: rain.Tolerance = 0.1,  // how far rounding may make a rain total fall
 }

@@ -38,6 +38,9 @@ pub fn Publisher.pass(self) -> List<Notice> {
 }
 
 fn Publisher.update(self, edit log: List<Notice>) {
+  // The view that's written is the one that `advance` chose, so its claims hold of that.
+  claim before views.add(_, _, view) { last View.advance returned next and view == next }
+
   latest = views.numbers(@store).last()
   shown = join.join(if latest is some(number) { views.linked_hours(@store, number) } else { [] })
   stored = runs.list(@store).filter(hour => runs.is_whole(@store, hour))

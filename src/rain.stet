@@ -26,6 +26,15 @@ pub fn hourly(total: Total, before: Total?, tolerance: Tolerance) -> Grid {
     every amount in result.values { amount >= 0.0 }
   }
 
+  // Each point gets what its total has gained, or nothing if it dipped.
+  claim if succeeds {
+    result.shape == total.grid.shape and every point, amount in result.values {
+      so_far = total.grid.values[point]
+      gain = if before is some(earlier) { so_far - earlier.grid.values[point] } else { so_far }
+      if gain > 0.0 { amount == gain } else { amount == 0.0 }
+    }
+  }
+
   if before is some(earlier) and earlier.grid.shape != total.grid.shape { fail Flaw.other_shape }
 
   var amounts = List<F32>()
