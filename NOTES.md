@@ -7,6 +7,7 @@ SPEC.md is a brief, so these were decided without the owner.
 - **Do past hours stay in the view?** No. A view begins at the first hour of its newest run.
 - **May a field have gaps?** No. NaN is taken for a model that blew up, so a masked field needs a fill value.
 - **Who empties the inbox?** Whoever fills it. The publisher only reads there, and prunes only its own copies.
+- **Is a model that's rerun for the same start a new run?** No. A run is known only by its start, so a rerun's later hours carry on from the hours and the rain total already accepted.
 
 ## Rules that must always hold
 1. I get the new run as far as it's unbroken, and older runs beyond that.
@@ -15,3 +16,16 @@ SPEC.md is a brief, so these were decided without the owner.
 4. An hour's rain is never the difference between totals of different runs.
 5. No file of a retained view is ever pruned.
 6. I see a whole view, the old one or the new one, even after a crash or a power cut, and a restart finishes the work.
+
+## Other rules
+- A run that starts later than the machine's clock is held back, and reported, until that time.
+- Once an hour is accepted, delivering it again changes nothing, and nor does a change of `--field`, unless its stored copy has to be restored.
+- Other names in the inbox are ignored, as are fields that weren't listed. Links in the inbox aren't followed.
+- A file that's open for writing waits. Linux only tells that to the file's owner or root, on a local disk.
+- Runs may have different grids, so the shape can change at a join.
+- An older run's late hours still lengthen the tail. So each run's furthest hour stays stored while the run's folder is in the inbox.
+- A published hour that's damaged and can't be restored keeps its link, and is reported, until its own run or a newer one replaces it. Damage that keeps a file's size isn't noticed.
+- Rule 3 rests on an hour's link or its stored files surviving. If someone deletes both, nothing says that it was published.
+- A power cut during a flip may leave readers on the previous view until the restart.
+- If `current`, or an hour in a view, isn't a link that the publisher made, that's reported, and no hour is pruned while it's there.
+- Only one publisher may use a store at a time, and the inbox and the store can't be inside one another.
