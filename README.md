@@ -46,9 +46,9 @@ Just start it again. The stored hours and the links are its only state, and ever
 
 ## What's proved
 - The join gives each time to the newest run that's offered for it. It never gives one to an older run than the last view did, and drops a time only when a run that starts at or after it is shown. That's the view that's passed on to be written.
-- A stored hour that wasn't in the last view is accepted only if it begins its run, follows an accepted hour of its run, or a newer run reaches up to it.
+- An hour that a pass finds in the store, but not in the last view, is accepted only if it begins its run, follows an accepted hour of its run, or a newer run reaches up to it.
 - A checked hour has every required field, all read from that hour's own folder.
-- Rain is a total less the one labeled with the same run's previous hour, or the total itself in the first hour, and is never negative.
+- Rain is a total less the one labeled with the same run's previous hour, or the total itself in the first hour. A dip counts as zero, so rain is never negative.
 - A stored hour is pruned only after every view in the store has been read, and none was found to link to it.
 
 ## What's only tested
