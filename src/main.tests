@@ -39,7 +39,9 @@ test "a bad hour stops only its own run, and only until it's delivered again" {
   with_tool(() => {
     deliver(0, [1, 2, 3, 4])
     deliver(1, [1, 2, 3])
-    write_file("in/2027010701/002/rain_total.npy", npy([1.0]))
+    var fallen = scenes.total_of(1, 2)
+    fallen[each(0..3)] = 1.0
+    write_file("in/2027010701/002/rain_total.npy", npy(fallen))
     outcome = try_publish()
     expect outcome.exit_code == 1
     expect outcome.stderr
@@ -70,7 +72,7 @@ test "a published hour no longer depends on the inbox" {
     deliver(0, [1, 2])
     publish()
     remove_all("in/2027010700/001")
-    write_file("in/2027010700/002/rain_total.npy", npy([0.5]))
+    write_file("in/2027010700/002/rain_total.npy", npy([0.5, 0.5, 0.5]))
     deliver(0, [3])
     publish()
     expect read_view() == [(1, 0), (2, 0), (3, 0)]

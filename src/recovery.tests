@@ -47,7 +47,7 @@ test "a damaged hour waits for its own run, and doesn't go back to an older one"
         + "waiting for 2027010701/002/rain_total.npy\n",
     }
 
-    expect scenes.value_in("store/current/2027010703/wind.npy") == 102.0
+    expect scenes.values_in("store/current/2027010703/wind.npy") == scenes.wind_of(1, 2)
 
     deliver(1, [2])
     expect try_publish() == CommandResult { stdout: "restored runs/2027010701/002\n" }

@@ -1,7 +1,6 @@
 // Plays the model and the readers, for the tests that run main on a simulated machine.
 //
-// Times here are hours of 7 January 2027. Every value tells where it came from: the wind is
-// 100 * run + lead, and it rains run + 1 in each hour.
+// Times here are hours of 7 January 2027. Every value tells which run, hour and point it came from.
 import io
 import server/scenarios { CommandResult, main_host, run_command, write_file }
 import ./grids
@@ -12,12 +11,31 @@ pub const options = "--inbox in --store store -f wind"
 pub fn name_of(time: Int) -> Text { "20270107{time.zero_pad(2)}" }
 pub fn folder_of(run: Int, lead: Int) -> Text { "{name_of(run)}/{lead.zero_pad(3)}" }
 
+fn at_each_point(value: fn(Int) -> Int) -> List<F32> {
+  List.filled_by(3, point => F32(value(point)))
+}
+
+pub fn wind_of(run: Int, lead: Int) -> List<F32> {
+  at_each_point(point => 10_000 * point + 100 * run + lead)
+}
+
+fn rain_at(run: Int, lead: Int, point: Int) -> Int { 100 * run + 10 * lead + point }
+
+pub fn rain_of(run: Int, lead: Int) -> List<F32> {
+  at_each_point(point => rain_at(run, lead, point))
+}
+
+// This adds up the rain, where the publisher subtracts totals.
+pub fn total_of(run: Int, lead: Int) -> List<F32> {
+  at_each_point(point => List.filled_by(lead, before => rain_at(run, before + 1, point)).sum())
+}
+
 pub fn deliver_wind(run: Int, lead: Int) {
-  write_file("in/{folder_of(run, lead)}/wind.npy", npy([F32(100 * run + lead)]))
+  write_file("in/{folder_of(run, lead)}/wind.npy", npy(wind_of(run, lead)))
 }
 
 pub fn deliver_total(run: Int, lead: Int) {
-  write_file("in/{folder_of(run, lead)}/rain_total.npy", npy([F32((run + 1) * lead)]))
+  write_file("in/{folder_of(run, lead)}/rain_total.npy", npy(total_of(run, lead)))
 }
 
 pub fn deliver(run: Int, leads: [Int]) {
@@ -44,9 +62,9 @@ pub fn remove_all(path: Path) {
   main_host().run_function(() => io.remove_tree(path) catch e { panic("{e}") })
 }
 
-pub fn value_in(file: Path) -> F32 {
+pub fn values_in(file: Path) -> List<F32> {
   main_host()
-    .run_function(() => grids.decode(io.read(file.any_links())) catch e { panic("{e}") }).values[0]
+    .run_function(() => grids.decode(io.read(file.any_links())) catch e { panic("{e}") }).values
 }
 
 // Reads a view as a forecaster would, and gives each of its hours as (time, run). It fails the test
@@ -54,11 +72,11 @@ pub fn value_in(file: Path) -> F32 {
 pub fn read_view(view: Path = "store/current") -> List<(Int, Int)> {
   names_in(view).map(name => {
     time = name.trim_prefix("20270107").to_int() else panic("{name} isn't a time")
-    wind = value_in("{view}/{name}/wind.npy").to_int() else panic("the wind isn't a number")
-    (run, lead) = (wind / 100, wind % 100)
-    expect run + lead == time
-    expect value_in("{view}/{name}/rain_total.npy") == F32((run + 1) * lead)
-    expect value_in("{view}/{name}/rain.npy") == F32(run + 1)
+    wind = values_in("{view}/{name}/wind.npy")
+    run = (wind[0].to_int() else panic("the wind isn't a number")) / 100
+    expect wind == wind_of(run, time - run)
+    expect values_in("{view}/{name}/rain_total.npy") == total_of(run, time - run)
+    expect values_in("{view}/{name}/rain.npy") == rain_of(run, time - run)
     (time, run)
   })
 }

@@ -20,5 +20,7 @@ for lead in range(1, 5):
 subprocess.run(COMMAND, check=True)
 
 rain = [(hour / "rain.npy").read_bytes() for hour in sorted(Path("store/current").iterdir())]
-assert rain == [model.npy(7, rows=721, columns=1440)] * 4 + [model.npy(1)] * 374
+new = [model.npy(model.rain("2025010706", lead), rows=721, columns=1440) for lead in range(1, 5)]
+tail = [model.npy(model.rain("2025010700", lead)) for lead in range(11, 385)]
+assert rain == new + tail
 assert len(list(Path("store/runs").glob("*/*"))) == 378

@@ -26,8 +26,8 @@ def wait_for(condition, seconds):
         time.sleep(0.02)
 
 
-def value_in(file):
-    return struct.unpack("<f", file.read_bytes()[-4:])[0]
+def first_value_in(file):
+    return struct.unpack_from("<f", file.read_bytes(), 128)[0]
 
 
 def read_view():
@@ -46,10 +46,11 @@ def read_view():
 
     runs = {}
     for hour in sorted(view.iterdir()):
-        run, lead = divmod(int(value_in(hour / "wind.npy")), 1000)
+        run, lead = divmod(int(first_value_in(hour / "wind.npy")), 1000)
         assert run + lead == int(hour.name[-2:])
-        assert value_in(hour / "rain_total.npy") == (run + 1) * lead
-        assert value_in(hour / "rain.npy") == run + 1
+        name = f"20250107{run:02}"
+        for field, values in (model.values(name, lead) | {"rain": model.rain(name, lead)}).items():
+            assert (hour / f"{field}.npy").read_bytes() == model.npy(values), f"{hour}: {field}"
         runs[run + lead] = run
         time.sleep(0.01)  # A slow reader is still here when the view is replaced.
     os.close(handle)
@@ -92,13 +93,14 @@ try:
     # A file that has its full size, but not yet its values, waits until it's closed.
     folder = Path("in/2025010706/009")
     folder.mkdir()
+    late = model.values("2025010706", 9)
     with open(folder / "wind.npy", "wb", buffering=0) as wind:
-        wind.write(model.npy(0))
-        (folder / "rain_total.npy").write_bytes(model.npy(63))
+        wind.write(model.npy([0] * model.PERIOD))
+        (folder / "rain_total.npy").write_bytes(model.npy(late["rain_total"]))
         time.sleep(0.5)
         assert read_view() == expected
         wind.seek(0)
-        wind.write(model.npy(6009))
+        wind.write(model.npy(late["wind"]))
     wait_for(lambda: read_view() == expected | {15: 6}, 60)
 finally:
     finished.set()
