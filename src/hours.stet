@@ -30,6 +30,9 @@ pub fn Hour.previous(self) -> Hour? {
   if @lead() > 1 { Hour { run: @run, valid: @valid - 1 } } else { none }
 }
 
+// The hour after this one in the same run, or none at the end of time.
+pub fn Hour.next(self) -> Hour? { Hour { run: @run, valid: try Time.of(@valid + 1) } }
+
 // The hour's folder, in the inbox and among the store's runs, such as 2027010700/006.
 pub fn Hour.name(self) -> Text { "{time_name(@run)}/{@lead().zero_pad(3)}" }
 

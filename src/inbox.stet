@@ -22,7 +22,7 @@ pub data Checks { fields: List<FieldName>, rain_tolerance: rain.Tolerance }
 // Why an hour can't be published yet.
 pub type Holdup = awaited(file: Text) | refused(file: Text, reason: Text)
 
-// Every field of one hour of one run, with its rain. Only `check_hour` makes one.
+// Every field of one hour of one run, with its rain. Only this module makes one.
 pub type CheckedHour { pub readonly hour: Hour, pub readonly fields: Map<Text, Grid> }
 
 pub type Inbox { folder: io.Folder }
@@ -75,6 +75,34 @@ pub fn Inbox.check_hour(self, hour: Hour, before: rain.Total?, checks: Checks) -
   }
 
   CheckedHour { hour, fields }
+}
+
+pub fn CheckedHour.total(self) -> rain.Total {
+  rain.Total { hour: @hour, grid: @fields[total_field] }
+}
+
+// The hour as it's stored again after damage. Readers may have seen the fields that survive, so
+// those stay, and this delivery gives only the rest.
+pub fn CheckedHour.mended(self, surviving: Map<Text, Grid>) -> CheckedHour {
+  // The total and the rain go together, so one can't be put beside the other of another delivery.
+  has_both = surviving.has(total_field) and surviving.has(rain_field)
+  var fields = @fields
+  for field, delivered in @fields {
+    kept = surviving.get(field) else continue
+    must_match = not has_both and (field == total_field or field == rain_field)
+    if must_match and kept != delivered { fail changed_total(@hour) }
+    if kept.shape != delivered.shape {
+      fail Holdup.refused(file_name(@hour, field), "has another shape than its stored copy")
+    }
+
+    fields[field] = kept
+  }
+
+  CheckedHour { hour: @hour, fields }
+}
+
+pub fn changed_total(hour: Hour) -> Holdup {
+  :refused(file_name(hour, total_field), "doesn't agree with the totals and rain that are stored")
 }
 
 fn file_name(hour: Hour, field: Str) -> Text { "{hour.name()}/{field}.npy" }

@@ -1,7 +1,8 @@
 // Brings each run's hours from the inbox into the store, in order and without a gap.
 import io
+import ./grids { Grid }
 import ./hours { Hour, Time, time_name }
-import ./inbox { Checks, Holdup, Inbox }
+import ./inbox { CheckedHour, Checks, Holdup, Inbox, rain_field, total_field }
 import ./notices { Notice }
 import ./rain
 import ./runs
@@ -22,10 +23,11 @@ pub fn Intake.extend_runs(self, edit accepted: List<Hour>, edit log: List<Notice
   }
 }
 
-// Copies in a published hour again, from the same run, since its stored files are lost or damaged.
+// Replaces the files that a published hour has lost, from the same run.
 pub fn Intake.restore(self, hour: Hour) -> Notice {
   path = runs.path_of(hour)
-  obstacle = obstacle_to(() => @copy_in(hour)) else return :news("restored {path}")
+  obstacle =
+    obstacle_to(() => @copy_in(hour, was_stored: true)) else return :news("restored {path}")
   :problem("{path} is damaged, and can't be restored: {obstacle.message()}")
 }
 
@@ -56,18 +58,57 @@ fn Intake.extend_run(self, run: Time, edit accepted: List<Hour>) {
   var reach = furthest_hour(accepted, run)?.valid else run
   while reach < last.valid {
     hour = Hour { run, valid: reach + 1 }
-    @copy_in(hour)
+    if not runs.is_whole(@store, hour) {
+      @copy_in(hour, was_stored: runs.has_manifest(@store, hour))
+    }
+
     accepted.push(hour)
     reach = hour.valid
   }
 }
 
-fn Intake.copy_in(self, hour: Hour) {
-  runs.add(@store, @source.check_hour(hour, @total_before(hour), @checks))
+// The model may have changed an hour since it `was_stored`. Any other files in the hour's folder
+// are what a crash left, and are replaced.
+fn Intake.copy_in(self, hour: Hour, was_stored: Bool) {
+  delivered = @source.check_hour(hour, @total_before(hour), @checks)
+  surviving = if was_stored { @surviving_fields(delivered) } else { Map() }
+  if not surviving.has(total_field) { @check_next_hour(delivered.total()) }
+  runs.add(@store, delivered.mended(surviving))
+}
+
+fn Intake.surviving_fields(self, delivered: CheckedHour) -> Map<Text, Grid> {
+  var surviving = Map<Text, Grid>()
+  for field, _ in delivered.fields {
+    if runs.read_field(@store, delivered.hour, field) is some(grid) { surviving[field] = grid }
+  }
+
+  surviving
+}
+
+// If the next hour is stored already, its rain came from the total that this one had then.
+fn Intake.check_next_hour(self, total: rain.Total) {
+  next = total.hour.next() else return
+  stored_total = runs.read_total(@store, next)
+  stored_rain = runs.read_field(@store, next, rain_field)
+  if stored_total is none and stored_rain is none { return }
+
+  next_total = stored_total else @source.read_total(next)
+  next_rain = rain.hourly(next_total, total, @checks.rain_tolerance) catch _ {
+    fail inbox.changed_total(total.hour)
+  }
+
+  if stored_rain is some(kept) and kept != next_rain { fail inbox.changed_total(total.hour) }
 }
 
 // The stored total is preferred, since it's the one that readers were given.
 fn Intake.total_before(self, hour: Hour) -> rain.Total? {
   previous = try hour.previous()
-  runs.read_total(@store, previous) else @source.read_total(previous)
+  if runs.read_total(@store, previous) is some(stored) { return stored }
+
+  // Only restoring that hour shows whether the inbox still has the total that its rain came from.
+  if runs.read_field(@store, previous, rain_field) is not none {
+    fail Holdup.refused(runs.path_of(previous), "has lost the total that the next hour needs")
+  }
+
+  @source.read_total(previous)
 }

@@ -1,6 +1,7 @@
 // These tests run the real main on what's left after a crash or a loss of files.
 import server/scenarios { CommandResult, main_host, write_file }
 import ./main
+import ./samples { npy }
 import ./scenes { deliver, names_in, publish, read_view, remove_all, try_publish }
 
 with scenarios
@@ -69,6 +70,127 @@ test "an hour behind a lost one is kept, but not shown until the gap is filled" 
     deliver(1, [1])
     publish()
     expect read_view() == joined
+  })
+}
+
+// Totals of 1, 2 and 3 have been published, and the model has since changed the second to 2.9.
+fn with_changed_total(scene: fn()) {
+  scenarios.run(main.main, autostart: false, () => {
+    for lead in 1..=3 { deliver_point(lead, F32(lead)) }
+    publish()
+    deliver_point(2, 2.9)
+    scene()
+  })
+}
+
+fn deliver_point(lead: Int, total: F32) {
+  write_file("in/{scenes.folder_of(0, lead)}/wind.npy", npy([7.0]))
+  write_file("in/{scenes.folder_of(0, lead)}/rain_total.npy", npy([total]))
+}
+
+fn series(field: Str) -> List<F32> {
+  names_in("store/current").flat_map(name => scenes.values_in("store/current/{name}/{field}.npy"))
+}
+
+fn expect_steady_rain() {
+  expect series("rain_total") == [1.0, 2.0, 3.0] and series("rain") == [1.0, 1.0, 1.0]
+  expect series("wind") == [7.0, 7.0, 7.0]
+}
+
+const second_hour = "store/runs/2027010700/002"
+const has_changed = "rain_total.npy doesn't agree with the totals and rain that are stored\n"
+
+test "restoring an hour leaves its surviving files as they were" {
+  with_changed_total(() => {
+    match each(0..3) {
+      0 => scenarios.remove_file("{second_hour}/wind.npy")
+      1 => write_file("{second_hour}/wind.npy", npy([7.0, 7.0]))
+      else => scenarios.remove_file("{second_hour}/manifest.json")
+    }
+
+    expect try_publish() == CommandResult { stdout: "restored runs/2027010700/002\n" }
+    expect_steady_rain()
+  })
+}
+
+test "a total that has changed can't restore the total or the rain" {
+  with_changed_total(() => {
+    lost = each("rain_total", "rain", "rain_total rain", "rain_total rain wind")
+    for field in lost.words() { scenarios.remove_file("{second_hour}/{field}.npy") }
+    if each(true, false) { scenarios.remove_file("{second_hour}/manifest.json") }
+    expect try_publish() == CommandResult {
+      exit_code: 1,
+      stderr: "forecast: runs/2027010700/002 is damaged, and can't be restored: "
+        + "2027010700/002/{has_changed}",
+    }
+
+    deliver_point(2, 2.0)
+    publish()
+    expect_steady_rain()
+  })
+}
+
+test "a field of another shape doesn't join those that survive" {
+  with_changed_total(() => {
+    remove_all("store/runs/2027010700/001/wind.npy")
+    for field in ["wind", "rain_total"] {
+      write_file("in/2027010700/001/{field}.npy", npy([1.0, 1.0]))
+    }
+
+    expect try_publish().stderr.ends_with("has another shape than its stored copy\n")
+    expect series("rain_total") == [1.0, 2.0, 3.0]
+  })
+}
+
+test "a changed total is noticed while the next hour is damaged too" {
+  with_changed_total(() => {
+    remove_all("store/runs/2027010700/002")
+    remove_all("store/runs/2027010700/003/rain_total.npy")
+    expect try_publish().stderr.contains("2027010700/002/{has_changed}")
+
+    deliver_point(2, 2.0)
+    publish()
+    expect_steady_rain()
+  })
+}
+
+test "a new hour's rain isn't derived from a total that has changed" {
+  with_changed_total(() => {
+    remove_all("store/runs/2027010700/003/rain_total.npy")
+    deliver_point(3, 3.9)
+    deliver_point(4, 4.0)
+    expect try_publish().exit_code == 1
+    expect series("rain") == [1.0, 1.0, 1.0]
+
+    deliver_point(3, 3.0)
+    publish()
+    expect series("rain") == [1.0, 1.0, 1.0, 1.0]
+  })
+}
+
+test "a total that has changed doesn't close the gap before a stranded hour" {
+  with_changed_total(() => {
+    for lost in ["current", "views"] { remove_all("store/{lost}") }
+    remove_all("store/runs/2027010700/002")
+    remove_all("in/2027010700/003")
+    expect try_publish().stderr == "forecast: 2027010700/002/{has_changed}"
+    expect series("rain") == [1.0]
+
+    deliver_point(2, 2.0)
+    publish()
+    expect_steady_rain()
+  })
+}
+
+test "whatever fails while an hour is restored, its surviving files stay" {
+  set_time_limit(300s)
+  with_changed_total(() => {
+    remove_all("store/runs/2027010700/002/wind.npy")
+    _ = simulate(() => try_publish())
+    expect series("rain_total") == [1.0, 2.0, 3.0] and series("rain") == [1.0, 1.0, 1.0]
+    publish()
+    main_host().power_loss()
+    expect_steady_rain()
   })
 }
 

@@ -2,7 +2,7 @@
 // that nothing the model does in its inbox can change what readers see.
 import io
 import json { Json }
-import ./grids
+import ./grids { Grid }
 import ./hours { Hour }
 import ./inbox { CheckedHour }
 import ./rain
@@ -20,6 +20,9 @@ pub fn path_of(hour: Hour) -> Text { "{folder}/{hour.name()}" }
 pub fn add(store: io.Folder, checked: CheckedHour) {
   path = path_of(checked.hour)
   store.make_folders(path)
+
+  // An old manifest would make a restored hour look whole before its files were safe on the disk.
+  if store.exists("{path}/{manifest_name}") { store.remove("{path}/{manifest_name}") }
   var files = Map<Text, Int>()
   for field, grid in checked.fields {
     contents = grids.encode(grid)
@@ -46,22 +49,33 @@ fn run_names(store: io.Folder) -> List<Text> {
 
 // Whether the hour has its manifest, and every file that it lists at the right size.
 pub fn is_whole(store: io.Folder, hour: Hour) -> Bool {
-  path = path_of(hour)
-  saved = store.read("{path}/{manifest_name}") catch io.Error { reason: :missing, .. } {
-    return false
-  }
-
-  manifest = json.decode<Manifest>(saved) catch json.Error(_) { return false }
-  sizes = Map.of(store.list(path), entry => (entry.name, entry.stat.size))
+  manifest = read_manifest(store, hour) else return false
+  sizes = Map.of(store.list(path_of(hour)), entry => (entry.name, entry.stat.size))
   manifest.files.all((name, size) => sizes.get(name) == size)
 }
 
-// Returns none if the total has been lost or damaged.
-pub fn read_total(store: io.Folder, hour: Hour) -> rain.Total? {
-  path = "{path_of(hour)}/{inbox.total_field}.npy"
+// An hour that has a manifest was whole once, so readers may have seen it.
+pub fn has_manifest(store: io.Folder, hour: Hour) -> Bool { read_manifest(store, hour) is not none }
+
+fn read_manifest(store: io.Folder, hour: Hour) -> Manifest? {
+  path = "{path_of(hour)}/{manifest_name}"
+  saved = store.read(path) catch io.Error { reason: :missing, .. } { return none }
+  json.decode<Manifest>(saved) catch json.Error(_) { return none }
+}
+
+// Returns none if the field has been lost or damaged.
+pub fn read_field(store: io.Folder, hour: Hour, field: Str) -> Grid? {
+  path = "{path_of(hour)}/{field}.npy"
   contents = store.read(path) catch io.Error { reason: :missing, .. } { return none }
-  grid = grids.decode(contents) catch grids.Flaw(_) { return none }
-  rain.Total { hour, grid }
+  if read_manifest(store, hour) is some(manifest) {
+    if manifest.files.get("{field}.npy") != contents.size { return none }
+  }
+
+  grids.decode(contents) catch grids.Flaw(_) { return none }
+}
+
+pub fn read_total(store: io.Folder, hour: Hour) -> rain.Total? {
+  rain.Total { hour, grid: try read_field(store, hour, inbox.total_field) }
 }
 
 // A process that was killed may have left names that are visible, but wouldn't survive a power cut.
