@@ -20,7 +20,7 @@ That prints:
 |-|-|
 | `publish --inbox FOLDER --store FOLDER --field NAME` | Publishes what's ready, prunes and exits. Repeat `--field` for each field that an hour needs |
 | `watch`, with the same options | Does that whenever files arrive, and every 10 seconds. Stop it with any signal, at any time |
-| `status --store FOLDER` | Describes the current view, and any damage to it |
+| `status --store FOLDER` | Describes the current view. It reports gaps, links that lead to the wrong time, and files that are missing or the wrong size. It can't tell that links have gone from a view's end, but the next pass puts them back |
 
 `--keep N` retains the latest N views (5 by default). `--rain-tolerance AMOUNT` is how far rounding may make a total fall (0.1). The exit code is 1 if a problem was reported, and 2 for a wrong command line. Waiting for a file isn't a problem.
 

@@ -14,6 +14,23 @@ pub fn View.shows(self, hour: Hour) -> Bool { @by_time.get(hour.valid) == hour }
 
 pub fn View.in_order(self) -> List<Hour> { @by_time.values().sorted_by(hour => hour.valid) }
 
+// The hours that must once have been accepted, since a later hour of their run is shown, but whose
+// time is missing or has gone to an older run. Only damage leaves any. They're in order of time.
+pub fn View.lost_hours(self) -> List<Hour> {
+  newest = @by_time.values().max_by(hour => hour.run) else return []
+  last = @by_time.values().max_by(hour => hour.valid) else return []
+  var lost = List<Hour>(), run = last.run
+  for valid in reverse newest.run + 1..last.valid {
+    if @by_time.get(valid) is some(shown) and shown.run >= run {
+      run = shown.run
+    } else {
+      lost.push(Hour { run, valid })
+    }
+  }
+
+  lost.reversed()
+}
+
 // Gives each time to the newest run that has it, from the first hour of the newest run of all.
 pub fn join(offered: [Hour]) -> View {
   claim every _, hour in result.by_time { offered.has(hour) }

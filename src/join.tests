@@ -21,6 +21,17 @@ test "losing the new run's files doesn't bring back the old run" {
   expect view.advance(hours_of(0, 5)) == view
 }
 
+test "the hours that a view has lost are found from those beyond them" {
+  whole = hours_of(0, 7) + hours_of(1, 4)
+  expect join(whole).lost_hours().is_empty() and join([]).lost_hours().is_empty()
+  expect join(whole.filter(hour => hour.valid > 3)).lost_hours() == hours_of(1, 2)
+  expect join(whole.filter(hour => hour.valid != 6)).lost_hours() == [Hour { run: 0, valid: 6 }]
+
+  // The older run has filled in here.
+  lost = Hour { run: 1, valid: 4 }
+  expect join(whole.filter(hour => hour != lost)).lost_hours() == [lost]
+}
+
 type Small = Int where 0 <= it <= 6
 
 test "runs give the same view in any order, and one at a time" (runs: List<(Small, Small)>) {

@@ -184,6 +184,38 @@ test "status describes the current view, and any damage to it" {
   })
 }
 
+test "status reports the links that a view has lost" {
+  with_tool(() => {
+    deliver(0, [1, 2, 3])
+    publish()
+    remove_all("store/views/000001/2027010702")
+    expect run_command("status --store store") == CommandResult {
+      exit_code: 1,
+      stdout: """
+        view 1
+          2027010701 to 2027010701 from run 2027010700
+          2027010703 to 2027010703 from run 2027010700
+
+        """,
+      stderr: "forecast: view 1 has lost its hour for 2027010702\n",
+    }
+
+    remove_all("store/views/000001/2027010701")
+    expect run_command("status --store store").stderr == """
+      forecast: view 1 has lost its hour for 2027010701
+      forecast: view 1 has lost its hour for 2027010702
+
+      """
+
+    remove_all("store/views/000001/2027010703")
+    expect run_command("status --store store") == CommandResult {
+      exit_code: 1,
+      stdout: "view 1\n",
+      stderr: "forecast: view 1 has no hours\n",
+    }
+  })
+}
+
 test "status doesn't mistake a publisher's pruning for damage" {
   with_tool(() => {
     deliver(0, [1, 2, 3])

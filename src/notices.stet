@@ -24,13 +24,16 @@ pub fn report(all: [Notice]) -> u8 {
   if all.any(notice => notice is :problem(_)) { 1 } else { 0 }
 }
 
-// Describes a view, with a line for each stretch of its hours that one run gives.
+// Describes a view, with a line for each unbroken stretch of its hours that one run gives.
 pub fn describe_view(number: Int, in_order: [Hour]) -> Text {
   var text = "view {number}"
-  for stretch in in_order.chunks_by(hour => hour.run) {
-    (first, last) = (stretch[0], stretch[stretch.size - 1])
-    times = "{time_name(first.valid)} to {time_name(last.valid)}"
-    text += "\n  {times} from run {time_name(first.run)}"
+  for index, hour in in_order {
+    is_first = index == 0 or in_order[index - 1].next() != hour
+    is_last = index == in_order.size - 1 or hour.next() != in_order[index + 1]
+    if is_first { text += "\n  {time_name(hour.valid)}" }
+    if is_last {
+      text += " to {time_name(hour.valid)} from run {time_name(hour.run)}"
+    }
   }
 
   text

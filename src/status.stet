@@ -1,5 +1,7 @@
 // Reports on the current view. It takes no lock, so it can run beside a publisher.
 import io
+import ./hours { time_name }
+import ./join
 import ./notices { Notice }
 import ./runs
 import ./views
@@ -18,6 +20,11 @@ pub fn of_store(path: Path) -> List<Notice> {
 fn inspect(store: io.Folder, number: Int) -> List<Notice> {
   linked = views.linked_hours(store, number)
   var findings: List<Notice> = [:news(notices.describe_view(number, linked))]
+  if linked.is_empty() { findings.push(:problem("view {number} has no hours")) }
+  for hour in join.join(linked).lost_hours() {
+    findings.push(:problem("view {number} has lost its hour for {time_name(hour.valid)}"))
+  }
+
   for hour in linked {
     if not runs.is_whole(store, hour) { findings.push(:problem("{runs.path_of(hour)} is damaged")) }
   }

@@ -37,9 +37,16 @@ pub fn linked_hours(store: io.Folder, number: Int) -> List<Hour> {
   names = store.list_names(path_of(number)).filter(name => hours.parse_time(name) is not none)
   names.map(name => {
     link = "{path_of(number)}/{name}"
-    target = link_target(store, link)
-    hours.parse_hour(target.trim_prefix("../../{runs.folder}/")) else fail foreign(store, link)
+    parse_link(name, link_target(store, link)) else fail foreign(store, link)
   })
+}
+
+fn target_for(hour: Hour) -> Text { "../../{runs.path_of(hour)}" }
+
+// Accepts only the link that `add` makes for an hour, so a time can't lead to another time's files.
+fn parse_link(name: Str, target: Str) -> Hour? {
+  hour = try hours.parse_hour(target.trim_prefix("../../{runs.folder}/"))
+  if name == hours.time_name(hour.valid) and target == target_for(hour) { hour } else { none }
 }
 
 fn link_target(store: io.Folder, link: Str) -> Text {
@@ -60,7 +67,7 @@ pub fn add(store: io.Folder, number: Int, view: View) {
   store.make_folders(draft)
   for hour in view.in_order() {
     link = "{draft}/{hours.time_name(hour.valid)}"
-    file_details.make_symlink_below(store, link, "../../{runs.path_of(hour)}")
+    file_details.make_symlink_below(store, link, target_for(hour))
   }
 
   store.sync(draft)

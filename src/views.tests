@@ -29,6 +29,14 @@ test "a draft that a crash left doesn't get into the next view" {
   expect linked_hours(store, 1) == two_hours()
 }
 
+test "a link that leads to another time's hour, or nowhere, is reported" {
+  store = io.Folder.open_or_create("store")
+  add(store, 1, join.join(two_hours()))
+  target = each("../../runs/2027010700/008", "2027010700/009")
+  file_details.make_symlink_below(store, "views/000001/2027010709", target)
+  expect linked_hours(store, 1) fails error.Error(_)
+}
+
 test "something else in a link's place is reported, and not guessed at" {
   Fs.files["store/views/000001/2027010701"] = []
   Fs.files["store/current/notes"] = []
