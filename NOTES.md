@@ -27,7 +27,8 @@ SPEC.md is a brief, so these were decided without the owner.
 - Runs may have different grids, so the shape can change at a join.
 - An older run's late hours still lengthen the tail. So each run's furthest hour stays stored while the run's folder is in the inbox.
 - A published hour that's damaged and can't be restored keeps its link, and is reported, until its own run or a newer one replaces it. Damage that keeps a file's size isn't noticed.
-- Rule 3 rests on the latest view or its stored hours surviving. If someone deletes from both, and the inbox no longer has those hours, an older run may fill in, since nothing says what was published.
+- An hour that has gone from both the view and the store is copied in again. If it can't be, and a later hour of its run is shown, that's reported.
+- Rule 3 rests on the latest view or its stored hours surviving. If someone deletes from both, and the inbox can't give those hours again, an older run may fill in, since nothing says what was published.
 - A power cut during a flip may leave readers on the previous view until the restart.
 - If `current`, or an hour in a view, isn't a link that the publisher made, that's reported, and no hour is pruned while it's there.
 - Only one publisher may use a store at a time, and the inbox and the store can't be inside one another.

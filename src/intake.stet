@@ -23,12 +23,16 @@ pub fn Intake.extend_runs(self, edit accepted: List<Hour>, edit log: List<Notice
   }
 }
 
-// Replaces the files that a published hour has lost, from the same run.
-pub fn Intake.restore(self, hour: Hour) -> Notice {
+// Replaces the files that a published hour has lost, from the same run. Returns whether it's whole.
+pub fn Intake.restore(self, hour: Hour, edit log: List<Notice>) -> Bool {
   path = runs.path_of(hour)
-  obstacle =
-    obstacle_to(() => @copy_in(hour, was_stored: true)) else return :news("restored {path}")
-  :problem("{path} is damaged, and can't be restored: {obstacle.message()}")
+  if obstacle_to(() => @copy_in(hour, was_published: true)) is some(obstacle) {
+    log.push(:problem("{path} is damaged, and can't be restored: {obstacle.message()}"))
+    return false
+  }
+
+  log.push(:news("restored {path}"))
+  true
 }
 
 // Does the work, and says what stopped it, if anything did.
@@ -58,19 +62,18 @@ fn Intake.extend_run(self, run: Time, edit accepted: List<Hour>) {
   var reach = furthest_hour(accepted, run)?.valid else run
   while reach < last.valid {
     hour = Hour { run, valid: reach + 1 }
-    if not runs.is_whole(@store, hour) {
-      @copy_in(hour, was_stored: runs.has_manifest(@store, hour))
-    }
-
+    @copy_in(hour, was_published: false)
     accepted.push(hour)
     reach = hour.valid
   }
 }
 
-// The model may have changed an hour since it `was_stored`. Any other files in the hour's folder
-// are what a crash left, and are replaced.
-fn Intake.copy_in(self, hour: Hour, was_stored: Bool) {
+// Makes the hour whole. The model may have changed it since it was stored, so what survives of that
+// copy stays. Any other files in the hour's folder are what a crash left, and are replaced.
+fn Intake.copy_in(self, hour: Hour, was_published: Bool) {
+  if runs.is_whole(@store, hour) { return }
   delivered = @source.check_hour(hour, @total_before(hour), @checks)
+  was_stored = was_published or runs.has_manifest(@store, hour)
   surviving = if was_stored { @surviving_fields(delivered) } else { Map() }
   if not surviving.has(total_field) { @check_next_hour(delivered.total()) }
   runs.add(@store, delivered.mended(surviving))

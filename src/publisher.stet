@@ -67,8 +67,13 @@ fn Publisher.take_deliveries(
   edit log: List<Notice>,
 ) {
   work = Intake { source: Inbox.open(@settings.inbox), store: @store, checks: @settings.checks }
-  for hour in damaged { log.push(work.restore(hour)) }
+  for hour in damaged { _ = work.restore(hour, edit log) }
   work.extend_runs(edit accepted, edit log)
+
+  // A run carries on from its furthest hour, so that didn't bring back any that are lost before it.
+  for hour in join.join(accepted).lost_hours() {
+    if work.restore(hour, edit log) { accepted.push(hour) }
+  }
 }
 
 // The furthest hour of each run that's still in the inbox. No view may show it, but the run can yet

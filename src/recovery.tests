@@ -56,6 +56,47 @@ test "a damaged hour waits for its own run, and doesn't go back to an older one"
   })
 }
 
+test "a view gets back whichever links it has lost" {
+  with_joined_runs(() => {
+    for run in names_in("in") { remove_all("in/{run}") }
+    for name in names_in("store/current") {
+      if each(false, true) { remove_all("store/views/000002/{name}") }
+    }
+
+    publish()
+    expect read_view() == joined
+  })
+}
+
+test "an hour that has gone from both the view and the store comes back from its own run" {
+  with_joined_runs(() => {
+    deliver(1, [3])
+    publish()
+    lead = each(1..=3)
+    remove_all("store/views/000003/{scenes.name_of(1 + lead)}")
+    remove_all("store/runs/2027010701/{lead.zero_pad(3)}")
+    publish()
+    expect read_view() == [(2, 1), (3, 1), (4, 1)]
+  })
+}
+
+test "if the inbox has lost it too, that's reported until it's delivered again" {
+  with_joined_runs(() => {
+    remove_all("store/views/000002/2027010702")
+    remove_all("store/runs/2027010701/001")
+    remove_all("in/2027010701/001")
+    for _ in 0..2 {
+      expect try_publish().stderr
+        == "forecast: runs/2027010701/001 is damaged, and can't be restored: "
+          + "waiting for 2027010701/001/rain_total.npy\n"
+    }
+
+    deliver(1, [1])
+    publish()
+    expect read_view() == joined
+  })
+}
+
 test "an hour behind a lost one is kept, but not shown until the gap is filled" {
   with_joined_runs(() => {
     // This is the store as it was just before run 1 was published.
