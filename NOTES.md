@@ -19,7 +19,7 @@ SPEC.md is a brief, so these were decided without the owner.
 
 ## Other rules
 - A run that starts later than the machine's clock is held back, and reported, until that time.
-- Once an hour is accepted, delivering it again changes nothing, and nor does a change of `--field`, unless it has lost files. Then a whole delivery gives the lost ones, and those that survive stay as they are.
+- Once an hour is accepted, delivering it again changes nothing, and nor does a change of `--field`, unless it has lost files. Then the inbox gives the lost ones, and those that survive stay as they are. Lost rain needs the hour's total to be in the inbox.
 - A delivered total is refused if it would be stored beside totals or rain that it doesn't agree with, in its own hour or the next. An hour that has lost its total, but not its rain, holds up the next one until it's restored.
 - If nothing that's stored could show that a total has changed, as when the run's last hour is lost whole, the inbox is believed.
 - Other names in the inbox are ignored, as are fields that weren't listed. Links in the inbox aren't followed.

@@ -45,7 +45,15 @@ pub fn Inbox.read_total(self, hour: Hour) -> rain.Total {
   rain.Total { hour, grid: @read_field(hour, total_field) }
 }
 
-pub fn Inbox.check_hour(self, hour: Hour, before: rain.Total?, checks: Checks) -> CheckedHour {
+// `surviving` is what's left of the hour's stored copy, if that's damaged. Readers may have seen
+// those fields, so they stay, and the inbox gives only the rest.
+pub fn Inbox.check_hour(
+  self,
+  hour: Hour,
+  before: rain.Total?,
+  checks: Checks,
+  surviving: Map<Text, Grid> = Map(),
+) -> CheckedHour {
   proved require before?.hour == hour.previous()
 
   // The hour has every field, and none is read from another hour or another run.
@@ -58,20 +66,36 @@ pub fn Inbox.check_hour(self, hour: Hour, before: rain.Total?, checks: Checks) -
   }
 
   total = @read_total(hour)
-  var fields = Map<Text, Grid>()
-  fields[total_field] = total.grid
-  fields[rain_field] = rain.hourly(total, before, checks.rain_tolerance) catch flaw {
+  amounts = rain.hourly(total, before, checks.rain_tolerance) catch flaw {
     fail Holdup.refused(file_name(hour, total_field), flaw.message)
   }
 
+  // The total and the rain go together, so one can't be put beside the other of another delivery.
+  if surviving.get(total_field) is some(kept) and kept != total.grid { fail changed_total(hour) }
+  if surviving.get(rain_field) is some(kept) and kept != amounts { fail changed_total(hour) }
+
+  var fields = surviving
+  fields[total_field] = total.grid
+  fields[rain_field] = amounts
+  @complete_hour(hour, fields, checks)
+}
+
+// Reads the other fields of an hour that has its total and its rain.
+pub fn Inbox.complete_hour(
+  self,
+  hour: Hour,
+  take known: Map<Text, Grid>,
+  checks: Checks,
+) -> CheckedHour {
+  require known.has(total_field), known.has(rain_field)
+
+  var fields = known
+  shape = fields[total_field].shape
   for field in checks.fields {
-    if fields.has(field) { continue }
-    grid = @read_field(hour, field)
-    if grid.shape != total.grid.shape {
+    if not fields.has(field) { fields[field] = @read_field(hour, field) }
+    if fields[field].shape != shape {
       fail Holdup.refused(file_name(hour, field), "has another shape than {total_field}")
     }
-
-    fields[field] = grid
   }
 
   CheckedHour { hour, fields }
@@ -79,26 +103,6 @@ pub fn Inbox.check_hour(self, hour: Hour, before: rain.Total?, checks: Checks) -
 
 pub fn CheckedHour.total(self) -> rain.Total {
   rain.Total { hour: @hour, grid: @fields[total_field] }
-}
-
-// The hour as it's stored again after damage. Readers may have seen the fields that survive, so
-// those stay, and this delivery gives only the rest.
-pub fn CheckedHour.mended(self, surviving: Map<Text, Grid>) -> CheckedHour {
-  // The total and the rain go together, so one can't be put beside the other of another delivery.
-  has_both = surviving.has(total_field) and surviving.has(rain_field)
-  var fields = @fields
-  for field, delivered in @fields {
-    kept = surviving.get(field) else continue
-    must_match = not has_both and (field == total_field or field == rain_field)
-    if must_match and kept != delivered { fail changed_total(@hour) }
-    if kept.shape != delivered.shape {
-      fail Holdup.refused(file_name(@hour, field), "has another shape than its stored copy")
-    }
-
-    fields[field] = kept
-  }
-
-  CheckedHour { hour: @hour, fields }
 }
 
 pub fn changed_total(hour: Hour) -> Holdup {

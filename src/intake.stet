@@ -2,7 +2,7 @@
 import io
 import ./grids { Grid }
 import ./hours { Hour, Time, time_name }
-import ./inbox { CheckedHour, Checks, Holdup, Inbox, rain_field, total_field }
+import ./inbox { Checks, Holdup, Inbox, rain_field, total_field }
 import ./notices { Notice }
 import ./rain
 import ./runs
@@ -72,17 +72,23 @@ fn Intake.extend_run(self, run: Time, edit accepted: List<Hour>) {
 // copy stays. Any other files in the hour's folder are what a crash left, and are replaced.
 fn Intake.copy_in(self, hour: Hour, was_published: Bool) {
   if runs.is_whole(@store, hour) { return }
-  delivered = @source.check_hour(hour, @total_before(hour), @checks)
   was_stored = was_published or runs.has_manifest(@store, hour)
-  surviving = if was_stored { @surviving_fields(delivered) } else { Map() }
-  if not surviving.has(total_field) { @check_next_hour(delivered.total()) }
-  runs.add(@store, delivered.mended(surviving))
+  surviving = if was_stored { @surviving_fields(hour) } else { Map() }
+  if surviving.has(total_field) and surviving.has(rain_field) {
+    runs.add(@store, @source.complete_hour(hour, surviving, @checks))
+    return
+  }
+
+  checked = @source.check_hour(hour, @total_before(hour), @checks, surviving)
+  if not surviving.has(total_field) { @check_next_hour(checked.total()) }
+  runs.add(@store, checked)
 }
 
-fn Intake.surviving_fields(self, delivered: CheckedHour) -> Map<Text, Grid> {
+fn Intake.surviving_fields(self, hour: Hour) -> Map<Text, Grid> {
   var surviving = Map<Text, Grid>()
-  for field, _ in delivered.fields {
-    if runs.read_field(@store, delivered.hour, field) is some(grid) { surviving[field] = grid }
+  names: List<Text> = [total_field, rain_field]
+  for field in names + @checks.fields {
+    if runs.read_field(@store, hour, field) is some(grid) { surviving[field] = grid }
   }
 
   surviving

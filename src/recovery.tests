@@ -154,6 +154,17 @@ test "restoring an hour leaves its surviving files as they were" {
   })
 }
 
+test "a lost field is restored whatever has become of the totals in the inbox" {
+  with_joined_runs(() => {
+    publish("--keep 1")
+    remove_all("store/runs/2027010700/004/wind.npy")
+    remove_all("in/2027010700/004/rain_total.npy")
+    write_file("in/2027010700/003/rain_total.npy", npy([F32.nan()]))
+    publish()
+    expect read_view() == joined
+  })
+}
+
 test "a total that has changed can't restore the total or the rain" {
   with_changed_total(() => {
     lost = each("rain_total", "rain", "rain_total rain", "rain_total rain wind")
@@ -178,7 +189,7 @@ test "a field of another shape doesn't join those that survive" {
       write_file("in/2027010700/001/{field}.npy", npy([1.0, 1.0]))
     }
 
-    expect try_publish().stderr.ends_with("has another shape than its stored copy\n")
+    expect try_publish().stderr.ends_with("001/wind.npy has another shape than rain_total\n")
     expect series("rain_total") == [1.0, 2.0, 3.0]
   })
 }
