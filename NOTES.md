@@ -25,6 +25,7 @@ SPEC.md is a brief, so these were decided without the owner.
 - Other names in the inbox are ignored, as are fields that weren't listed. Links in the inbox aren't followed.
 - A file that's open for writing waits. Linux only tells that to the file's owner or root, on a local disk.
 - Runs may have different grids, so the shape can change at a join.
+- A run isn't taken up, or checked, while a newer one reaches as far as it has begun to arrive.
 - An older run's late hours still lengthen the tail. So each run's furthest hour stays stored while the run's folder is in the inbox.
 - A published hour that's damaged and can't be restored keeps its link, and is reported, until its own run or a newer one replaces it. Damage that keeps a file's size isn't noticed.
 - An hour that has gone from both the view and the store is copied in again. If it can't be, and a later hour of its run is shown, that's reported.

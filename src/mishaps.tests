@@ -1,0 +1,245 @@
+// Compares the real main with a slow model of SPEC.md and NOTES.md, among bad files, redeliveries,
+// damage and crashes. The model keeps every value, so it knows exactly what each file has to hold.
+import sim
+import server/scenarios { main_host, run_command, write_file }
+import ./main
+import ./samples { npy }
+import ./scenes { folder_of, name_of, names_in, remove_all, try_publish, values_in }
+
+type Run = Int where 0 <= it <= 2
+type Lead = Int where 1 <= it <= 4
+type Position = Int where 0 <= it <= 3
+
+type Field = wind | rain_total
+type Version = original | revised | cut_short | not_a_number | other_shape | negative
+type Part = wind | rain_total | rain | manifest | link | link_and_current
+type Crash = kill | power_loss
+
+type Step =
+  | deliver_through(Run, Lead)
+  | deliver_file(Run, Lead, Field, Version)
+  | revise_hour(Run, Lead)
+  | publish
+  | crash(Crash)
+  | damage(Position, Part)
+
+// An hour is a run and a lead.
+type Key = (Int, Int)
+
+data Values { wind: List<F32>, total: List<F32>, rain: List<F32> }
+type Verdict = passes(Values) | waits | refused
+
+data Model {
+  inbox: Map<(Key, Field), List<F32>> = Map(),  // A file that's cut short has no values.
+  accepted: Map<Key, Values> = Map(),
+  views: List<List<Key>> = [],
+}
+
+fn Model.put(edit self, hour: Key, field: Field, values: List<F32>) {
+  contents: List<u8> = if values.is_empty() { [] } else { npy(values) }
+  write_file("in/{folder_of(hour.0, hour.1)}/{field.name}.npy", contents)
+  @inbox[(hour, field)] = values
+}
+
+fn Model.deliver(edit self, run: Int, lead: Int, field: Field, version: Version) {
+  good = if field is :wind { scenes.wind_of(run, lead) } else { scenes.total_of(run, lead) }
+  values: List<F32> = match version {
+    :original => good
+    :revised => good.map(value => value + F32(lead) / 4.0)
+    :cut_short => []
+    :not_a_number => [good[0], good[1], F32.nan()]
+    :other_shape => [good[0], good[1]]
+    :negative => [good[0], -1.0, good[2]]
+  }
+
+  @put((run, lead), field, values)
+}
+
+fn is_sound(values: [F32]) -> Bool { not values.is_empty() and values.all(v => v.is_finite()) }
+
+// The rain between two totals, unless either is bad.
+fn rain_between(earlier: [F32], total: [F32]) -> List<F32>? {
+  if not is_sound(earlier) or not is_sound(total) or total.size != earlier.size { return none }
+  rain = List.filled_by(total.size, point => total[point] - earlier[point])
+  if rain.any(amount => amount < 0.0) { none } else { rain }
+}
+
+// What the inbox has for an hour, given the total before it.
+fn Model.judge(self, hour: Key, before: List<F32>?) -> Verdict {
+  total = @inbox.get((hour, :rain_total)) else return :waits
+  rain = rain_between(before else total.map(_ => F32(0)), total) else return :refused
+  wind = @inbox.get((hour, :wind)) else return :waits
+  if not is_sound(wind) or wind.size != total.size { return :refused }
+  :passes(Values { wind, total, rain })
+}
+
+// Takes each run as far as it goes, unless it's been overtaken. Returns whether any was refused.
+fn Model.take_deliveries(edit self) -> Bool {
+  var was_refused = false
+  for run in [2, 1, 0] {
+    leads = @inbox.keys().filter(((hour, _)) => hour.0 == run).map(((hour, _)) => hour.1)
+    last = leads.max() else continue
+    if @accepted.keys().any(((other, lead)) => other >= run and other + lead >= run + last) {
+      continue
+    }
+
+    for lead in 1..=last {
+      if @accepted.has((run, lead)) { continue }
+      verdict = @judge((run, lead), @accepted.get((run, lead - 1))?.total)
+      if verdict is :refused { was_refused = true }
+      :passes(values) = verdict else break
+      @accepted[(run, lead)] = values
+    }
+  }
+
+  start = @accepted.keys().map(hour => hour.0).max() else return was_refused
+  var view = List<Key>()
+  for time in start + 1..24 {
+    run = [2, 1, 0].first_where(each => @accepted.has((each, time - each))) else break
+    view.push((run, time - run))
+  }
+
+  if @views.last() != view { @views.push(view) }
+  was_refused
+}
+
+fn Model.current(self) -> List<Key> { @views.last() else [] }
+
+// Whether the folder is this view, with every file as the model has it, apart from one that's lost.
+fn Model.is_at(self, view: [Key], folder: Path, lost: (Key, Str)? = none) -> Bool {
+  names_in(folder) == view.map(((run, lead)) => name_of(run + lead)) and view.all(hour => {
+    (name, values) = (name_of(hour.0 + hour.1), @accepted[hour])
+    [("wind", values.wind), ("rain_total", values.total), ("rain", values.rain)].all(
+      ((field, expected)) => {
+        lost == (hour, field) or values_in("{folder}/{name}/{field}.npy") == expected
+      }
+    )
+  })
+}
+
+fn Model.publish(edit self) {
+  was_refused = @take_deliveries()
+  expect try_publish("--keep 2").exit_code == if was_refused { 1 } else { 0 }
+  expect @is_at(@current(), "store/current")
+  (names, retained) = (names_in("store/views"), @views.last_items(2))
+  expect names.size == retained.size
+  for index, name in names { expect @is_at(retained[index], "store/views/{name}") }
+}
+
+// Readers have the old view or the new one, and a restart gives what an unbroken pass would have.
+fn Model.crash(edit self, crash: Crash) {
+  before = @current()
+  operation = 1 + Sim.below(400)  // A pass that stores two hours has about 300 file operations.
+  _ = sim.pause_at_file_operation(
+    operation,
+    1m,
+    () => try_publish("--keep 2"),
+    _ => {
+      if crash is :kill { main_host().kill() } else { main_host().power_loss() }
+    },
+  )
+
+  main_host().start()
+  _ = @take_deliveries()
+  expect @is_at(before, "store/current") or @is_at(@current(), "store/current")
+  @publish()
+}
+
+// The damaged view is retained like any other, so it's the next that has to be whole.
+fn Model.lose_link(edit self, hour: Key, with_current: Bool) {
+  latest = names_in("store/views").last() else panic("a view has been published")
+  remove_all("store/views/{latest}/{name_of(hour.0 + hour.1)}")
+  if with_current { remove_all("store/current") }
+  @views[@views.size - 1].retain(other => other != hour)
+  @publish()
+}
+
+// What an hour holds once its lost file is restored, or none if the inbox can't give that file.
+fn Model.restored(self, hour: Key, part: Part, before: [F32]) -> Values? {
+  published = @accepted[hour]
+  (wind, total) = (@inbox[(hour, :wind)], @inbox[(hour, :rain_total)])
+  match part {
+    :wind if is_sound(wind) and wind.size == published.wind.size => Values { ..published, wind }
+    :rain_total if rain_between(before, total) == published.rain => published
+    :rain if total == published.total => Values {
+      ..published,
+      rain: try rain_between(before, total),
+    }
+    :manifest => published
+    else => none
+  }
+}
+
+fn Model.lose_file(edit self, hour: Key, part: Part) {
+  previous = (hour.0, hour.1 - 1)
+  published = @accepted[hour]
+  earlier = List.filled_by(published.total.size, at => published.total[at] - published.rain[at])
+  is_pruned = hour.1 > 1 and not @views.last_items(2).any(view => view.has(previous))
+  before = if is_pruned { @inbox[(previous, :rain_total)] } else { earlier }
+
+  file = if part is :manifest { "manifest.json" } else { "{part.name}.npy" }
+  write_file("store/runs/{folder_of(hour.0, hour.1)}/{file}", "")
+  expect run_command("status --store store").exit_code == 1
+  if @restored(hour, part, before) is some(values) {
+    @accepted[hour] = values
+  } else {
+    expect try_publish("--keep 2").stderr.contains("can't be restored")
+    expect @is_at(@current(), "store/current", lost: (hour, part.name))
+
+    // The hour is delivered again, as it was published.
+    if is_pruned { @put(previous, :rain_total, earlier) }
+    @put(hour, :rain_total, published.total)
+    @put(hour, :wind, published.wind)
+  }
+
+  @publish()
+  expect run_command("status --store store").exit_code == 0
+}
+
+fn Model.play(edit self, step: Step) {
+  match step {
+    :deliver_through(run, last) => for lead in 1..=last {
+      for field in Field.all {
+        if not @inbox.has(((run, lead), field)) { @deliver(run, lead, field, :original) }
+      }
+    }
+    :deliver_file(run, lead, field, version) => @deliver(run, lead, field, version)
+    :revise_hour(run, lead) => for field in Field.all { @deliver(run, lead, field, :revised) }
+    :publish => @publish()
+    :crash(crash) => @crash(crash)
+    :damage(position, part) => {
+      @publish()
+      view = @current()
+      if view.is_empty() { return }
+      hour = view[position % view.size]
+      match part {
+        :link | :link_and_current => @lose_link(hour, part is :link_and_current)
+        else => @lose_file(hour, part)
+      }
+    }
+  }
+}
+
+fn play_all(steps: [Step]) {
+  scenarios.run(main.main, autostart: false, files: [("in/README", "")], () => {
+    var model = Model {}
+    for step in steps { model.play(step) }
+    model.publish()
+  })
+}
+
+test "whatever goes wrong, every file of every view is the model's" (steps: [Step; 12])
+    with scenarios {
+  set_time_limit(300s)
+  play_all(steps)
+}
+
+// Random steps seldom revise the very hour that they damage, so this tries each such pair.
+test "any file of a joined view is lost, after any change to its hour or the one before"
+    with scenarios {
+  set_time_limit(300s)
+  (position, run, lead) = each((0, 1, 1), (1, 0, 3), (1, 0, 2), (2, 0, 4), (2, 0, 3))
+  change: Step = :deliver_file(run, lead, each(Field.all), each(Version.revised, Version.cut_short))
+  damage: Step = :damage(position, each(Part.wind, Part.rain_total, Part.rain))
+  play_all([:deliver_through(0, 4), :deliver_through(1, 1), :publish, change, damage])
+}
