@@ -1,6 +1,5 @@
 // These tests run the real main on a simulated machine.
-import io
-import server/scenarios { CommandResult, check_concurrent, main_host, run_command, write_file }
+import server/scenarios { CommandResult, check_concurrent, run_command, write_file }
 import ./samples { npy }
 import ./scenes { deliver, names_in, publish, read_view, remove_all, try_publish }
 
@@ -149,10 +148,7 @@ test "a view is retained for as long as a reader holds it" {
   with_tool(() => {
     deliver(0, [1, 2])
     publish("--keep 1")
-    hold = main_host().run_function(() => {
-      io.lock("store/current/", shared: true) catch e { panic("{e}") }
-    })
-
+    hold = scenes.hold_current()
     deliver(1, [1])
     publish("--keep 1")
     expect read_view("store/views/000001") == [(1, 0), (2, 0)]

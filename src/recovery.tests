@@ -277,3 +277,35 @@ test "whatever fails, readers have a whole view, and a restart finishes the work
     expect names_in("store/runs/2027010700") == ["004"]
   })
 }
+
+// A power cut would end the reader too, so the next test covers that for the views that are kept.
+test "a reader's view stays whole through a crash and a restart" {
+  set_time_limit(300s)
+  with_joined_runs(() => {
+    hold = scenes.hold_current()
+    deliver(2, [1, 2])
+    _ = simulate(except: [:power_loss], () => try_publish("--keep 1"))
+    expect read_view("store/views/000002") == joined
+
+    publish("--keep 1")
+    expect read_view("store/views/000002") == joined and read_view() == [(3, 2), (4, 2)]
+
+    // A full disk may have had the two hours published one at a time, so the number can differ.
+    _ = take hold
+    publish("--keep 1")
+    expect names_in("store/views").map(name => read_view("store/views/{name}")) == [read_view()]
+  })
+}
+
+test "whatever fails, the latest views are retained whole" {
+  set_time_limit(300s)
+  with_joined_runs(() => {
+    deliver(2, [1])
+    _ = simulate(() => try_publish("--keep 2"))
+    expect read_view("store/views/000002") == joined
+
+    publish("--keep 2")
+    expect names_in("store/views") == ["000002", "000003"]
+    expect read_view("store/views/000002") == joined
+  })
+}

@@ -62,6 +62,11 @@ pub fn remove_all(path: Path) {
   main_host().run_function(() => io.remove_tree(path) catch e { panic("{e}") })
 }
 
+// Takes a reader's lock on the current view, until the result is dropped.
+pub fn hold_current() -> io.Lock {
+  main_host().run_function(() => io.lock("store/current/", shared: true) catch e { panic("{e}") })
+}
+
 pub fn values_in(file: Path) -> List<F32> {
   main_host()
     .run_function(() => grids.decode(io.read(file.any_links())) catch e { panic("{e}") }).values

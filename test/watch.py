@@ -44,6 +44,12 @@ def read_view():
             break
         os.close(handle)  # It expired before the lock was taken.
 
+    runs = check_hours(view)
+    os.close(handle)
+    return runs
+
+
+def check_hours(view):
     runs = {}
     for hour in sorted(view.iterdir()):
         run, lead = divmod(int(first_value_in(hour / "wind.npy")), 1000)
@@ -53,7 +59,6 @@ def read_view():
             assert (hour / f"{field}.npy").read_bytes() == model.npy(values), f"{hour}: {field}"
         runs[run + lead] = run
         time.sleep(0.01)  # A slow reader is still here when the view is replaced.
-    os.close(handle)
     assert len(runs) == max(runs) - min(runs) + 1, f"a gap in {runs}"
     return runs
 
@@ -72,6 +77,12 @@ for lead in range(1, 21):
 publisher = subprocess.Popen(COMMAND)
 try:
     wait_for(Path("store/current").exists, 60)
+
+    # One reader holds the first view through every kill.
+    first_view = Path("store/current").resolve()
+    hold = os.open(first_view, os.O_RDONLY)
+    fcntl.flock(hold, fcntl.LOCK_SH)
+
     pool = ThreadPoolExecutor(3)
     readers = [pool.submit(keep_reading) for _ in range(3)]
 
@@ -89,6 +100,8 @@ try:
 
     expected = {at: 6 for at in range(7, 15)} | {15: 4, 16: 4, 17: 2, 18: 2, 19: 0, 20: 0}
     wait_for(lambda: read_view() == expected, 60)
+    assert check_hours(first_view) == {at: 0 for at in range(1, 21)}
+    os.close(hold)
 
     # A file that has its full size, but not yet its values, waits until it's closed.
     folder = Path("in/2025010706/009")
@@ -102,6 +115,7 @@ try:
         wind.seek(0)
         wind.write(model.npy(late["wind"]))
     wait_for(lambda: read_view() == expected | {15: 6}, 60)
+    wait_for(lambda: not first_view.exists(), 60)
 finally:
     finished.set()
     publisher.kill()
