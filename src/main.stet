@@ -1,5 +1,6 @@
 // The command line.
 import cli
+import io
 import ./inbox { Checks, FieldName }
 import ./notices { Notice }
 import ./pruning
@@ -7,10 +8,26 @@ import ./publisher { Publisher, Settings }
 import ./rain
 import ./runs
 import ./status
+import ./views
 import ./watching
 
-// Pruning, which checks the views first, is the only caller that may remove a stored hour.
+// Pruning, which checks the views first, is the only caller that may remove an hour or a view.
 claim never uses runs.remove except [pruning.prune_hours]
+claim never uses views.remove_unless_held except [pruning.expire_views]
+
+// Only these change the store.
+claim never uses files except [
+  files.read,
+  io.Folder.sync,
+  Publisher.open,
+  runs.add,
+  runs.remove,
+  runs.remove_empty_runs,
+  views.add,
+  views.flip,
+  views.remove_unless_held,
+  views.empty_trash,
+]
 
 // Moves readers onto a new forecast run as its hours complete.
 type Command =

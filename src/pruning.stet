@@ -12,6 +12,13 @@ pub fn expire_views(store: io.Folder, keep: ViewCount) {
     last views.current returned current and current != number
   }
 
+  // A view is removed only when at least `keep` later ones are in the store.
+  claim before views.remove_unless_held(_, number) {
+    last views.numbers returned numbers
+      and numbers.size > keep
+      and every later in numbers.last_items(keep) { later > number }
+  }
+
   // If a power cut undid the last flip, readers would be sent to a view that's gone.
   store.sync()
   current = views.current(store)

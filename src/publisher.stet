@@ -32,6 +32,8 @@ pub fn Publisher.open(take settings: Settings) -> Publisher {
 }
 
 pub fn Publisher.pass(self) -> List<Notice> {
+  claim before pruning.expire_views(_, keep) { keep == @settings.keep }
+
   var log = List<Notice>()
   @update(edit log) catch e { log.push(:problem("{e}")) }
   log

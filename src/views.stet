@@ -20,9 +20,26 @@ fn parse_path(path: Str) -> Int? {
   if path_of(number) == path { number } else { none }
 }
 
+fn number_of(name: Str) -> Int? { parse_path("{folder}/{name}") }
+
 // Oldest first.
 pub fn numbers(store: io.Folder) -> List<Int> {
-  store.list_names(folder).filter_map(name => parse_path("{folder}/{name}")).sorted()
+  claim if succeeds {
+    every later in 0..result.size {
+      every earlier in 0..later { result[earlier] < result[later] }
+    }
+  }
+
+  // No view in the store is overlooked.
+  claim if succeeds {
+    any io.Folder.list_names(_, path) returned names {
+      path == folder and every name in names {
+        if number_of(name) is some(number) { result.has(number) }
+      }
+    }
+  }
+
+  Set.of(store.list_names(folder).filter_map(name => number_of(name))).keys().sorted()
 }
 
 // The view that readers are sent to.
@@ -34,20 +51,48 @@ pub fn current(store: io.Folder) -> Int? {
 
 // The hours that a view links to, in order of time.
 pub fn linked_hours(store: io.Folder, number: Int) -> List<Hour> {
-  names = store.list_names(path_of(number)).filter(name => hours.parse_time(name) is not none)
-  names.map(name => {
-    link = "{path_of(number)}/{name}"
-    parse_link(name, link_target(store, link)) else fail foreign(store, link)
-  })
+  // No link is overlooked: each time in the folder gives an hour.
+  claim if succeeds {
+    any io.Folder.list_names(_, path) returned names {
+      path == path_of(number) and every name in names {
+        hours.parse_time(name) is none or any read_link(_, view, link) returned hour {
+          view == number and link == name and result.has(hour)
+        }
+      }
+    }
+  }
+
+  var linked = List<Hour>()
+  names = store.list_names(path_of(number))
+  for index, name in names {
+    invariant every done in names[..index] {
+      hours.parse_time(done) is none or any read_link(_, view, link) returned hour {
+        view == number and link == done and linked.has(hour)
+      }
+    }
+
+    if hours.parse_time(name) is not none { linked.push(read_link(store, number, name)) }
+  }
+
+  linked
+}
+
+// Accepts only the link that `add` makes for an hour, so a time can't lead to another time's files.
+fn read_link(store: io.Folder, number: Int, name: Str) -> Hour {
+  claim if succeeds {
+    name == hours.time_name(result.valid) and any link_target(_, link) returned target {
+      link == "{path_of(number)}/{name}" and target == target_for(result)
+    }
+  }
+
+  link = "{path_of(number)}/{name}"
+  target = link_target(store, link)
+  hour = hours.parse_hour(target.trim_prefix("../../{runs.folder}/")) else fail foreign(store, link)
+  if name != hours.time_name(hour.valid) or target != target_for(hour) { fail foreign(store, link) }
+  hour
 }
 
 fn target_for(hour: Hour) -> Text { "../../{runs.path_of(hour)}" }
-
-// Accepts only the link that `add` makes for an hour, so a time can't lead to another time's files.
-fn parse_link(name: Str, target: Str) -> Hour? {
-  hour = try hours.parse_hour(target.trim_prefix("../../{runs.folder}/"))
-  if name == hours.time_name(hour.valid) and target == target_for(hour) { hour } else { none }
-}
 
 fn link_target(store: io.Folder, link: Str) -> Text {
   target = file_details.link_target_in(store, link) catch io.Error { reason: :invalid, .. } {
@@ -85,6 +130,13 @@ pub fn flip(store: io.Folder, number: Int) {
 // A reader holds a view with a shared flock on its folder. The view is renamed first, so that a
 // crash can't leave part of it under its number.
 pub fn remove_unless_held(store: io.Folder, number: Int) {
+  // The view that goes is the one whose lock was free.
+  claim before io.Folder.rename(_, from, _, _, _) {
+    from == path_of(number)
+      and any io.Folder.subfolder(_, path) returned _ { path == from }
+      and last io.Folder.lock(shared: false) returned _
+  }
+
   _lock = store.subfolder(path_of(number)).lock(0s) catch io.Error { reason: :busy, .. } { return }
   empty_trash(store)
   store.rename(path_of(number), trash)
