@@ -5,6 +5,33 @@ import ./hours { Hour, Time }
 pub type View { pub readonly by_time: Map<Time, Hour> = Map() }
   claim every at, hour in @by_time { hour.valid == at }
 
+// Whether `hour` does for readers what `run` would at that time: it's that time's hour from the run
+// or a newer one, or its run has made that time the past.
+spec fn stands_for(hour: Hour, run: Int, time: Int) -> Bool {
+  hour.run >= run and (hour.valid == time or hour.run >= time)
+}
+
+// Whether readers are no worse off than they would be with this run's hour for that time.
+pub spec fn View.is_up_to(self, run: Int, time: Int) -> Bool {
+  any _, shown in @by_time { stands_for(shown, run, time) }
+}
+
+// Whether each hour has every earlier time before it, from its own run or a newer one.
+pub spec fn View.has_no_gap(self) -> Bool {
+  every at, hour in @by_time {
+    every time in hour.run + 1..at { @is_up_to(hour.run, time) }
+  }
+}
+
+// The same, of hours that haven't been joined yet.
+pub spec fn is_unbroken(accepted: [Hour]) -> Bool {
+  every hour in accepted {
+    every time in hour.run + 1..hour.valid {
+      any other in accepted { stands_for(other, hour.run, time) }
+    }
+  }
+}
+
 // Whether readers get this hour's time from its run or a newer one.
 pub fn View.covers(self, hour: Hour) -> Bool {
   @by_time.get(hour.valid) is some(shown) and shown.run >= hour.run
@@ -12,15 +39,33 @@ pub fn View.covers(self, hour: Hour) -> Bool {
 
 pub fn View.shows(self, hour: Hour) -> Bool { @by_time.get(hour.valid) == hour }
 
-pub fn View.in_order(self) -> List<Hour> { @by_time.values().sorted_by(hour => hour.valid) }
+pub fn View.in_order(self) -> List<Hour> {
+  claim every hour in result { @by_time.get(hour.valid) == hour }
+  claim every _, hour in @by_time { result.has(hour) }
+  claim if @has_no_gap() { is_unbroken(result) }
+
+  @by_time.values().sorted_by(hour => hour.valid)
+}
 
 // The hours that must once have been accepted, since a later hour of their run is shown, but whose
 // time is missing or has gone to an older run. Only damage leaves any. They're in order of time.
 pub fn View.lost_hours(self) -> List<Hour> {
+  claim result.is_empty() == @has_no_gap()
+
   newest = @by_time.values().max_by(hour => hour.run) else return []
   last = @by_time.values().max_by(hour => hour.valid) else return []
   var lost = List<Hour>(), run = last.run
   for valid in reverse newest.run + 1..last.valid {
+    invariant any at, later in @by_time { at >= valid and later.run == run }
+    invariant every at, later in @by_time { at < valid or later.run <= run }
+    invariant if lost.is_empty() {
+      every at, later in @by_time {
+        every time in valid..at { @by_time.get(time) is some(shown) and shown.run >= later.run }
+      }
+    }
+
+    invariant lost.is_empty() or not @has_no_gap()
+
     if @by_time.get(valid) is some(shown) and shown.run >= run {
       run = shown.run
     } else {
@@ -41,6 +86,9 @@ pub fn join(offered: [Hour]) -> View {
   claim every hour in offered {
     result.covers(hour) or any newer in offered { hour.valid <= newer.run }
   }
+
+  claim every hour in offered { result.is_up_to(hour.run, hour.valid) }
+  claim if is_unbroken(offered) { result.has_no_gap() }
 
   newest = offered.max_by(hour => hour.run) else return View {}
   var view = View {}
@@ -64,6 +112,11 @@ pub fn View.advance(self, stored: [Hour]) -> View {
     result.by_time.has(at) or any _, newer in result.by_time { at <= newer.run }
   }
 
+  // Every stored hour is taken up, unless a newer run has its time, and nothing else is.
+  claim every hour in stored { result.is_up_to(hour.run, hour.valid) }
+  claim every at, hour in result.by_time { @by_time.get(at) == hour or stored.has(hour) }
+  claim if @has_no_gap() and is_unbroken(stored) { result.has_no_gap() }
+
   join(@by_time.values() + stored)
 }
 
@@ -83,9 +136,23 @@ pub fn accept_unbroken(edit accepted: List<Hour>, stored: [Hour]) {
   }
 
   claim every hour in old accepted { accepted.has(hour) }
-  claim every hour in stored { accepted.has(hour) or not follows_on(old accepted, hour) }
+  claim every hour in stored { accepted.has(hour) or not follows_on(accepted, hour) }
 
-  for hour in stored.sorted_by(each => (-each.run, each.valid)) {
+  // It opens no gap, and takes each run as far as it's stored without one.
+  claim if is_unbroken(old accepted) { is_unbroken(accepted) }
+  claim every hour in stored {
+    if hour.valid == hour.run + 1
+        or any before in accepted { before.run == hour.run and before.valid + 1 == hour.valid } {
+      accepted.has(hour)
+    }
+  }
+
+  in_order = stored.sorted_by(each => (-each.run, each.valid))
+  for index, hour in in_order {
+    invariant every done in in_order[..index] {
+      accepted.has(done) or not follows_on(accepted, done)
+    }
+
     if not accepted.has(hour) and follows_on(accepted, hour) { accepted.push(hour) }
   }
 }
