@@ -3,16 +3,41 @@ import io
 import ./grids { Grid }
 import ./hours { Hour, Time, time_name }
 import ./inbox { Checks, Holdup, Inbox, rain_field, total_field }
+import ./join
 import ./notices { Notice }
 import ./rain
 import ./runs
 
 pub data Intake { source: Inbox, store: read io.Folder, checks: Checks }
 
+// Whether the accepted hours have gained just those that were copied in, and no gap.
+pub spec fn has_grown(was: [Hour], now: [Hour]) -> Bool {
+  (every hour in was { now.has(hour) })
+    and (every Intake.copy_in(_, hour, _) returned _ { now.has(hour) })
+    and (every hour in now { was.has(hour) or Intake.copy_in(hour: hour) returned _ })
+    and (join.is_unbroken(now) or not join.is_unbroken(was))
+}
+
+spec fn has_had_turn(run: Time) -> Bool {
+  Intake.extend_run(run: run) called or any Clock.now returned now { now.seconds() < run * 3600 }
+}
+
 // `accepted` has the hours that are known to have passed their checks, and gains those that are
 // stored now. A run that's held up doesn't hold up the others.
 pub fn Intake.extend_runs(self, edit accepted: List<Hour>, edit log: List<Notice>) {
-  for run in @source.runs() {
+  claim has_grown(old accepted, accepted)
+
+  // Every run in the inbox gets its turn, unless it starts in the future.
+  claim if succeeds {
+    any Inbox.runs returned found {
+      every run in found { has_had_turn(run) }
+    }
+  }
+
+  found = @source.runs()
+  for index, run in found {
+    invariant every done in found[..index] { has_had_turn(done) }
+
     // A mistyped date would become the newest run, and shut out every real one until then.
     if run > Clock.now().seconds().floor_div(3600) {
       log.push(:problem("run {time_name(run)} is held back, since it starts in the future"))
@@ -55,12 +80,27 @@ pub fn furthest_hour(accepted: [Hour], run: Time) -> Hour? {
 }
 
 fn Intake.extend_run(self, run: Time, edit accepted: List<Hour>) {
+  // Unless an hour is held up, the run or a newer one goes as far as the inbox does.
+  claim if succeeds {
+    any Inbox.last_hour(_, asked) returned furthest {
+      asked == run
+        and if furthest is some(last) and last.run == run {
+          any hour in accepted { hour.run >= run and hour.valid >= last.valid }
+        }
+    }
+  }
+
+  claim has_grown(old accepted, accepted)
+
   last = @source.last_hour(run) else return
   is_overtaken = accepted.any(hour => hour.run >= run and hour.valid >= last.valid)
   if is_overtaken { return }
 
   var reach = furthest_hour(accepted, run)?.valid else run
   while reach < last.valid {
+    invariant reach == run
+      or any reached in accepted { reached.run == run and reached.valid == reach }
+
     hour = Hour { run, valid: reach + 1 }
     @copy_in(hour, was_published: false)
     accepted.push(hour)

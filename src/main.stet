@@ -15,6 +15,11 @@ import ./watching
 claim never uses runs.remove except [pruning.prune_hours]
 claim never uses views.remove_unless_held except [pruning.expire_views]
 
+// The claims on a pass cover every view that's written, and every flip.
+claim never uses views.add except [Publisher.publish]
+claim never uses views.flip except [Publisher.publish]
+claim never uses Publisher.publish except [Publisher.update]
+
 // Only these change the store.
 claim never uses files except [
   files.read,

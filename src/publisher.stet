@@ -43,9 +43,44 @@ fn Publisher.update(self, edit log: List<Notice>) {
   // The view that's written is the one that `advance` chose, so its claims hold of that.
   claim before views.add(_, _, view) { last View.advance returned next and view == next }
 
-  latest = views.numbers(@store).last()
-  shown = join.join(if latest is some(number) { views.linked_hours(@store, number) } else { [] })
-  stored = runs.list(@store).filter(hour => runs.is_whole(@store, hour))
+  // It's weighed against the store's latest view, and no time of that goes back to an older run.
+  claim before Publisher.publish(_, shown, next, _) {
+    last views.latest returned latest
+      and identical(shown, latest)
+      and every at, hour in latest.by_time { next.is_up_to(hour.run, at) }
+  }
+
+  // It takes up every hour that this pass has stored.
+  claim before Publisher.publish(_, _, next, _) {
+    every Intake.copy_in(_, hour, _) returned _ { next.is_up_to(hour.run, hour.valid) }
+  }
+
+  // It takes up every whole hour in the store that begins its run, or follows one that it shows.
+  claim before Publisher.publish(_, _, next, _) {
+    last runs.list_whole returned stored and every hour in stored {
+      if hour.valid == hour.run + 1
+          or (next.by_time.get(hour.valid - 1) is some(before) and before.run == hour.run) {
+        next.is_up_to(hour.run, hour.valid)
+      }
+    }
+  }
+
+  // It has no gap unless the latest view had one.
+  claim before Publisher.publish(_, shown, next, _) {
+    if shown.has_no_gap() { next.has_no_gap() }
+  }
+
+  // Each hour that it adds was whole in the store, or has just been made so.
+  claim before Publisher.publish(_, shown, next, _) {
+    last runs.list_whole returned stored and every at, hour in next.by_time {
+      shown.by_time.get(at) == hour or stored.has(hour) or Intake.copy_in(hour: hour) returned _
+    }
+  }
+
+  claim if succeeds { Publisher.publish called }
+
+  shown = views.latest(@store)
+  stored = runs.list_whole(@store)
   var accepted = shown.in_order()
   damaged = accepted.filter(hour => not stored.has(hour))
   join.accept_unbroken(edit accepted, stored)
@@ -68,6 +103,9 @@ fn Publisher.take_deliveries(
   edit accepted: List<Hour>,
   edit log: List<Notice>,
 ) {
+  proved require every hour in damaged { accepted.has(hour) }
+  claim intake.has_grown(old accepted, accepted)
+
   work = Intake { source: Inbox.open(@settings.inbox), store: @store, checks: @settings.checks }
   for hour in damaged { _ = work.restore(hour, edit log) }
   work.extend_runs(edit accepted, edit log)
@@ -88,6 +126,28 @@ fn Publisher.growing_ends(self, accepted: [Hour]) -> List<Hour> {
 }
 
 fn Publisher.publish(self, shown: View, next: View, edit log: List<Notice>) {
+  // A view that has changed is written, with a higher number than any that's in the store.
+  claim if succeeds {
+    next == shown or any views.add(_, _, view) returned _ { identical(view, next) }
+  }
+
+  claim before views.add(_, number, _) {
+    last views.numbers returned numbers and every other in numbers { other < number }
+  }
+
+  // Readers are sent to the view with the highest number, and never to another.
+  claim before views.flip(_, number) {
+    last views.numbers returned numbers and numbers.last() == number
+  }
+
+  claim if succeeds {
+    last views.numbers returned numbers
+      and if numbers.last() is some(latest) {
+        views.flip(number: latest) returned _
+          or (last views.current returned current and current == latest)
+      }
+  }
+
   if next != shown { @add_view(shown, next) }
   @flip_to_latest(edit log)
 }

@@ -43,6 +43,10 @@ pub fn list(store: io.Folder) -> List<Hour> {
   })
 }
 
+pub fn list_whole(store: io.Folder) -> List<Hour> {
+  list(store).filter(hour => is_whole(store, hour))
+}
+
 fn run_names(store: io.Folder) -> List<Text> {
   store.list_names(folder).filter(name => hours.parse_time(name) is not none)
 }

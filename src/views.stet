@@ -3,7 +3,7 @@
 import error
 import file_details
 import io
-import ./hours { Hour }
+import ./hours { Hour, Time }
 import ./join { View }
 import ./runs
 
@@ -40,6 +40,23 @@ pub fn numbers(store: io.Folder) -> List<Int> {
   }
 
   Set.of(store.list_names(folder).filter_map(name => number_of(name))).keys().sorted()
+}
+
+// The view with the highest number, which is empty if there's none.
+pub fn latest(store: io.Folder) -> View {
+  claim if succeeds {
+    last numbers returned all and match all.last() {
+      none => result.by_time.is_empty()
+      some(highest) => any linked_hours(_, number) returned linked {
+        number == highest
+          and (every hour in linked { result.is_up_to(hour.run, hour.valid) })
+          and every _, hour in result.by_time { linked.has(hour) }
+      }
+    }
+  }
+
+  highest = numbers(store).last() else return join.join([])
+  join.join(linked_hours(store, highest))
 }
 
 // The view that readers are sent to.
@@ -106,13 +123,29 @@ fn foreign(store: io.Folder, link: Str) -> error.Error {
   error.other("{store.name_of(link)} isn't a link that the publisher made")
 }
 
+fn draft_link(at: Time) -> Text { "{draft}/{hours.time_name(at)}" }
+
 // The view appears whole or not at all.
 pub fn add(store: io.Folder, number: Int, view: View) {
+  // It gets its number only when each of its times has a link to that time's hour, and no others.
+  claim before file_details.make_symlink_below(_, link, target) {
+    any at, hour in view.by_time { link == draft_link(at) and target == target_for(hour) }
+  }
+
+  claim before io.Folder.rename(_, from, to, _, _) {
+    from == draft and to == path_of(number) and every at, hour in view.by_time {
+      any file_details.make_symlink_below(_, link, target) returned _ {
+        link == draft_link(at) and target == target_for(hour)
+      }
+    }
+  }
+
+  claim if succeeds { io.Folder.rename returned _ }
+
   store.remove_tree(draft)
   store.make_folders(draft)
   for hour in view.in_order() {
-    link = "{draft}/{hours.time_name(hour.valid)}"
-    file_details.make_symlink_below(store, link, target_for(hour))
+    file_details.make_symlink_below(store, draft_link(hour.valid), target_for(hour))
   }
 
   store.sync(draft)
