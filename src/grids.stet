@@ -19,6 +19,10 @@ const magic: [u8; 6] = [0x93, 'N', 'U', 'M', 'P', 'Y']
 const digits = ascii_set("0123456789")
 
 pub fn decode(file: [u8]) -> Grid {
+  claim if succeeds {
+    every value in result.values { value.is_finite() }
+  }
+
   (header, body) = split_header(file) catch cursor.Error(_) { fail Flaw.cut_short }
   shape = parse_header(header) else fail Flaw.unsupported
   points = i128(shape.rows) * shape.columns

@@ -45,6 +45,12 @@ pub fn Inbox.read_total(self, hour: Hour) -> rain.Total {
   rain.Total { hour, grid: @read_field(hour, total_field) }
 }
 
+pub spec fn keeps_all(fields: Map<Text, Grid>, surviving: Map<Text, Grid>) -> Bool {
+  every field, grid in surviving {
+    fields.get(field) is some(kept) and (identical(kept, grid) or grid == kept)
+  }
+}
+
 // `surviving` is what's left of the hour's stored copy, if that's damaged. Readers may have seen
 // those fields, so they stay, and the inbox gives only the rest.
 pub fn Inbox.check_hour(
@@ -63,6 +69,36 @@ pub fn Inbox.check_hour(
       and result.fields.has(total_field)
       and result.fields.has(rain_field)
       and every field in checks.fields { result.fields.has(field) }
+  }
+
+  // Its rain is derived from the very total that it holds, and `before`.
+  claim if succeeds {
+    any rain.hourly(total, earlier, tolerance) returned amounts {
+      total.hour == hour
+        and identical(earlier, before)
+        and identical(tolerance, checks.rain_tolerance)
+        and identical(result.fields[total_field], total.grid)
+        and identical(result.fields[rain_field], amounts)
+    }
+  }
+
+  // What survives keeps its values, and each other field is read from the hour's own folder.
+  claim if succeeds { keeps_all(result.fields, surviving) }
+  claim if succeeds {
+    every field, grid in result.fields {
+      field == rain_field
+        or was_delivered(hour, field, grid)
+        or (surviving.get(field) is some(kept) and identical(kept, grid))
+    }
+  }
+
+  // A new hour is held up only by a file that's missing or bad, by its rain, or by a field's shape.
+  claim if fails and surviving.is_empty() {
+    Inbox.read_field failed _
+      or rain.hourly failed _
+      or any Inbox.read_field(_, _, field) returned total {
+        field == total_field and any Inbox.read_field returned grid { grid.shape != total.shape }
+      }
   }
 
   total = @read_total(hour)
@@ -89,6 +125,31 @@ pub fn Inbox.complete_hour(
 ) -> CheckedHour {
   require known.has(total_field), known.has(rain_field)
 
+  // What's known stays as it is, and each other field is read from the hour's own folder.
+  claim if succeeds {
+    result.hour == hour
+      and (every field, grid in known {
+        result.fields.get(field) is some(kept) and identical(kept, grid)
+      })
+      and every field, grid in result.fields {
+        known.has(field) or was_delivered(hour, field, grid)
+      }
+  }
+
+  // It has every listed field, in the shape of its total.
+  claim if succeeds {
+    every field in checks.fields {
+      result.fields.get(field) is some(grid) and grid.shape == known[total_field].shape
+    }
+  }
+
+  // Nothing else holds it up.
+  claim if fails {
+    Inbox.read_field failed _
+      or (any _, grid in known { grid.shape != known[total_field].shape })
+      or any Inbox.read_field returned grid { grid.shape != known[total_field].shape }
+  }
+
   var fields = known
   shape = fields[total_field].shape
   for field in checks.fields {
@@ -111,7 +172,26 @@ pub fn changed_total(hour: Hour) -> Holdup {
 
 fn file_name(hour: Hour, field: Str) -> Text { "{hour.name()}/{field}.npy" }
 
+// Whether this grid has been read from the inbox, as that field of that hour.
+pub spec fn was_delivered(hour: Hour, field: Str, grid: Grid) -> Bool {
+  any Inbox.read_field(_, source, name) returned found {
+    source == hour and name == field and identical(found, grid)
+  }
+}
+
 fn Inbox.read_field(self, hour: Hour, field: Str) -> Grid {
+  // The grid is what's in the file of that name, in that hour's folder.
+  claim if succeeds {
+    any io.Folder.read(_, path, _) returned contents {
+      path == "{hour.name()}/{field}.npy" and identical(grids.decode(contents), result)
+    }
+  }
+
+  // A file that's finished and well formed is never refused.
+  claim every Inbox.read_if_finished returned contents {
+    if contents is some(finished) and grids.decode(finished) succeeds { succeeds }
+  }
+
   file = file_name(hour, field)
   contents = @read_if_finished(file) catch e {
     fail Holdup.refused(file, "can't be read: {e.reason}")

@@ -108,9 +108,39 @@ fn Intake.extend_run(self, run: Time, edit accepted: List<Hour>) {
   }
 }
 
+spec fn was_read(hour: Hour, field: Str, grid: Grid) -> Bool {
+  inbox.was_delivered(hour, field, grid) or runs.was_found(hour, field, grid)
+}
+
 // Makes the hour whole. The model may have changed it since it was stored, so what survives of that
 // copy stays. Any other files in the hour's folder are what a crash left, and are replaced.
 fn Intake.copy_in(self, hour: Hour, was_published: Bool) {
+  // A total's label is the hour whose file it was read from. `hourly` requires the labels to be one
+  // run's, and an hour apart.
+  claim before rain.hourly(total, before, _) {
+    was_read(total.hour, total_field, total.grid)
+      and if before is some(earlier) { was_read(earlier.hour, total_field, earlier.grid) }
+  }
+
+  // Every field that's stored was read from this hour's folders, or is the rain derived for it.
+  claim before runs.add(_, checked) {
+    checked.hour == hour and every field, grid in checked.fields {
+      was_read(hour, field, grid)
+        or (field == rain_field and any rain.hourly(total, _, _) returned amounts {
+          total.hour == hour and identical(amounts, grid)
+        })
+    }
+  }
+
+  // A field that was found to survive keeps its values.
+  claim before runs.add(_, checked) {
+    every Intake.surviving_fields returned surviving { inbox.keeps_all(checked.fields, surviving) }
+  }
+
+  claim if succeeds {
+    runs.is_whole(hour: hour) returned true or runs.add returned _
+  }
+
   if runs.is_whole(@store, hour) { return }
   was_stored = was_published or runs.has_manifest(@store, hour)
   surviving = if was_stored { @surviving_fields(hour) } else { Map() }
@@ -125,6 +155,10 @@ fn Intake.copy_in(self, hour: Hour, was_published: Bool) {
 }
 
 fn Intake.surviving_fields(self, hour: Hour) -> Map<Text, Grid> {
+  claim if succeeds {
+    every field, grid in result { runs.was_found(hour, field, grid) }
+  }
+
   var surviving = Map<Text, Grid>()
   names: List<Text> = [total_field, rain_field]
   for field in names + @checks.fields {

@@ -2,6 +2,7 @@
 import cli
 import io
 import ./inbox { Checks, FieldName }
+import ./intake { Intake }
 import ./notices { Notice }
 import ./pruning
 import ./publisher { Publisher, Settings }
@@ -19,6 +20,10 @@ claim never uses views.remove_unless_held except [pruning.expire_views]
 claim never uses views.add except [Publisher.publish]
 claim never uses views.flip except [Publisher.publish]
 claim never uses Publisher.publish except [Publisher.update]
+
+// The claims on copying an hour in cover all the rain that's derived, and every hour that's stored.
+claim never uses rain.hourly except [Intake.copy_in]
+claim never uses runs.add except [Intake.copy_in]
 
 // Only these change the store.
 claim never uses files except [

@@ -13,6 +13,14 @@ pub table Flaw | message: Str {
   falls        | "falls by more than the rain tolerance"
 }
 
+spec fn gain_at(point: Int, total: Total, before: Total?) -> F32 {
+  require 0 <= point < total.grid.values.size
+  require if before is some(earlier) { earlier.grid.shape == total.grid.shape }
+
+  so_far = total.grid.values[point]
+  if before is some(earlier) { so_far - earlier.grid.values[point] } else { so_far }
+}
+
 // `before` is the total an hour earlier. A run's first hour has none, and counts from zero.
 pub fn hourly(total: Total, before: Total?, tolerance: Tolerance) -> Grid {
   // Totals of different runs are never subtracted, and no hour is skipped.
@@ -26,11 +34,15 @@ pub fn hourly(total: Total, before: Total?, tolerance: Tolerance) -> Grid {
     every amount in result.values { amount >= 0.0 }
   }
 
+  // It's refused exactly when the grid has changed, or some point falls by more than the tolerance.
+  claim fails
+    == ((before is some(earlier) and earlier.grid.shape != total.grid.shape)
+      or any point in 0..total.grid.values.size { gain_at(point, total, before) < -tolerance })
+
   // Each point gets what its total has gained, or nothing if it dipped.
   claim if succeeds {
     result.shape == total.grid.shape and every point, amount in result.values {
-      so_far = total.grid.values[point]
-      gain = if before is some(earlier) { so_far - earlier.grid.values[point] } else { so_far }
+      gain = gain_at(point, total, before)
       if gain > 0.0 { amount == gain } else { amount == 0.0 }
     }
   }

@@ -18,6 +18,22 @@ Manifest is Json { is_saved = true }
 pub fn path_of(hour: Hour) -> Text { "{folder}/{hour.name()}" }
 
 pub fn add(store: io.Folder, checked: CheckedHour) {
+  // Each field is saved under its own name in its own hour's folder, and the manifest after them
+  // all.
+  claim before io.Folder.save(_, file, contents, _, _) {
+    if file == "{path_of(checked.hour)}/{manifest_name}" {
+      every field, grid in checked.fields {
+        any io.Folder.save(_, earlier, saved, _, _) returned _ {
+          earlier == "{path_of(checked.hour)}/{field}.npy" and saved == grids.encode(grid)
+        }
+      }
+    } else {
+      any field, grid in checked.fields {
+        file == "{path_of(checked.hour)}/{field}.npy" and contents == grids.encode(grid)
+      }
+    }
+  }
+
   path = path_of(checked.hour)
   store.make_folders(path)
 
@@ -69,6 +85,13 @@ fn read_manifest(store: io.Folder, hour: Hour) -> Manifest? {
 
 // Returns none if the field has been lost or damaged.
 pub fn read_field(store: io.Folder, hour: Hour, field: Str) -> Grid? {
+  // The grid is what's in the file of that name, in that hour's folder.
+  claim if succeeds and result is some(grid) {
+    any io.Folder.read(_, path, _) returned contents {
+      path == "{path_of(hour)}/{field}.npy" and identical(grids.decode(contents), grid)
+    }
+  }
+
   path = "{path_of(hour)}/{field}.npy"
   contents = store.read(path) catch io.Error { reason: :missing, .. } { return none }
   if read_manifest(store, hour) is some(manifest) {
@@ -76,6 +99,13 @@ pub fn read_field(store: io.Folder, hour: Hour, field: Str) -> Grid? {
   }
 
   grids.decode(contents) catch grids.Flaw(_) { return none }
+}
+
+// Whether this grid has been read from the store, as that field of that hour.
+pub spec fn was_found(hour: Hour, field: Str, grid: Grid) -> Bool {
+  any read_field(_, source, name) returned some(found) {
+    source == hour and name == field and identical(found, grid)
+  }
 }
 
 pub fn read_total(store: io.Folder, hour: Hour) -> rain.Total? {
