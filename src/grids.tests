@@ -15,6 +15,18 @@ test "a grid is written as the format lays it out, and reads back" {
   expect decode(file) == pair()
 }
 
+type Side = Int where 1 <= it <= 12
+
+test "any grid reads back" (rows: Side, columns: Side, first: F32) {
+  values = List.filled_by(rows * columns, point => if point == 0 { first } else { F32(point) })
+  grid = Grid { shape: Shape { rows, columns }, values }
+  if first.is_finite() {
+    expect decode(encode(grid)) == grid
+  } else {
+    expect decode(encode(grid)) fails :not_finite
+  }
+}
+
 test "another writer's header is read, in version 2 of the format" {
   header = `{"shape":(1,2,),"fortran_order":False,"descr":"<f4"}`
   expect decode(concat([magic, [2, 0], u32(header.size).le_bytes(), header, pair_body])) == pair()

@@ -53,6 +53,43 @@ test "a bad hour stops only its own run, and only until it's delivered again" {
   })
 }
 
+test "a total may dip by the tolerance that was asked for, and no more" {
+  with_tool(() => {
+    deliver(0, [1, 2])
+    write_file("in/2027010700/002/rain_total.npy", npy([13.0, 10.5, 12.0]))
+    for option in ["", "--rain-tolerance 0.49"] {
+      expect try_publish(option).exit_code == 1 and read_view() == [(1, 0)]
+    }
+
+    publish("--rain-tolerance 0.5")
+    expect scenes.values_in("store/current/2027010702/rain.npy") == [3.0, 0.0, 0.0]
+  })
+}
+
+test "an hour waits for every listed field, and each keeps its own values" {
+  with_tool(() => {
+    deliver(0, [1])
+    expect try_publish("-f cloud")
+      == CommandResult { stdout: "waiting for 2027010700/001/cloud.npy\n" }
+
+    write_file("in/2027010700/001/cloud.npy", npy([0.5, 0.25, 1.0]))
+    publish("-f cloud")
+    expect read_view() == [(1, 0)]
+    expect scenes.values_in("store/current/2027010701/cloud.npy") == [0.5, 0.25, 1.0]
+  })
+}
+
+test "five views are retained by default" {
+  with_tool(() => {
+    for lead in 1..=6 {
+      deliver(0, [lead])
+      publish()
+    }
+
+    expect names_in("store/views") == ["000002", "000003", "000004", "000005", "000006"]
+  })
+}
+
 test "an older run's late hours lengthen the tail, and replace nothing" {
   with_tool(() => {
     deliver(1, [1])

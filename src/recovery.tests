@@ -206,6 +206,39 @@ test "a changed total is noticed while the next hour is damaged too" {
   })
 }
 
+test "a total isn't restored if the next hour's would fall from it" {
+  with_changed_total(() => {
+    remove_all("store/runs/2027010700/002")
+    remove_all("store/runs/2027010700/003/rain.npy")
+    deliver_point(2, 3.5)
+    expect try_publish().stderr.contains("2027010700/002/{has_changed}")
+
+    deliver_point(2, 2.0)
+    publish()
+    expect_steady_rain()
+  })
+}
+
+test "a file that's cut doesn't count as surviving, even when the manifest has gone" {
+  with_changed_total(() => {
+    scenarios.remove_file("{second_hour}/manifest.json")
+    write_file("{second_hour}/wind.npy", npy([7.0])[..130])
+    publish()
+    expect_steady_rain()
+  })
+}
+
+test "once a gap is closed, the run carries on past its stranded hours in the same pass" {
+  with_changed_total(() => {
+    for lost in ["current", "views"] { remove_all("store/{lost}") }
+    remove_all("store/runs/2027010700/001")
+    remove_all("in/2027010700/003")
+    deliver_point(4, 4.0)
+    publish()
+    expect series("rain") == [1.0, 1.0, 1.0, 1.0]
+  })
+}
+
 test "a new hour's rain isn't derived from a total that has changed" {
   with_changed_total(() => {
     remove_all("store/runs/2027010700/003/rain_total.npy")

@@ -22,6 +22,14 @@ test "views are ordered by number, even past six digits" {
   expect numbers(store) == [999_999, 1_000_000]
 }
 
+test "a view's number has only one spelling" {
+  Fs.files["store/views/1/notes"] = []
+  store = io.Folder.open_to_edit("store")
+  file_details.make_symlink_below(store, "current", "views/1")
+  expect numbers(store).is_empty()
+  expect current(store) fails error.Error(_)
+}
+
 test "a draft that a crash left doesn't get into the next view" {
   Fs.files["store/views/.draft/2027010701"] = []
   store = io.Folder.open_to_edit("store")
@@ -32,7 +40,7 @@ test "a draft that a crash left doesn't get into the next view" {
 test "a link that leads to another time's hour, or nowhere, is reported" {
   store = io.Folder.open_or_create("store")
   add(store, 1, join.join(two_hours()))
-  target = each("../../runs/2027010700/008", "2027010700/009")
+  target = each("../../runs/2027010700/008", "2027010700/009", "elsewhere")
   file_details.make_symlink_below(store, "views/000001/2027010709", target)
   expect linked_hours(store, 1) fails error.Error(_)
 }
