@@ -20,6 +20,8 @@ pub fn expire_views(store: io.Folder, keep: ViewCount) {
   }
 
   // If a power cut undid the last flip, readers would be sent to a view that's gone.
+  claim before views.remove_unless_held(_, _) { runs.was_synced("") }
+
   store.sync()
   current = views.current(store)
   numbers = views.numbers(store)
@@ -40,6 +42,9 @@ pub fn prune_hours(store: io.Folder, still_needed: [Hour]) {
   }
 
   // If a power cut brought back a removed view, it would link to hours that are gone.
+  claim before runs.remove(_, _) { runs.was_synced(views.folder) }
+  claim before runs.remove(_, hour) { not still_needed.has(hour) }
+
   store.sync(views.folder)
   var kept = Set.of(still_needed)
   numbers = views.numbers(store)

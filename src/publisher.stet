@@ -77,6 +77,11 @@ fn Publisher.update(self, edit log: List<Notice>) {
     }
   }
 
+  // Its hours aren't pruned, even if it couldn't be written.
+  claim before pruning.prune_hours(_, still_needed) {
+    last View.advance returned next and every _, hour in next.by_time { still_needed.has(hour) }
+  }
+
   claim if succeeds { Publisher.publish called }
 
   shown = views.latest(@store)
@@ -135,6 +140,17 @@ fn Publisher.publish(self, shown: View, next: View, edit log: List<Notice>) {
     last views.numbers returned numbers and every other in numbers { other < number }
   }
 
+  claim before views.add(_, number, _) {
+    last views.current returned current and (current else 0) < number
+  }
+
+  // The hours that it adds are on the disk first.
+  claim before views.add(_, _, _) {
+    any runs.sync(_, synced) returned _ {
+      every at, hour in next.by_time { shown.by_time.get(at) == hour or synced.has(hour) }
+    }
+  }
+
   // Readers are sent to the view with the highest number, and never to another.
   claim before views.flip(_, number) {
     last views.numbers returned numbers and numbers.last() == number
@@ -144,7 +160,7 @@ fn Publisher.publish(self, shown: View, next: View, edit log: List<Notice>) {
     last views.numbers returned numbers
       and if numbers.last() is some(latest) {
         views.flip(number: latest) returned _
-          or (last views.current returned current and current == latest)
+          or (last views.current returned current and current == latest and runs.was_synced(""))
       }
   }
 

@@ -3,7 +3,7 @@
 import io
 import json { Json }
 import ./grids { Grid }
-import ./hours { Hour }
+import ./hours { Hour, Time }
 import ./inbox { CheckedHour }
 import ./rain
 
@@ -112,10 +112,32 @@ pub fn read_total(store: io.Folder, hour: Hour) -> rain.Total? {
   rain.Total { hour, grid: try read_field(store, hour, inbox.total_field) }
 }
 
+pub spec fn was_synced(path: Str) -> Bool {
+  any io.Folder.sync(_, synced) returned _ { synced == path }
+}
+
+fn run_path(run: Time) -> Text { "{folder}/{hours.time_name(run)}" }
+
 // A process that was killed may have left names that are visible, but wouldn't survive a power cut.
 pub fn sync(store: io.Folder, stored: [Hour]) {
-  for hour in stored { store.sync(path_of(hour)) }
-  for run in Set.of(stored.map(hour => hour.run)) { store.sync("{folder}/{hours.time_name(run)}") }
+  claim if succeeds {
+    was_synced("")
+      and was_synced(folder)
+      and every hour in stored { was_synced(path_of(hour)) and was_synced(run_path(hour.run)) }
+  }
+
+  var synced_runs = Set<Time>()
+  for index, hour in stored {
+    invariant every run in synced_runs { was_synced(run_path(run)) }
+    invariant every done in stored[..index] {
+      was_synced(path_of(done)) and synced_runs.has(done.run)
+    }
+
+    store.sync(path_of(hour))
+    if not synced_runs.has(hour.run) { store.sync(run_path(hour.run)) }
+    synced_runs.add(hour.run)
+  }
+
   store.sync(folder)
   store.sync()
 }

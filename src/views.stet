@@ -125,6 +125,12 @@ fn foreign(store: io.Folder, link: Str) -> error.Error {
 
 fn draft_link(at: Time) -> Text { "{draft}/{hours.time_name(at)}" }
 
+spec fn was_linked(at: Time, hour: Hour) -> Bool {
+  any file_details.make_symlink_below(_, link, target) returned _ {
+    link == draft_link(at) and target == target_for(hour)
+  }
+}
+
 // The view appears whole or not at all.
 pub fn add(store: io.Folder, number: Int, view: View) {
   // It gets its number only when each of its times has a link to that time's hour, and no others.
@@ -133,18 +139,24 @@ pub fn add(store: io.Folder, number: Int, view: View) {
   }
 
   claim before io.Folder.rename(_, from, to, _, _) {
-    from == draft and to == path_of(number) and every at, hour in view.by_time {
-      any file_details.make_symlink_below(_, link, target) returned _ {
-        link == draft_link(at) and target == target_for(hour)
-      }
-    }
+    from == draft
+      and to == path_of(number)
+      and every at, hour in view.by_time { was_linked(at, hour) }
+  }
+
+  // Its links are on the disk by then.
+  claim before io.Folder.rename(_, _, _, _, _) {
+    after file_details.make_symlink_below returned _ { io.Folder.sync(path: draft) returned _ }
   }
 
   claim if succeeds { io.Folder.rename returned _ }
 
   store.remove_tree(draft)
   store.make_folders(draft)
-  for hour in view.in_order() {
+  in_order = view.in_order()
+  for index, hour in in_order {
+    invariant every done in in_order[..index] { was_linked(done.valid, done) }
+
     file_details.make_symlink_below(store, draft_link(hour.valid), target_for(hour))
   }
 
@@ -154,6 +166,18 @@ pub fn add(store: io.Folder, number: Int, view: View) {
 
 // Sends readers to a view. The rename leaves no moment at which `current` is missing.
 pub fn flip(store: io.Folder, number: Int) {
+  // `current` is only ever replaced, by a link to this view, and once the view is on the disk.
+  claim before io.Folder.remove(_, path, _) { path != current_link }
+  claim before io.Folder.rename(_, from, to, _, _) {
+    to == current_link
+      and io.Folder.sync(path: folder) returned _
+      and any file_details.make_symlink_below(_, link, target) returned _ {
+        link == from and target == path_of(number)
+      }
+  }
+
+  claim if succeeds { io.Folder.rename returned _ }
+
   store.sync(folder)  // The process that added the view may have been killed before its sync.
   store.remove(next_link)
   file_details.make_symlink_below(store, next_link, path_of(number))
