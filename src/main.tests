@@ -125,6 +125,19 @@ test "a run that's dated in the future doesn't shut out the real ones" {
   })
 }
 
+// The simulated clock starts just after 09:00 on 1 March 2027.
+test "a run is held back until the very hour that it starts" {
+  with_tool(() => {
+    for field in ["wind", "rain_total"] { write_file("in/2027030110/001/{field}.npy", npy([1.0])) }
+    scenarios.move_clock(55m)
+    expect try_publish().exit_code == 1 and names_in("store/current").is_empty()
+
+    scenarios.move_clock(5m)
+    publish()
+    expect names_in("store/current") == ["2027030111"]
+  })
+}
+
 test "two publishers at once act as if one ran after the other" {
   with_tool(() => {
     deliver(0, [1])

@@ -239,6 +239,25 @@ test "once a gap is closed, the run carries on past its stranded hours in the sa
   })
 }
 
+test "a damaged hour keeps its surviving files even if the views have gone" {
+  with_changed_total(() => {
+    for lost in ["current", "views"] { remove_all("store/{lost}") }
+    scenarios.remove_file("{second_hour}/wind.npy")
+    publish()
+    expect_steady_rain()
+  })
+}
+
+test "what a crash left of an unpublished hour isn't mixed with a later delivery" {
+  with_changed_total(() => {
+    write_file("store/runs/2027010700/004/rain_total.npy", npy([3.5]))
+    write_file("store/runs/2027010700/004/rain.npy", npy([0.5]))
+    deliver_point(4, 4.0)
+    publish()
+    expect series("rain_total") == [1.0, 2.0, 3.0, 4.0] and series("rain") == [1.0, 1.0, 1.0, 1.0]
+  })
+}
+
 test "a new hour's rain isn't derived from a total that has changed" {
   with_changed_total(() => {
     remove_all("store/runs/2027010700/003/rain_total.npy")
