@@ -4,6 +4,10 @@ import ./hours { Hour, Time }
 // What readers see: one hour of one run for each time that's forecast.
 pub type View { pub readonly by_time: Map<Time, Hour> = Map() }
   claim every at, hour in @by_time { hour.valid == at }
+  // It has no time that one of its runs has made the past.
+  claim every at, _ in @by_time {
+    every _, other in @by_time { other.run < at }
+  }
 
 // Whether `hour` does for readers what `run` would at that time: it's that time's hour from the run
 // or a newer one, or its run has made that time the past.

@@ -47,12 +47,18 @@ fn Publisher.update(self, edit log: List<Notice>) {
   claim before Publisher.publish(_, shown, next, _) {
     last views.latest returned latest
       and identical(shown, latest)
-      and every at, hour in latest.by_time { next.is_up_to(hour.run, at) }
+      and every at, hour in latest.by_time {
+        match next.by_time.get(at) {
+          some(now) => now.run >= hour.run
+          none => any _, newer in next.by_time { at <= newer.run }
+        }
+      }
   }
 
-  // It takes up every hour that this pass has stored.
+  // The inbox is tried first, and the view takes up every hour that was stored from it.
   claim before Publisher.publish(_, _, next, _) {
-    every Intake.copy_in(_, hour, _) returned _ { next.is_up_to(hour.run, hour.valid) }
+    Publisher.take_deliveries called
+      and every Intake.copy_in(_, hour, _) returned _ { next.is_up_to(hour.run, hour.valid) }
   }
 
   // It takes up every whole hour in the store that begins its run, or follows one that it shows.
@@ -110,6 +116,9 @@ fn Publisher.take_deliveries(
 ) {
   proved require every hour in damaged { accepted.has(hour) }
   claim intake.has_grown(old accepted, accepted)
+  claim if succeeds {
+    Intake.extend_runs returned _ and every hour in damaged { Intake.restore(hour: hour) called }
+  }
 
   work = Intake { source: Inbox.open(@settings.inbox), store: @store, checks: @settings.checks }
   for hour in damaged { _ = work.restore(hour, edit log) }
