@@ -71,6 +71,12 @@ pub fn Inbox.check_hour(
       and every field in checks.fields { result.fields.has(field) }
   }
 
+  claim if succeeds {
+    every field in checks.fields {
+      result.fields[field].shape == result.fields[total_field].shape
+    }
+  }
+
   // Its rain is derived from the very total that it holds, and `before`.
   claim if succeeds {
     any rain.hourly(total, earlier, tolerance) returned amounts {

@@ -132,6 +132,15 @@ fn Intake.copy_in(self, hour: Hour, was_published: Bool) {
     }
   }
 
+  // It has its total, its rain and every listed field.
+  claim before runs.add(_, checked) {
+    checked.fields.has(rain_field)
+      and checked.fields.get(total_field) is some(total)
+      and every field in @checks.fields {
+        checked.fields.get(field) is some(grid) and grid.shape == total.shape
+      }
+  }
+
   // A field that was found to survive keeps its values.
   claim before runs.add(_, checked) {
     every Intake.surviving_fields returned surviving { inbox.keeps_all(checked.fields, surviving) }
