@@ -7,7 +7,8 @@ SPEC.md is a brief, so these were decided without the owner.
 - **Do past hours stay in the view?** No. A view begins at the first hour of its newest run.
 - **May a field have gaps?** No. NaN is taken for a model that blew up, so a masked field needs a fill value.
 - **Who empties the inbox?** Whoever fills it. The publisher only reads there, and prunes only its own copies.
-- **Is a model that's rerun for the same start a new run?** No. A run is known only by its start, so a rerun's later hours carry on from the hours and the rain total already accepted.
+- **Is a model that's rerun for the same start a new run?** No. A run is known only by its start, so a rerun's later hours carry on from the hours and the rain total already accepted, and a field that's lost may be restored from the rerun.
+- **Should a view list its own hours?** It doesn't, since the links are its only record. So `status` can't tell a view that has lost its last links from one that's waiting for them.
 
 ## Rules that must always hold
 1. I get the new run as far as it's unbroken, and older runs beyond that.
@@ -31,5 +32,5 @@ SPEC.md is a brief, so these were decided without the owner.
 - An hour that has gone from both the view and the store is copied in again. If it can't be, and a later hour of its run is shown, that's reported.
 - Rule 3 rests on the latest view or its stored hours surviving. If someone deletes from both, and the inbox can't give those hours again, an older run may fill in, since nothing says what was published.
 - A power cut during a flip may leave readers on the previous view until the restart.
-- If `current`, or an hour in a view, isn't a link that the publisher made, that's reported, and no hour is pruned while it's there.
+- If `current`, or an hour in a view, isn't a link that the publisher made, that's reported, and no hour is pruned while it's there. Nothing is published either, unless it's in an older view.
 - Only one publisher may use a store at a time, and the inbox and the store can't be inside one another.
