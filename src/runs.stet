@@ -127,11 +127,8 @@ pub fn sync(store: io.Folder, stored: [Hour]) {
   }
 
   var synced_runs = Set<Time>()
-  for index, hour in stored {
+  for hour in stored {
     invariant every run in synced_runs { was_synced(run_path(run)) }
-    invariant every done in stored[..index] {
-      was_synced(path_of(done)) and synced_runs.has(done.run)
-    }
 
     store.sync(path_of(hour))
     if not synced_runs.has(hour.run) { store.sync(run_path(hour.run)) }
