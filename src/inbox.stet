@@ -185,11 +185,31 @@ pub spec fn was_delivered(hour: Hour, field: Str, grid: Grid) -> Bool {
   }
 }
 
+// Whether the file has been looked at, and no writer was found to have it open.
+spec fn was_at_rest(file: Str) -> Bool {
+  (any io.Folder.stat(_, path) returned _ { path == file })
+    and any io.Folder.is_open_for_writing(_, path) returned is_open {
+      path == file and is_open != true
+    }
+}
+
 fn Inbox.read_field(self, hour: Hour, field: Str) -> Grid {
   // The grid is what's in the file of that name, in that hour's folder.
   claim if succeeds {
     any io.Folder.read(_, path, _) returned contents {
       path == "{hour.name()}/{field}.npy" and identical(grids.decode(contents), result)
+    }
+  }
+
+  // It was at rest before it was read and afterward, and looked the same each time.
+  claim before io.Folder.read(_, path, _) { was_at_rest(path) }
+  claim if succeeds {
+    after io.Folder.read(_, path, _) returned _ { was_at_rest(path) }
+  }
+
+  claim if succeeds {
+    every io.Folder.stat returned one {
+      every io.Folder.stat returned other { one == other }
     }
   }
 
