@@ -229,6 +229,11 @@ fn Inbox.read_field(self, hour: Hour, field: Str) -> Grid {
 
 // A writer may give a file its full size before its values, so one that's still open has to wait.
 fn Inbox.read_if_finished(self, file: Str) -> List<u8>? {
-  if not @folder.exists(file) or @folder.is_open_for_writing(file) == true { return none }
-  @folder.read(file) catch io.Error { reason: :missing | :changed, .. } { return none }
+  before = try @folder.stat(file)
+  if @folder.is_open_for_writing(file) == true { return none }
+  contents = @folder.read(file) catch io.Error { reason: :missing | :changed, .. } { return none }
+
+  // A writer that has begun meanwhile either still has the file open, or has changed it.
+  if @folder.is_open_for_writing(file) == true or @folder.stat(file) != before { return none }
+  contents
 }
