@@ -160,6 +160,18 @@ test "a wrong command line is explained" {
   })
 }
 
+const not_a_store = "forecast: store isn't a store, and has runs that would be pruned\n"
+
+test "a folder that has somebody else's runs isn't taken for a store" {
+  with_tool(() => {
+    deliver(0, [1])
+    write_file("store/runs/2026010100/001/wind.grib", "the only copy")
+    outcome = try_publish()
+    expect scenarios.read_file("store/runs/2026010100/001/wind.grib") == "the only copy"
+    expect outcome == CommandResult { exit_code: 1, stderr: not_a_store }
+  })
+}
+
 test "an hour is pruned once the last view that uses it has gone" {
   with_tool(() => {
     deliver(0, [1, 2, 3])
