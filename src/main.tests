@@ -172,6 +172,19 @@ test "a folder that has somebody else's runs isn't taken for a store" {
   })
 }
 
+test "no hour that was there before the publisher is changed, however often it's run" {
+  with_tool(() => {
+    deliver(1, [1])
+    hour = scenes.folder_of(each(0..3), each(1, 2))
+    file = "store/runs/{hour}/{each("wind.npy", "manifest.json", "logs/today")}"
+    write_file(file, "theirs")
+    if each(false, true) { write_file("store/current/notes", "theirs") }
+    before = names_in("store")
+    for _ in 0..2 { expect try_publish().exit_code == 1 }
+    expect scenarios.read_file(file) == "theirs" and names_in("store") == before
+  })
+}
+
 test "an hour is pruned once the last view that uses it has gone" {
   with_tool(() => {
     deliver(0, [1, 2, 3])

@@ -298,6 +298,16 @@ test "whatever fails while an hour is restored, its surviving files stay" {
   })
 }
 
+test "whatever fails in a store's first pass, a restart finishes the work" {
+  set_time_limit(300s)
+  scenarios.run(main.main, autostart: false, () => {
+    deliver(0, [1])
+    _ = simulate(() => try_publish())
+    publish()
+    expect read_view() == [(1, 0)]
+  })
+}
+
 fn check_every_view() {
   for name in names_in("store/views") {
     // Each of these views ends at the same time, so a part of one would show.
