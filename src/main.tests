@@ -160,7 +160,7 @@ test "a wrong command line is explained" {
   })
 }
 
-const not_a_store = "forecast: store isn't a store, and has runs that would be pruned\n"
+const not_a_store = "forecast: \"store\" isn't a store, and has runs that would be pruned\n"
 
 test "a folder that has somebody else's runs isn't taken for a store" {
   with_tool(() => {

@@ -26,9 +26,23 @@ pub fn Publisher.open(take settings: Settings) -> Publisher {
     fail error.other("another publisher is using {store.name}")
   }
 
+  if has_foreign_runs(store) {
+    fail error.other("{store.name} isn't a store, and has runs that would be pruned")
+  }
+
   store.make_folders(runs.folder)
   store.make_folders(views.folder)
   Publisher { settings, store, lock }
+}
+
+// Whether the folder has hours, but no sign that a publisher put them there. An archive of the
+// model's output has the same names as a store's runs.
+fn has_foreign_runs(store: io.Folder) -> Bool {
+  if store.exists(views.folder) or not store.exists(runs.folder) { return false }
+  found = runs.list(store)
+  not found.is_empty()
+    and views.current(store) is none
+    and not found.any(hour => runs.has_manifest(store, hour))
 }
 
 pub fn Publisher.pass(self) -> List<Notice> {
