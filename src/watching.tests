@@ -63,6 +63,14 @@ test "an inbox that's removed and made again is watched again" {
   })
 }
 
+test "views that are lost are rebuilt without a restart" {
+  with_watcher(_ => {
+    remove_all("store/views")
+    wait(12s)
+    expect read_view() == [(1, 0), (2, 0), (3, 0)]
+  })
+}
+
 test "a second publisher is turned away" {
   with_watcher(_ => {
     expect try_publish().stderr == "forecast: another publisher is using store\n"
