@@ -1,3 +1,4 @@
+import io
 import server/scenarios { HostProcess, set_disk_fault, start_command, wait }
 import ./main
 import ./scenes { deliver, read_view, remove_all, try_publish }
@@ -68,6 +69,25 @@ test "views that are lost are rebuilt without a restart" {
     remove_all("store/views")
     wait(12s)
     expect read_view() == [(1, 0), (2, 0), (3, 0)]
+  })
+}
+
+test "whichever folder is removed or moved away, readers get the next hour at the store's path" {
+  with_watcher(_ => {
+    lost: Path =
+      each("store", "store/runs", "store/runs/2027010700", "store/views", "store/views/000001")
+    if each(true, false) {
+      remove_all(lost)
+    } else {
+      scenarios.main_host()
+        .run_function(() => io.rename(lost, "elsewhere") catch e { panic("{e}") })
+    }
+
+    if each(true, false) { scenarios.write_file("store/README", "") }
+    deliver(1, [1])
+    wait(2s)
+    expect read_view() == [(2, 1), (3, 0)]
+    expect try_publish().stderr == "forecast: another publisher is using store\n"
   })
 }
 
