@@ -30,6 +30,7 @@ claim never uses files except [
   files.read,
   io.Folder.sync,
   Publisher.open,
+  publisher.prepare,
   runs.add,
   runs.remove,
   runs.remove_empty_runs,

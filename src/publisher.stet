@@ -26,13 +26,17 @@ pub fn Publisher.open(take settings: Settings) -> Publisher {
     fail error.other("another publisher is using {store.name}")
   }
 
+  prepare(store)
+  Publisher { settings, store, lock }
+}
+
+fn prepare(store: io.Folder) {
   if has_foreign_runs(store) {
     fail error.other("{store.name} isn't a store, and has runs that would be pruned")
   }
 
   store.make_folders(runs.folder)
   store.make_folders(views.folder)
-  Publisher { settings, store, lock }
 }
 
 // Whether the folder has hours, but no sign that a publisher put them there. An archive of the
@@ -43,6 +47,17 @@ fn has_foreign_runs(store: io.Folder) -> Bool {
   not found.is_empty()
     and views.current(store) is none
     and not found.any(hour => runs.has_manifest(store, hour))
+}
+
+// Between passes, the store may have lost its folders, or another may have taken its place.
+pub fn Publisher.refresh(edit self) {
+  if io.stat(@settings.store) is some(found)
+      and @store.stat() is some(held)
+      and found.is_same_file(held) {
+    prepare(@store)
+  } else {
+    self = Publisher.open(copy @settings)
+  }
 }
 
 pub fn Publisher.pass(self) -> List<Notice> {

@@ -10,7 +10,7 @@ const rescan_interval = 10s
 // An hour's fields tend to arrive together, so this saves a pass for each of them.
 const settling_time = 100ms
 
-pub fn run(publishing: Publisher, inbox: Path) {
+pub fn run(take publishing: Publisher, inbox: Path) {
   var watch: TreeWatch? = none, last_log = List<Notice>()
   while not tasks.is_canceled() {
     var log = List<Notice>()
@@ -24,7 +24,7 @@ pub fn run(publishing: Publisher, inbox: Path) {
       }
     }
 
-    log.append(publishing.pass())
+    log.append(next_pass(edit publishing))
     for notice in log {
       if not last_log.has(notice) { notice.print() }
     }
@@ -33,6 +33,11 @@ pub fn run(publishing: Publisher, inbox: Path) {
     tasks.limit_waits(rescan_interval, () => wait_for_delivery(edit watch))
     _ = tasks.sleep(settling_time)
   }
+}
+
+fn next_pass(edit publishing: Publisher) -> List<Notice> {
+  publishing.refresh() catch e { return [:problem("{e}")] }
+  publishing.pass()
 }
 
 // Drops the watch if it has ended or failed, so that the next round starts another.
