@@ -298,6 +298,39 @@ test "whatever fails while an hour is restored, its surviving files stay" {
   })
 }
 
+const first_hour = "store/runs/2027010700/001"
+
+// One hour has been published with cloud as well as wind.
+fn with_cloud(scene: fn()) {
+  scenarios.run(main.main, autostart: false, () => {
+    deliver(0, [1])
+    write_file("in/2027010700/001/cloud.npy", npy([0.5, 0.25, 1.0]))
+    publish("-f cloud")
+    scene()
+  })
+}
+
+fn expect_every_field() {
+  expect read_view() == [(1, 0)]
+  expect scenarios.read_file_bytes("{first_hour}/cloud.npy") == npy([0.5, 0.25, 1.0])
+}
+
+test "a field that's no longer listed is restored to the hours that had it" {
+  with_cloud(() => {
+    write_file("{first_hour}/cloud.npy", "")
+    publish()
+    expect_every_field()
+  })
+}
+
+test "a newly listed field isn't needed to restore an earlier hour" {
+  with_cloud(() => {
+    scenarios.remove_file("{first_hour}/wind.npy")
+    publish("-f cloud -f snow")
+    expect_every_field()
+  })
+}
+
 test "whatever fails in a store's first pass, a restart finishes the work" {
   set_time_limit(300s)
   scenarios.run(main.main, autostart: false, () => {
