@@ -331,6 +331,31 @@ test "a newly listed field isn't needed to restore an earlier hour" {
   })
 }
 
+test "whichever field is lost, and whichever are listed now, the hour comes back as it was" {
+  with_cloud(() => {
+    names = names_in("store/runs/2027010700/001")
+    if each(true, false) {
+      write_file("in/2027010700/001/snow.npy", npy([0.0, 0.0, 0.0]))
+    }
+
+    write_file("{first_hour}/{each("wind", "cloud", "rain", "rain_total")}.npy", npy([9.0]))
+    publish(each("", "-f cloud", "-f snow", "-f cloud -f snow"))
+    expect_every_field()
+    expect scenarios.holds(scenarios.read_file("{first_hour}/manifest.json"), "cloud.npy")
+    expect names_in("store/runs/2027010700/001") == names
+  })
+}
+
+test "whatever fails while an hour is restored, it isn't forgotten which fields it had" {
+  set_time_limit(300s)
+  with_cloud(() => {
+    write_file("{first_hour}/cloud.npy", npy([9.0]))
+    _ = simulate(() => try_publish())
+    publish()
+    expect_every_field()
+  })
+}
+
 test "whatever fails in a store's first pass, a restart finishes the work" {
   set_time_limit(300s)
   scenarios.run(main.main, autostart: false, () => {
