@@ -2,7 +2,7 @@
 import io
 import ./grids { Grid }
 import ./hours { Hour, Time, time_name }
-import ./inbox { Checks, Holdup, Inbox, rain_field, total_field }
+import ./inbox { Checks, FieldName, Holdup, Inbox, rain_field, total_field }
 import ./join
 import ./notices { Notice }
 import ./rain
@@ -132,12 +132,14 @@ fn Intake.copy_in(self, hour: Hour, was_published: Bool) {
     }
   }
 
-  // It has its total, its rain and every listed field.
+  // It has its total, its rain, and every field that it had before, or else every listed one.
   claim before runs.add(_, checked) {
     checked.fields.has(rain_field)
       and checked.fields.get(total_field) is some(total)
-      and every field in @checks.fields {
-        checked.fields.get(field) is some(grid) and grid.shape == total.shape
+      and any runs.recorded_fields(_, asked) returned recorded {
+        asked == hour and every field in (recorded else @checks.fields) {
+          checked.fields.get(field) is some(grid) and grid.shape == total.shape
+        }
       }
   }
 
@@ -151,26 +153,28 @@ fn Intake.copy_in(self, hour: Hour, was_published: Bool) {
   }
 
   if runs.is_whole(@store, hour) { return }
-  was_stored = was_published or runs.has_manifest(@store, hour)
-  surviving = if was_stored { @surviving_fields(hour) } else { Map() }
+  had_fields = runs.recorded_fields(@store, hour)
+  was_stored = was_published or had_fields is not none
+  checks = Checks { ..@checks, fields: had_fields else @checks.fields }
+  surviving = if was_stored { @surviving_fields(hour, checks.fields) } else { Map() }
   if surviving.has(total_field) and surviving.has(rain_field) {
-    runs.add(@store, @source.complete_hour(hour, surviving, @checks))
+    runs.add(@store, @source.complete_hour(hour, surviving, checks))
     return
   }
 
-  checked = @source.check_hour(hour, @total_before(hour), @checks, surviving)
+  checked = @source.check_hour(hour, @total_before(hour), checks, surviving)
   if not surviving.has(total_field) { @check_next_hour(checked.total()) }
   runs.add(@store, checked)
 }
 
-fn Intake.surviving_fields(self, hour: Hour) -> Map<Text, Grid> {
+fn Intake.surviving_fields(self, hour: Hour, fields: [FieldName]) -> Map<Text, Grid> {
   claim if succeeds {
     every field, grid in result { runs.was_found(hour, field, grid) }
   }
 
   var surviving = Map<Text, Grid>()
   names: List<Text> = [total_field, rain_field]
-  for field in names + @checks.fields {
+  for field in names + fields {
     if runs.read_field(@store, hour, field) is some(grid) { surviving[field] = grid }
   }
 

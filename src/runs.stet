@@ -4,11 +4,12 @@ import io
 import json { Json }
 import ./grids { Grid }
 import ./hours { Hour, Time }
-import ./inbox { CheckedHour }
+import ./inbox { CheckedHour, FieldName }
 import ./rain
 
 pub const folder = "runs"
 const manifest_name = "manifest.json"
+const set_aside_name = ".manifest.json"  // where the manifest waits while its hour is restored
 
 // Says where an hour came from, and the size of each of its files.
 data Manifest { run: Text, valid: Text, files: Map<Text, Int> }
@@ -38,7 +39,8 @@ pub fn add(store: io.Folder, checked: CheckedHour) {
   store.make_folders(path)
 
   // An old manifest would make a restored hour look whole before its files were safe on the disk.
-  if store.exists("{path}/{manifest_name}") { store.remove("{path}/{manifest_name}") }
+  set_aside = "{path}/{set_aside_name}"
+  if store.exists("{path}/{manifest_name}") { store.rename("{path}/{manifest_name}", set_aside) }
   var files = Map<Text, Int>()
   for field, grid in checked.fields {
     contents = grids.encode(grid)
@@ -50,6 +52,7 @@ pub fn add(store: io.Folder, checked: CheckedHour) {
   Hour { run, valid } = checked.hour
   manifest = Manifest { run: hours.time_name(run), valid: hours.time_name(valid), files }
   store.save("{path}/{manifest_name}", json.encode(manifest) + "\n")
+  if store.exists(set_aside) { store.remove(set_aside) }
 }
 
 // Every hour that has a folder, whole or not.
@@ -69,16 +72,26 @@ fn run_names(store: io.Folder) -> List<Text> {
 
 // Whether the hour has its manifest, and every file that it lists at the right size.
 pub fn is_whole(store: io.Folder, hour: Hour) -> Bool {
-  manifest = read_manifest(store, hour) else return false
+  manifest = read_manifest(store, hour, manifest_name) else return false
   sizes = Map.of(store.list(path_of(hour)), entry => (entry.name, entry.stat.size))
   manifest.files.all((name, size) => sizes.get(name) == size)
 }
 
 // An hour that has a manifest was whole once, so readers may have seen it.
-pub fn has_manifest(store: io.Folder, hour: Hour) -> Bool { read_manifest(store, hour) is not none }
+pub fn has_manifest(store: io.Folder, hour: Hour) -> Bool { last_manifest(store, hour) is not none }
 
-fn read_manifest(store: io.Folder, hour: Hour) -> Manifest? {
-  path = "{path_of(hour)}/{manifest_name}"
+// The delivered fields that the hour had when it was last whole, if that's known.
+pub fn recorded_fields(store: io.Folder, hour: Hour) -> List<FieldName>? {
+  manifest = try last_manifest(store, hour)
+  manifest.files.keys().filter_map(file => FieldName.of(copy file.trim_suffix(".npy")))
+}
+
+fn last_manifest(store: io.Folder, hour: Hour) -> Manifest? {
+  read_manifest(store, hour, manifest_name) else read_manifest(store, hour, set_aside_name)
+}
+
+fn read_manifest(store: io.Folder, hour: Hour, name: Str) -> Manifest? {
+  path = "{path_of(hour)}/{name}"
   saved = store.read(path) catch io.Error { reason: :missing, .. } { return none }
   json.decode<Manifest>(saved) catch json.Error(_) { return none }
 }
@@ -94,7 +107,7 @@ pub fn read_field(store: io.Folder, hour: Hour, field: Str) -> Grid? {
 
   path = "{path_of(hour)}/{field}.npy"
   contents = store.read(path) catch io.Error { reason: :missing, .. } { return none }
-  if read_manifest(store, hour) is some(manifest) {
+  if last_manifest(store, hour) is some(manifest) {
     if manifest.files.get("{field}.npy") != contents.size { return none }
   }
 
