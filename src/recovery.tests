@@ -356,6 +356,19 @@ test "whatever fails while an hour is restored, it isn't forgotten which fields 
   })
 }
 
+fn make_unreadable(paths: List<Text>) {
+  main_host().edit_disk(disk => { disk.denied = paths })
+}
+
+test "a stored hour that can't be read doesn't stop a newer run" {
+  with_joined_runs(() => {
+    make_unreadable(["{first_hour}/manifest.json"])
+    deliver(2, [1])
+    expect try_publish().exit_code == 1
+    expect read_view() == [(3, 2), (4, 0)]
+  })
+}
+
 test "whatever fails in a store's first pass, a restart finishes the work" {
   set_time_limit(300s)
   scenarios.run(main.main, autostart: false, () => {
