@@ -369,6 +369,43 @@ test "a stored hour that can't be read doesn't stop a newer run" {
   })
 }
 
+test "whichever hour can't be read, it's reported and kept, and a newer run replaces it" {
+  with_joined_runs(() => {
+    (run, lead) = each((0, 1), (0, 2), (0, 3), (0, 4), (1, 1), (1, 2))
+    hour = "runs/{scenes.folder_of(run, lead)}"
+    make_unreadable(["store/{hour}/manifest.json"])
+    deliver(2, [1, 2])
+    expect try_publish("--keep 1").stderr == "forecast: {hour} can't be read: access is denied\n"
+    expect read_view() == [(3, 2), (4, 2)] and names_in("store/views") == ["000003"]
+
+    make_unreadable([])
+    expect scenarios.read_file_bytes("store/{hour}/wind.npy") == npy(scenes.wind_of(run, lead))
+  })
+}
+
+test "a file in the place of a stored run or hour doesn't stop a newer run" {
+  with_joined_runs(() => {
+    place: Path = each("store/runs/2027010701", "store/runs/2027010701/001")
+    remove_all(place)
+    write_file("{place}", "")
+    deliver(2, [1, 2])
+    expect try_publish("--keep 1").exit_code == 1
+    expect read_view() == [(3, 2), (4, 2)] and names_in("store/runs/2027010700") == ["004"]
+  })
+}
+
+test "an older run doesn't fill in for an hour that can't be read" {
+  with_joined_runs(() => {
+    remove_all(each("store/views", "store/views/000002"))
+    make_unreadable(["store/runs/{scenes.folder_of(1, each(1, 2))}/manifest.json"])
+    expect try_publish().exit_code == 1 and read_view().is_empty()
+
+    make_unreadable([])
+    publish()
+    expect read_view() == joined
+  })
+}
+
 test "whatever fails in a store's first pass, a restart finishes the work" {
   set_time_limit(300s)
   scenarios.run(main.main, autostart: false, () => {
