@@ -41,6 +41,13 @@ pub fn View.covers(self, hour: Hour) -> Bool {
   @by_time.get(hour.valid) is some(shown) and shown.run >= hour.run
 }
 
+// Whether this hour would add nothing, since its time is covered or past.
+pub fn View.can_do_without(self, hour: Hour) -> Bool {
+  claim result == @is_up_to(hour.run, hour.valid)
+
+  @covers(hour) or @by_time.any((_, shown) => shown.run >= hour.valid)
+}
+
 pub fn View.shows(self, hour: Hour) -> Bool { @by_time.get(hour.valid) == hour }
 
 pub fn View.in_order(self) -> List<Hour> {

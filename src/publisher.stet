@@ -92,12 +92,18 @@ fn Publisher.update(self, edit log: List<Notice>) {
 
   // It takes up every whole hour in the store that begins its run, or follows one that it shows.
   claim before Publisher.publish(_, _, next, _) {
-    last runs.list_whole returned stored and every hour in stored {
+    last runs.survey returned stored and every hour in stored.whole {
       if hour.valid == hour.run + 1
           or (next.by_time.get(hour.valid - 1) is some(before) and before.run == hour.run) {
         next.is_up_to(hour.run, hour.valid)
       }
     }
+  }
+
+  // No older run fills in for a stored hour that couldn't be read.
+  claim before Publisher.publish(_, _, next, _) {
+    last runs.survey returned stored
+      and every hour, _ in stored.unreadable { next.is_up_to(hour.run, hour.valid) }
   }
 
   // It has no gap unless the latest view had one.
@@ -107,8 +113,10 @@ fn Publisher.update(self, edit log: List<Notice>) {
 
   // Each hour that it adds was whole in the store, or has just been made so.
   claim before Publisher.publish(_, shown, next, _) {
-    last runs.list_whole returned stored and every at, hour in next.by_time {
-      shown.by_time.get(at) == hour or stored.has(hour) or Intake.copy_in(hour: hour) returned _
+    last runs.survey returned stored and every at, hour in next.by_time {
+      shown.by_time.get(at) == hour
+        or stored.whole.has(hour)
+        or Intake.copy_in(hour: hour) returned _
     }
   }
 
@@ -120,21 +128,30 @@ fn Publisher.update(self, edit log: List<Notice>) {
   claim if succeeds { Publisher.publish called }
 
   shown = views.latest(@store)
-  stored = runs.list_whole(@store)
+  stored = runs.survey(@store)
+  for hour, cause in stored.unreadable {
+    log.push(:problem("{runs.path_of(hour)} can't be read: {cause.reason}"))
+  }
+
+  unreadable = stored.unreadable.keys()
   var accepted = shown.in_order()
-  damaged = accepted.filter(hour => not stored.has(hour))
-  join.accept_unbroken(edit accepted, stored)
+  damaged = accepted.filter(hour => not stored.whole.has(hour) and not unreadable.has(hour))
+  join.accept_unbroken(edit accepted, stored.whole)
 
   // Each step goes on even if the last one failed. What's stored can be published while the inbox
   // is out of reach, and a full disk needs pruning most.
   @take_deliveries(damaged, edit accepted, edit log) catch e { log.push(:problem(e.unquoted())) }
-  join.accept_unbroken(edit accepted, stored)  // A delivery may have closed a gap.
+  join.accept_unbroken(edit accepted, stored.whole)  // A delivery may have closed a gap.
   next = shown.advance(accepted)
+  if not unreadable.all(hour => next.can_do_without(hour)) {
+    fail error.other("nothing is published, since the view may need an hour that can't be read")
+  }
+
   @publish(shown, next, edit log) catch e { log.push(:problem("{e}")) }
 
-  stranded = stored.filter(hour => not accepted.has(hour))
+  stranded = stored.whole.filter(hour => not accepted.has(hour))
   pruning.expire_views(@store, @settings.keep)
-  pruning.prune_hours(@store, next.in_order() + stranded + @growing_ends(accepted))
+  pruning.prune_hours(@store, next.in_order() + stranded + unreadable + @growing_ends(accepted))
 }
 
 fn Publisher.take_deliveries(

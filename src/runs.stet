@@ -62,12 +62,31 @@ pub fn list(store: io.Folder) -> List<Hour> {
   })
 }
 
-pub fn list_whole(store: io.Folder) -> List<Hour> {
-  list(store).filter(hour => is_whole(store, hour))
+// An hour that can't be read isn't known to be whole, or to be damaged.
+pub data Survey { whole: List<Hour> = [], unreadable: Map<Hour, io.Error> = Map() }
+
+pub fn survey(store: io.Folder) -> Survey {
+  claim if succeeds {
+    every hour in result.whole { is_whole(hour: hour) returned true }
+  }
+
+  var found = Survey {}
+  for hour in list(store) {
+    has_every_file = is_whole(store, hour) catch e {
+      found.unreadable[hour] = e
+      continue
+    }
+
+    if has_every_file { found.whole.push(hour) }
+  }
+
+  found
 }
 
 fn run_names(store: io.Folder) -> List<Text> {
-  store.list_names(folder).filter(name => hours.parse_time(name) is not none)
+  store.list(folder)
+    .filter(entry => entry.stat.kind is :folder and hours.parse_time(entry.name) is not none)
+    .map(entry => entry.name)
 }
 
 // Whether the hour has its manifest, and every file that it lists at the right size.
