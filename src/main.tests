@@ -1,4 +1,5 @@
 // These tests run the real main on a simulated machine.
+import sim
 import server/scenarios { CommandResult, check_concurrent, run_command, write_file }
 import ./samples { npy }
 import ./scenes { deliver, names_in, publish, read_view, remove_all, try_publish }
@@ -231,6 +232,41 @@ test "a view is retained for as long as a reader holds it" {
     _ = take hold
     publish("--keep 1")
     expect names_in("store/views") == ["000002"]
+  })
+}
+
+// Does as README.md's careful reader does, and returns none if the view has expired.
+fn hold_first_view() -> io.Lock? {
+  hold = io.lock("store/views/000001/", 0s, shared: true) catch io.Error {
+    reason: :missing | :busy,
+    ..,
+  } {
+    return none
+  }
+
+  if io.exists("store/views/000001") { hold } else { none }
+}
+
+test "a reader keeps a view that it locks at any point in the pass that would remove it" {
+  set_time_limit(120s)
+  with_tool(() => {
+    for run in [0, 1] {
+      deliver(run, [1])
+      publish()
+    }
+
+    remove_all("in/2027010700")
+    operation = each(1..=200)
+    (_, hold) = sim.pause_at_file_operation(
+      operation,
+      1m,
+      () => try_publish("--keep 1"),
+      _ => scenarios.main_host().run_function(() => hold_first_view() catch e { panic("{e}") }),
+    )
+
+    if operation == 200 { expect hold is none }  // So no operation was left out.
+    expected: List<(Int, Int)> = if hold is some(some(_)) { [(1, 0)] } else { [] }
+    expect read_view("store/views/000001") == expected
   })
 }
 
