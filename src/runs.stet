@@ -35,6 +35,8 @@ pub fn add(store: io.Folder, checked: CheckedHour) {
     }
   }
 
+  claim before io.Folder.save(_, _, _, _, durable) { durable }
+
   path = path_of(checked.hour)
   store.make_folders(path)
 

@@ -194,6 +194,15 @@ pub fn remove_unless_held(store: io.Folder, number: Int) {
       and last io.Folder.lock(shared: false) returned _
   }
 
+  // Nothing is deleted but the trash.
+  claim before io.Folder.remove_tree(_, path, _) { path == trash }
+  claim never uses files except [
+    files.read,
+    io.Folder.lock,
+    io.Folder.rename,
+    io.Folder.remove_tree,
+  ]
+
   _lock = store.subfolder(path_of(number)).lock(0s) catch io.Error { reason: :busy, .. } { return }
   empty_trash(store)
   store.rename(path_of(number), trash)
