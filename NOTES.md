@@ -5,10 +5,17 @@ SPEC.md is a brief, so these were decided without the owner.
 - **What does the model deliver?** One NumPy `.npy` grid for each field of each hour. GRIB or NetCDF has to be converted first.
 - **Does a run start at hour 0 or hour 1?** At hour 1, with rain totals counted from zero at the run's start. Hour 0 has no rain of its own, so it's never published.
 - **Do past hours stay in the view?** No. A view begins at the first hour of its newest run.
-- **May a field have gaps?** No. NaN is taken for a model that blew up, so a masked field needs a fill value.
+- **May a field have gaps?** No. NaN is taken for a model that blew up, so a masked field needs a fill value. `rain_total` can't have one: -9999 is refused, and 9.97e36 gives that much rain in the first hour and none after.
 - **Who empties the inbox?** Whoever fills it. The publisher only reads there, and prunes only its own copies.
-- **Is a model that's rerun for the same start a new run?** No. A run is known only by its start, so a rerun's later hours carry on from the hours and the rain total already accepted, and a field that's lost may be restored from the rerun.
+- **Is a model that's rerun for the same start a new run?** No. A run is known only by its start, so a rerun's later hours carry on from the hours and the rain total already accepted, and a field that's lost may be restored from the rerun. If totals of 1 and 2 are published, and a rerun gives 5, 10 and 15, the third hour's rain is 13, with no warning. That breaks rule 4 if a rerun is another run. The alternative is to stop a run when its last total has changed in the inbox.
 - **Should a view list its own hours?** It doesn't, since the links are its only record. So `status` can't tell a view that has lost its last links from one that's waiting for them.
+- **May the model write in place as another user, or over NFS?** Linux can't then tell that a file is open, so one that gets its full size before its values is published as zeros, for good. The alternative is to require a marker for each finished hour.
+- **Should stored files have checksums?** They don't, so damage that keeps a file's size isn't restored, and `status` doesn't see it. Wrong values in a run's last total give the next hour wrong rain. A wrong header there holds up the run until that file is deleted.
+- **When the latest view has lost links, and their hours can't be made whole, is an older run better than nothing?** It's taken to be, so an older run may fill in, with no warning, and a lost view's number may be used again. The alternative is to record what was published, and leave a gap.
+- **Should an older run give the tail if it has a gap that's already past?** It doesn't. If run 00 lacks only its third hour, and run 06 has two, the view ends at 08:00. The rain from 09:00 on could be derived.
+- **Should lost rain be derived again from the stored totals alone?** It isn't, so it stays lost, and is reported, unless the hour's total is in the inbox.
+- **Should a total's recovery from a dip count as rain?** It does. Totals of 1, 0.95 and 1 give 0.05 in the third hour, so the hours can add up to more than the total.
+- **Should a link that the publisher didn't make stop it?** In `current` or the latest view, it's reported, and nothing is published or pruned until it's removed. In an older view, it only stops the pruning of hours. The alternative is to treat it as a lost link.
 
 ## Rules that must always hold
 1. I get the new run as far as it's unbroken, and older runs beyond that.
@@ -20,17 +27,18 @@ SPEC.md is a brief, so these were decided without the owner.
 
 ## Other rules
 - A run that starts later than the machine's clock is held back, and reported, until that time.
-- Once an hour is accepted, delivering it again changes nothing, and nor does a change of `--field`, unless it has lost files. Then the inbox gives the lost ones, and those that survive stay as they are. Lost rain needs the hour's total to be in the inbox.
+- Once an hour is accepted, delivering it again changes nothing, unless it has lost files. Then the inbox gives the lost ones, and those that survive stay as they are.
+- A change of `--field` applies to new hours, and to any that has lost its manifest.
 - A delivered total is refused if it would be stored beside totals or rain that it doesn't agree with, in its own hour or the next. An hour that has lost its total, but not its rain, holds up the next one until it's restored.
 - If nothing that's stored could show that a total has changed, as when the run's last hour is lost whole, the inbox is believed.
 - Other names in the inbox are ignored, as are fields that weren't listed. Links in the inbox aren't followed.
-- A file that's open for writing waits. Linux only tells that to the file's owner or root, on a local disk.
 - Runs may have different grids, so the shape can change at a join.
 - A run isn't taken up, or checked, while a newer one reaches as far as it has begun to arrive.
 - An older run's late hours still lengthen the tail. So each run's furthest hour stays stored while the run's folder is in the inbox.
-- A published hour that's damaged and can't be restored keeps its link, and is reported, until its own run or a newer one replaces it. Damage that keeps a file's size isn't noticed.
+- A published hour that's damaged and can't be restored keeps its link, and is reported, until its own run or a newer one replaces it.
+- A stored hour that can't be read is reported, and kept until it can be read or someone removes it. Publishing goes on, unless the view has no link to it and no newer run has reached its time. A run's folder in the store that can't be listed stops the pass.
 - An hour that has gone from both the view and the store is copied in again. If it can't be, and a later hour of its run is shown, that's reported.
-- Rule 3 rests on the latest view or its stored hours surviving. If someone deletes from both, and the inbox can't give those hours again, an older run may fill in, since nothing says what was published.
 - A power cut during a flip may leave readers on the previous view until the restart.
-- If `current`, or an hour in a view, isn't a link that the publisher made, that's reported, and no hour is pruned while it's there. Nothing is published either, unless it's in an older view.
 - Only one publisher may use a store at a time, and the inbox and the store can't be inside one another.
+- A folder that has hours in runs/, but no views/, `current` or manifest, is refused as a store, since pruning would delete them.
+- `watch` uses whatever is at the store's path at each pass, and makes a new store if nothing is. So stop it before moving the store.
