@@ -2,19 +2,9 @@
 
 ## Open questions
 SPEC.md is a brief, so these were decided without the owner.
-- **What does the model deliver?** One NumPy `.npy` grid for each field of each hour. GRIB or NetCDF has to be converted first.
-- **Does a run start at hour 0 or hour 1?** At hour 1, with rain totals counted from zero at the run's start. Hour 0 has no rain of its own, so it's never published.
-- **Do past hours stay in the view?** No. A view begins at the first hour of its newest run.
-- **May a field have gaps?** No. NaN is taken for a model that blew up, so a masked field needs a fill value. `rain_total` can't have one: -9999 is refused, and 9.97e36 gives that much rain in the first hour and none after.
-- **Who empties the inbox?** Whoever fills it. The publisher only reads there, and prunes only its own copies.
 - **Is a model that's rerun for the same start a new run?** No. A run is known only by its start, so a rerun's later hours carry on from the hours and the rain total already accepted, and a field that's lost may be restored from the rerun. If totals of 1 and 2 are published, and a rerun gives 5, 10 and 15, the third hour's rain is 13, with no warning. That breaks rule 4 if a rerun is another run. The alternative is to stop a run when its last total has changed in the inbox.
 - **Should a view list its own hours?** It doesn't, since the links are its only record. So `status` can't tell a view that has lost its last links from one that's waiting for them.
-- **May the model write in place as another user, or over NFS?** Linux can't then tell that a file is open, so one that gets its full size before its values is published as zeros, for good. The alternative is to require a marker for each finished hour.
-- **Should stored files have checksums?** They don't, so damage that keeps a file's size isn't restored, and `status` doesn't see it. Wrong values in a run's last total give the next hour wrong rain. A wrong header there holds up the run until that file is deleted.
 - **When the latest view has lost links, and their hours can't be made whole, is an older run better than nothing?** It's taken to be, so an older run may fill in, with no warning, and a lost view's number may be used again. The alternative is to record what was published, and leave a gap.
-- **Should an older run give the tail if it has a gap that's already past?** It doesn't. If run 00 lacks only its third hour, and run 06 has two, the view ends at 08:00. The rain from 09:00 on could be derived.
-- **Should lost rain be derived again from the stored totals alone?** It isn't, so it stays lost, and is reported, unless the hour's total is in the inbox.
-- **Should a total's recovery from a dip count as rain?** It does. Totals of 1, 0.95 and 1 give 0.05 in the third hour, so the hours can add up to more than the total.
 - **Should a link that the publisher didn't make stop it?** In `current` or the latest view, it's reported, and nothing is published or pruned until it's removed. In an older view, it only stops the pruning of hours. The alternative is to treat it as a lost link.
 
 ## Rules that must always hold
@@ -26,6 +16,16 @@ SPEC.md is a brief, so these were decided without the owner.
 6. I see a whole view, the old one or the new one, even after a crash or a power cut, and a restart finishes the work.
 
 ## Other rules
+- The model delivers one NumPy `.npy` grid for each field of each hour. GRIB or NetCDF has to be converted first.
+- A run starts at hour 1, with rain totals counted from zero at the run's start. Hour 0 is never published.
+- Past hours leave the view, which begins at the first hour of its newest run.
+- NaN is refused, so a masked field needs a fill value. `rain_total` can't have one: -9999 is refused, and 9.97e36 gives that much rain in the first hour and none after.
+- Whoever fills the inbox empties it. The publisher only reads there, and prunes only its own copies.
+- A model that writes as another user, or over NFS, must rename its files into place. Linux can't then tell that a file is open, so one that got its full size before its values would be published as zeros.
+- Stored hours have no checksums, so damage that keeps a file's size isn't restored, and `status` doesn't see it. A wrong header in a run's last total holds up the run until that file is deleted.
+- An older run gives no tail from beyond a gap, even one that's past. If run 00 lacks only its third hour, and run 06 has two, the view ends at 08:00.
+- Lost rain isn't derived again from the stored totals alone. It stays lost, and is reported, unless the hour's total is in the inbox.
+- A total's recovery from a dip counts as rain. Totals of 1, 0.95 and 1 give 0.05 in the third hour, so the hours can add up to more than the total.
 - A run that starts later than the machine's clock is held back, and reported, until that time.
 - Once an hour is accepted, delivering it again changes nothing, unless it has lost files. Then the inbox gives the lost ones, and those that survive stay as they are.
 - A change of `--field` applies to new hours, and to any that has lost its manifest.

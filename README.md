@@ -29,7 +29,7 @@ That prints:
 ## What the model delivers
 Each field is a file, `INBOX/RUN/LEAD/FIELD.npy`, and they may come in any order. RUN is the run's start in UTC, as YYYYMMDDHH, and LEAD counts hours from 001. Every hour needs the listed fields, and `rain_total`, the rain since the run began.
 
-A file is a NumPy array of little-endian float32, with two dimensions, in C order. An hour passes if its files are complete, have the run's shape and only finite values, and its total hasn't fallen. One that's refused stops its run there until it's delivered again. Write a file under another name, and then rename it. One that's written in place waits until it's closed, but only if it's on a local disk and the publisher runs as its owner or as root.
+A file is a NumPy array of little-endian float32, with two dimensions, in C order. An hour passes if its files are complete, have the run's shape and only finite values, and its total hasn't fallen. One that's refused stops its run there until it's delivered again. Write a file under another name, and then rename it. One that's written in place waits until it's closed, but only if it's on a local disk and the publisher runs as its owner or as root. So a model that writes as another user, or over NFS, must rename.
 
 ## What readers see
 
