@@ -1,6 +1,7 @@
 // These tests run the real main on what's left after a crash or a loss of files.
 import server/scenarios { CommandResult, main_host, write_file }
 import ./main
+import ./points { series }
 import ./samples { npy }
 import ./scenes { deliver, names_in, publish, read_view, remove_all, try_publish }
 
@@ -127,10 +128,6 @@ fn with_changed_total(scene: fn()) {
 fn deliver_point(lead: Int, total: F32) {
   write_file("in/{scenes.folder_of(0, lead)}/wind.npy", npy([7.0]))
   write_file("in/{scenes.folder_of(0, lead)}/rain_total.npy", npy([total]))
-}
-
-fn series(field: Str) -> List<F32> {
-  names_in("store/current").flat_map(name => scenes.values_in("store/current/{name}/{field}.npy"))
 }
 
 fn expect_steady_rain() {
