@@ -185,6 +185,14 @@ pub spec fn was_delivered(hour: Hour, field: Str, grid: Grid) -> Bool {
   }
 }
 
+// Whether the inbox has been found to have this same grid as that field of that hour, or no file.
+pub spec fn was_unchanged(hour: Hour, field: Str, grid: Grid) -> Bool {
+  (any io.Folder.stat(_, path) returned none { path == "{hour.name()}/{field}.npy" })
+    or any Inbox.read_field(_, source, name) returned found {
+      source == hour and name == field and found == grid
+    }
+}
+
 // Whether the file has been looked at, and no writer was found to have it open.
 spec fn was_at_rest(file: Str) -> Bool {
   (any io.Folder.stat(_, path) returned _ { path == file })

@@ -122,6 +122,17 @@ fn Intake.copy_in(self, hour: Hour, was_published: Bool) {
       and if before is some(earlier) { was_read(earlier.hour, total_field, earlier.grid) }
   }
 
+  // Rain is stored only if the store and the inbox weren't found to differ on the total before it.
+  claim before runs.add(_, _) {
+    if rain.hourly called and hour.previous() is some(previous) {
+      any runs.read_field(_, source, field) returned stored {
+        source == previous
+          and field == total_field
+          and if stored is some(grid) { inbox.was_unchanged(previous, total_field, grid) }
+      }
+    }
+  }
+
   // Every field that's stored was read from this hour's folders, or is the rain derived for it.
   claim before runs.add(_, checked) {
     checked.hour == hour and every field, grid in checked.fields {

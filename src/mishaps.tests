@@ -64,8 +64,15 @@ fn rain_between(earlier: [F32], total: [F32]) -> List<F32>? {
   if rain.any(amount => amount < 0.0) { none } else { rain }
 }
 
+// Whether the total before this hour is no longer the one that was accepted.
+fn Model.follows_rerun(self, hour: Key) -> Bool {
+  previous = (hour.0, hour.1 - 1)
+  hour.1 > 1 and @inbox[(previous, :rain_total)] != @accepted[previous].total
+}
+
 // What the inbox has for an hour, given the total before it.
 fn Model.judge(self, hour: Key, before: List<F32>?) -> Verdict {
+  if @follows_rerun(hour) { return :refused }
   total = @inbox.get((hour, :rain_total)) else return :waits
   rain = rain_between(before else total.map(_ => F32(0)), total) else return :refused
   wind = @inbox.get((hour, :wind)) else return :waits
@@ -180,14 +187,15 @@ fn Model.lose_file(edit self, hour: Key, part: Part) {
   file = if part is :manifest { "manifest.json" } else { "{part.name}.npy" }
   write_file("store/runs/{folder_of(hour.0, hour.1)}/{file}", "")
   expect run_command("status --store store").exit_code == 1
-  if @restored(hour, part, before) is some(values) {
+  is_rerun = part is :rain_total | :rain and not is_pruned and @follows_rerun(hour)
+  if not is_rerun and @restored(hour, part, before) is some(values) {
     @accepted[hour] = values
   } else {
     expect try_publish("--keep 2").stderr.contains("can't be restored")
     expect @is_at(@current(), "store/current", lost: (hour, part.name))
 
     // The hour is delivered again, as it was published.
-    if is_pruned { @put(previous, :rain_total, earlier) }
+    if hour.1 > 1 { @put(previous, :rain_total, earlier) }
     @put(hour, :rain_total, published.total)
     @put(hour, :wind, published.wind)
   }

@@ -1,5 +1,7 @@
 // These tests run the real main beside a model that's rerun for the same start.
-import server/scenarios { CommandResult, write_file }
+import io
+import sim
+import server/scenarios { CommandResult, main_host, write_file }
 import ./main
 import ./points { is_current, put_hour, put_totals, run_a, run_b, series, status }
 import ./samples { npy }
@@ -65,5 +67,64 @@ test "a stored total that has been overwritten stops its run until it's deleted"
     remove_all("store/runs/2025010700/002/rain_total.npy")
     publish()
     expect series("rain") == [1.0, 1.0, 1.0]
+  })
+}
+
+test "any difference is reported as a rerun, whatever else is wrong with the new hour" {
+  with_two_hours(() => {
+    changed = each(npy([2.0001]), npy([1.95]), npy([2.0, 2.0]))
+    write_file("in/2025010700/002/rain_total.npy", changed)
+    put_hour(run_a, 3, each(3.0, 0.5, F32.nan()))
+    if each(false, true) { remove_all("in/2025010700/003/wind.npy") }
+    expect_third_hour_refused()
+  })
+}
+
+fn open_to_write(file: Path) -> io.File {
+  main_host().run_function(() => io.open_to_write(file) catch e { panic("{e}") })
+}
+
+test "an hour is held up while the total before it is unfinished or bad" {
+  with_two_hours(() => {
+    put_hour(run_a, 3, 3.0)
+    writer = open_to_write("in/2025010700/002/rain_total.npy")
+    expect try_publish() == CommandResult { stdout: "waiting for 2025010700/002/rain_total.npy\n" }
+
+    _ = take writer
+    write_file("in/2025010700/002/rain_total.npy", "")
+    expect try_publish().stderr == "forecast: 2025010700/002/rain_total.npy is cut short\n"
+    expect series("rain") == [1.0, 1.0]
+  })
+}
+
+test "a rerun doesn't get in behind hours that the store has lost" {
+  with_two_hours(() => {
+    put_hour(run_a, 3, 3.0)
+    publish()
+    for lead in each("003", "002 003").words() { remove_all("store/runs/2025010700/{lead}") }
+    kept = scenes.names_in("store/runs/2025010700")
+    put_totals(run_a, [5.0, 10.0, 15.0, 20.0])
+    expect try_publish().stderr.ends_with(is_rerun)
+    expect scenes.names_in("store/runs/2025010700") == kept
+
+    put_totals(run_a, [1.0, 2.0, 3.0, 4.0])
+    publish()
+    expect series("rain") == [1.0, 1.0, 1.0, 1.0]
+  })
+}
+
+// Has the model deliver in the middle of a pass, at each of its file operations in turn.
+fn during_a_pass(deliver: concurrent fn()) {
+  operation = each(1..=400)
+  (_, delivered) = sim.pause_at_file_operation(operation, 1m, () => try_publish(), _ => deliver())
+  if operation == 400 { expect delivered is none }  // So no operation was left out.
+}
+
+test "a rerun that arrives at any point in a pass gives no rain" {
+  set_time_limit(300s)
+  with_two_hours(() => {
+    points.put_field(run_a, 3, "wind", 1.0)
+    during_a_pass(() => put_totals(run_a, [5.0, 10.0, 15.0]))
+    expect series("rain") == [1.0, 1.0]
   })
 }
