@@ -2,7 +2,6 @@
 
 ## Open questions
 SPEC.md is a brief, so these were decided without the owner.
-- **Is a model that's rerun for the same start a new run?** No. A run is known only by its start, so a rerun's later hours carry on from the hours and the rain total already accepted, and a field that's lost may be restored from the rerun. If totals of 1 and 2 are published, and a rerun gives 5, 10 and 15, the third hour's rain is 13, with no warning. That breaks rule 4 if a rerun is another run. The alternative is to stop a run when its last total has changed in the inbox.
 - **Should a view list its own hours?** It doesn't, since the links are its only record. So `status` can't tell a view that has lost its last links from one that's waiting for them.
 - **When the latest view has lost links, and their hours can't be made whole, is an older run better than nothing?** It's taken to be, so an older run may fill in, with no warning, and a lost view's number may be used again. The alternative is to record what was published, and leave a gap.
 - **Should a link that the publisher didn't make stop it?** In `current` or the latest view, it's reported, and nothing is published or pruned until it's removed. In an older view, it only stops the pruning of hours. The alternative is to treat it as a lost link.
@@ -11,7 +10,7 @@ SPEC.md is a brief, so these were decided without the owner.
 1. I get the new run as far as it's unbroken, and older runs beyond that.
 2. Every hour that I see has all its fields, checked, and all from one run.
 3. An hour never goes back to an older run.
-4. An hour's rain is never the difference between totals of different runs.
+4. An hour's rain is never the difference between totals of different runs. A rerun is another run, and nothing is taken for an hour whose comparison shows one.
 5. No file of a retained view is ever pruned.
 6. I see a whole view, the old one or the new one, even after a crash or a power cut, and a restart finishes the work.
 
@@ -30,7 +29,8 @@ SPEC.md is a brief, so these were decided without the owner.
 - Once an hour is accepted, delivering it again changes nothing, unless it has lost files. Then the inbox gives the lost ones, and those that survive stay as they are.
 - A change of `--field` applies to new hours, and to any that has lost its manifest.
 - A delivered total is refused if it would be stored beside totals or rain that it doesn't agree with, in its own hour or the next. An hour that has lost its total, but not its rain, holds up the next one until it's restored.
-- If nothing that's stored could show that a total has changed, as when the run's last hour is lost whole, the inbox is believed.
+- If the store has lost the total before an hour, the inbox's stands in, provided that its own hour's comparison shows no rerun.
+- If nothing that's stored could show that a total has changed, as when the run's only hour is lost whole, the inbox is believed.
 - Other names in the inbox are ignored, as are fields that weren't listed. Links in the inbox aren't followed.
 - Runs may have different grids, so the shape can change at a join.
 - A run isn't taken up, or checked, while a newer one reaches as far as it has begun to arrive.

@@ -45,6 +45,21 @@ pub fn Inbox.read_total(self, hour: Hour) -> rain.Total {
   rain.Total { hour, grid: @read_field(hour, total_field) }
 }
 
+// Whether the field has a file, finished or not.
+pub fn Inbox.has(self, hour: Hour, field: Str) -> Bool {
+  @folder.stat(file_name(hour, field)) is not none
+}
+
+// Fails unless the field's file is what was stored, or has gone.
+pub fn Inbox.compare(self, hour: Hour, field: Str, stored: Grid) {
+  claim if succeeds { was_unchanged(hour, field, stored) }
+
+  if @has(hour, field) and @read_field(hour, field) != stored {
+    reason = "differs from its stored copy, so it may be from a rerun"
+    fail Holdup.refused(file_name(hour, field), reason)
+  }
+}
+
 pub spec fn keeps_all(fields: Map<Text, Grid>, surviving: Map<Text, Grid>) -> Bool {
   every field, grid in surviving {
     fields.get(field) is some(kept) and (identical(kept, grid) or grid == kept)

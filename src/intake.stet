@@ -2,7 +2,7 @@
 import io
 import ./grids { Grid }
 import ./hours { Hour, Time, time_name }
-import ./inbox { Checks, FieldName, Holdup, Inbox, rain_field, total_field }
+import ./inbox { CheckedHour, Checks, FieldName, Holdup, Inbox, rain_field, total_field }
 import ./join
 import ./notices { Notice }
 import ./rain
@@ -112,6 +112,15 @@ spec fn was_read(hour: Hour, field: Str, grid: Grid) -> Bool {
   inbox.was_delivered(hour, field, grid) or runs.was_found(hour, field, grid)
 }
 
+// Whether the store was asked for this hour's total, and had none that differs from the inbox's.
+spec fn was_total_compared(hour: Hour) -> Bool {
+  any runs.read_field(_, source, field) returned stored {
+    source == hour
+      and field == total_field
+      and if stored is some(grid) { inbox.was_unchanged(hour, total_field, grid) }
+  }
+}
+
 // Makes the hour whole. The model may have changed it since it was stored, so what survives of that
 // copy stays. Any other files in the hour's folder are what a crash left, and are replaced.
 fn Intake.copy_in(self, hour: Hour, was_published: Bool) {
@@ -124,13 +133,7 @@ fn Intake.copy_in(self, hour: Hour, was_published: Bool) {
 
   // Rain is stored only if the store and the inbox weren't found to differ on the total before it.
   claim before runs.add(_, _) {
-    if rain.hourly called and hour.previous() is some(previous) {
-      any runs.read_field(_, source, field) returned stored {
-        source == previous
-          and field == total_field
-          and if stored is some(grid) { inbox.was_unchanged(previous, total_field, grid) }
-      }
-    }
+    if rain.hourly called and hour.previous() is some(previous) { was_total_compared(previous) }
   }
 
   // Every field that's stored was read from this hour's folders, or is the rain derived for it.
@@ -168,14 +171,42 @@ fn Intake.copy_in(self, hour: Hour, was_published: Bool) {
   was_stored = was_published or had_fields is not none
   checks = Checks { ..@checks, fields: had_fields else @checks.fields }
   surviving = if was_stored { @surviving_fields(hour, checks.fields) } else { Map() }
-  if surviving.has(total_field) and surviving.has(rain_field) {
-    runs.add(@store, @source.complete_hour(hour, surviving, checks))
-    return
+  checked = @read_hour(hour, checks, surviving) catch holdup {
+    @refuse_rerun(hour, surviving)  // A rerun may be the cause, so it's reported first.
+    fail holdup
   }
+
+  // This comes after the reads, so that it sees a rerun that began during them.
+  @refuse_rerun(hour, surviving)
+  runs.add(@store, checked)
+}
+
+fn needs_rain(surviving: Map<Text, Grid>) -> Bool {
+  not (surviving.has(total_field) and surviving.has(rain_field))
+}
+
+fn Intake.read_hour(self, hour: Hour, checks: Checks, surviving: Map<Text, Grid>) -> CheckedHour {
+  if not needs_rain(surviving) { return @source.complete_hour(hour, surviving, checks) }
 
   checked = @source.check_hour(hour, @total_before(hour), checks, surviving)
   if not surviving.has(total_field) { @check_next_hour(checked.total()) }
-  runs.add(@store, checked)
+  checked
+}
+
+// A rerun has the same folders as the original, so only its values can give it away.
+fn Intake.refuse_rerun(self, hour: Hour, surviving: Map<Text, Grid>) {
+  if needs_rain(surviving) and hour.previous() is some(previous) { @compare_total(previous) }
+}
+
+// If the store has lost this total, the inbox's stands in, and the hour before has to vouch for it.
+fn Intake.compare_total(self, hour: Hour) {
+  claim if succeeds { was_total_compared(hour) }
+
+  if runs.read_field(@store, hour, total_field) is some(stored) {
+    @source.compare(hour, total_field, stored)
+  } else if @source.has(hour, total_field) and hour.previous() is some(previous) {
+    @compare_total(previous)
+  }
 }
 
 fn Intake.surviving_fields(self, hour: Hour, fields: [FieldName]) -> Map<Text, Grid> {

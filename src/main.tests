@@ -110,6 +110,10 @@ test "a published hour no longer depends on the inbox" {
     publish()
     remove_all("in/2027010700/001")
     write_file("in/2027010700/002/rain_total.npy", npy([0.5, 0.5, 0.5]))
+    publish()
+    expect read_view() == [(1, 0), (2, 0)]
+
+    remove_all("in/2027010700/002")
     deliver(0, [3])
     publish()
     expect read_view() == [(1, 0), (2, 0), (3, 0)]

@@ -258,6 +258,7 @@ test "what a crash left of an unpublished hour isn't mixed with a later delivery
 test "a new hour's rain isn't derived from a total that has changed" {
   with_changed_total(() => {
     remove_all("store/runs/2027010700/003/rain_total.npy")
+    deliver_point(2, 2.0)
     deliver_point(3, 3.9)
     deliver_point(4, 4.0)
     expect try_publish().exit_code == 1
