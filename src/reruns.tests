@@ -3,7 +3,7 @@ import io
 import sim
 import server/scenarios { CommandResult, main_host, write_file }
 import ./main
-import ./points { is_current, put_hour, put_totals, run_a, run_b, series, status }
+import ./points { is_current, put_field, put_hour, put_totals, run_a, run_b, series, status }
 import ./samples { npy }
 import ./scenes { publish, remove_all, try_publish }
 
@@ -123,8 +123,38 @@ fn during_a_pass(deliver: concurrent fn()) {
 test "a rerun that arrives at any point in a pass gives no rain" {
   set_time_limit(300s)
   with_two_hours(() => {
-    points.put_field(run_a, 3, "wind", 1.0)
+    put_field(run_a, 3, "wind", 1.0)
     during_a_pass(() => put_totals(run_a, [5.0, 10.0, 15.0]))
     expect series("rain") == [1.0, 1.0]
+  })
+}
+
+const first_hour = "store/runs/2025010700/001"
+const not_restored = "forecast: runs/2025010700/001 is damaged, and can't be restored: "
+
+fn put_first_hour(wind: F32, t2m: F32) {
+  put_hour(run_a, 1, 1.0, wind)
+  put_field(run_a, 1, "t2m", t2m)
+}
+
+fn with_t2m(scene: fn()) {
+  scenarios.run(main.main, autostart: false, () => {
+    put_first_hour(wind: 1.0, t2m: 3.0)
+    publish("-f t2m")
+    scene()
+  })
+}
+
+test "a lost field isn't restored from a rerun" {
+  with_t2m(() => {
+    put_first_hour(wind: 7.0, t2m: 4.0)
+    scenarios.remove_file("{first_hour}/wind.npy")
+    expect try_publish("-f t2m")
+      == CommandResult { exit_code: 1, stderr: "{not_restored}2025010700/001/t2m.npy {is_rerun}" }
+    expect scenarios.read_file_bytes("{first_hour}/wind.npy") is none and status().exit_code == 1
+
+    put_first_hour(wind: 1.0, t2m: 3.0)
+    publish("-f t2m")
+    expect series("wind") == [1.0] and status().exit_code == 0
   })
 }
