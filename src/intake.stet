@@ -157,6 +157,15 @@ fn Intake.copy_in(self, hour: Hour, was_published: Bool) {
       }
   }
 
+  // They're all of one delivery: none but the rain differs from a file that's in the inbox.
+  claim before runs.add(_, checked) {
+    every field, grid in checked.fields {
+      field == rain_field
+        or inbox.was_delivered(hour, field, grid)
+        or inbox.was_unchanged(hour, field, grid)
+    }
+  }
+
   // A field that was found to survive keeps its values.
   claim before runs.add(_, checked) {
     every Intake.surviving_fields returned surviving { inbox.keeps_all(checked.fields, surviving) }

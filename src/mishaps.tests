@@ -187,7 +187,9 @@ fn Model.lose_file(edit self, hour: Key, part: Part) {
   file = if part is :manifest { "manifest.json" } else { "{part.name}.npy" }
   write_file("store/runs/{folder_of(hour.0, hour.1)}/{file}", "")
   expect run_command("status --store store").exit_code == 1
-  is_rerun = part is :rain_total | :rain and not is_pruned and @follows_rerun(hour)
+  is_rerun = (part is not :wind and @inbox[(hour, :wind)] != published.wind)
+    or (part is not :rain_total and @inbox[(hour, :rain_total)] != published.total)
+    or (part is :rain_total | :rain and not is_pruned and @follows_rerun(hour))
   if not is_rerun and @restored(hour, part, before) is some(values) {
     @accepted[hour] = values
   } else {

@@ -158,3 +158,56 @@ test "a lost field isn't restored from a rerun" {
     expect series("wind") == [1.0] and status().exit_code == 0
   })
 }
+
+test "whichever file is lost, a change to any field that survives keeps it from being restored" {
+  with_t2m(() => {
+    changed = each("wind", "t2m", "rain_total")
+    lost = each("wind.npy", "t2m.npy", "rain_total.npy", "rain.npy", "manifest.json")
+    if lost == "{changed}.npy" { return }
+
+    put_field(run_a, 1, changed, 9.0)
+    scenarios.remove_file("{first_hour}/{lost}")
+    if each(false, true) { remove_all("store/runs/2025010700/001/manifest.json") }
+    kept = scenes.names_in("store/runs/2025010700/001")
+    fields = each("-f t2m", "")
+    expect try_publish(fields).stderr == "{not_restored}2025010700/001/{changed}.npy {is_rerun}"
+    expect scenes.names_in("store/runs/2025010700/001") == kept
+
+    scenarios.remove_file("in/2025010700/001/{changed}.npy")
+    publish("-f t2m")
+    expect ["wind", "t2m", "rain_total", "rain"].flat_map(series) == [1.0, 3.0, 1.0, 1.0]
+  })
+}
+
+test "a restore is held up while a surviving field's file is unfinished or bad" {
+  with_t2m(() => {
+    scenarios.remove_file("{first_hour}/wind.npy")
+    writer = open_to_write("in/2025010700/001/t2m.npy")
+    expect try_publish().stderr == "{not_restored}waiting for 2025010700/001/t2m.npy\n"
+
+    _ = take writer
+    write_file("in/2025010700/001/t2m.npy", "")
+    expect try_publish().stderr == "{not_restored}2025010700/001/t2m.npy is cut short\n"
+    expect scenarios.read_file_bytes("{first_hour}/wind.npy") is none
+  })
+}
+
+test "a run doesn't carry on from a total that was refused with the rest of a rerun" {
+  with_t2m(() => {
+    for field in ["rain_total", "rain"] { scenarios.remove_file("{first_hour}/{field}.npy") }
+    for lead in 1..=2 { put_hour(run_a, lead, 5.0 * F32(lead), wind: 7.0) }
+    expect try_publish().stderr.ends_with("forecast: 2025010700/001/wind.npy {is_rerun}")
+    expect series("wind") == [1.0]
+  })
+}
+
+test "a rerun that arrives at any point in a pass restores nothing" {
+  set_time_limit(300s)
+  with_t2m(() => {
+    scenarios.remove_file("{first_hour}/wind.npy")
+    during_a_pass(() => put_first_hour(wind: 7.0, t2m: 4.0))
+    if scenarios.read_file_bytes("{first_hour}/wind.npy") is some(wind) {
+      expect wind == npy([1.0])
+    }
+  })
+}
