@@ -26,7 +26,7 @@ SPEC.md is a brief, so these were decided without the owner.
 - Lost rain isn't derived again from the stored totals alone. It stays lost, and is reported, unless the hour's total is in the inbox.
 - A total's recovery from a dip counts as rain. Totals of 1, 0.95 and 1 give 0.05 in the third hour, so the hours can add up to more than the total.
 - A run that starts later than the machine's clock is held back, and reported, until that time.
-- Once an hour is accepted, delivering it again changes nothing, unless it has lost files. Then the inbox gives the lost ones, and those that survive stay as they are.
+- Once an hour is accepted, delivering it again changes nothing, unless it has lost files. Then the inbox gives the lost ones, provided that it agrees with those that survive. Even a lost manifest waits for that.
 - A change of `--field` applies to new hours, and to any that has lost its manifest.
 - A delivered total is refused if it would be stored beside totals or rain that it doesn't agree with, in its own hour or the next. An hour that has lost its total, but not its rain, holds up the next one until it's restored.
 - If the store has lost the total before an hour, the inbox's stands in, provided that its own hour's comparison shows no rerun.

@@ -32,7 +32,7 @@ Each field is a file, `INBOX/RUN/LEAD/FIELD.npy`, and they may come in any order
 A file is a NumPy array of little-endian float32, with two dimensions, in C order. An hour passes if its files are complete, have the run's shape and only finite values, and its total hasn't fallen. One that's refused stops its run there until it's delivered again. Write a file under another name, and then rename it. One that's written in place waits until it's closed, but only if it's on a local disk and the publisher runs as its owner or as root. So a model that writes as another user, or over NFS, must rename.
 
 ## If the model is rerun
-A rerun for the same start is another run, and the publisher stops at it. The previous hour's stored total is compared with the one in the inbox whenever an hour's rain is derived. If the shape or any value differs, nothing is taken for the hour, and a problem names that file and says "rerun". Published hours stay, other runs go on, and this one resumes once the two agree.
+A rerun for the same start is another run, and the publisher stops at it. The previous hour's stored total is compared with the one in the inbox whenever an hour's rain is derived. So is each delivered field that survives in a damaged hour, its total included, before anything of that hour is restored. If the shape or any value differs, nothing is taken for the hour, and a problem names that file and says "rerun". Published hours stay, other runs go on, and this one resumes once the two agree.
 
 A file that has gone from the inbox is no obstacle, and one that's unfinished or bad holds the hour up. **A rerun goes unseen while the compared files are gone, equal or not yet replaced.**
 

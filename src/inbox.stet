@@ -19,6 +19,10 @@ fn is_field_name(name: Str) -> Bool {
 // What each hour is checked for. It needs a rain total too, whether or not `fields` lists that.
 pub data Checks { fields: List<FieldName>, rain_tolerance: rain.Tolerance }
 
+pub fn Checks.needs(self, field: Str) -> Bool {
+  field == total_field or field == rain_field or @fields.any(listed => listed == field)
+}
+
 // Why an hour can't be published yet.
 pub type Holdup = awaited(file: Text) | refused(file: Text, reason: Text)
 
@@ -108,7 +112,7 @@ pub fn Inbox.check_hour(
   claim if succeeds {
     every field, grid in result.fields {
       field == rain_field
-        or was_delivered(hour, field, grid)
+        or (checks.needs(field) and was_delivered(hour, field, grid))
         or (surviving.get(field) is some(kept) and identical(kept, grid))
     }
   }
@@ -153,7 +157,7 @@ pub fn Inbox.complete_hour(
         result.fields.get(field) is some(kept) and identical(kept, grid)
       })
       and every field, grid in result.fields {
-        known.has(field) or was_delivered(hour, field, grid)
+        known.has(field) or (checks.needs(field) and was_delivered(hour, field, grid))
       }
   }
 

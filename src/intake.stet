@@ -2,7 +2,7 @@
 import io
 import ./grids { Grid }
 import ./hours { Hour, Time, time_name }
-import ./inbox { CheckedHour, Checks, FieldName, Holdup, Inbox, rain_field, total_field }
+import ./inbox { CheckedHour, Checks, Holdup, Inbox, rain_field, total_field }
 import ./join
 import ./notices { Notice }
 import ./rain
@@ -112,6 +112,10 @@ spec fn was_read(hour: Hour, field: Str, grid: Grid) -> Bool {
   inbox.was_delivered(hour, field, grid) or runs.was_found(hour, field, grid)
 }
 
+spec fn was_derived(hour: Hour, grid: Grid) -> Bool {
+  any rain.hourly(total, _, _) returned amounts { total.hour == hour and identical(amounts, grid) }
+}
+
 // Whether the store was asked for this hour's total, and had none that differs from the inbox's.
 spec fn was_total_compared(hour: Hour) -> Bool {
   any runs.read_field(_, source, field) returned stored {
@@ -139,10 +143,7 @@ fn Intake.copy_in(self, hour: Hour, was_published: Bool) {
   // Every field that's stored was read from this hour's folders, or is the rain derived for it.
   claim before runs.add(_, checked) {
     checked.hour == hour and every field, grid in checked.fields {
-      was_read(hour, field, grid)
-        or (field == rain_field and any rain.hourly(total, _, _) returned amounts {
-          total.hour == hour and identical(amounts, grid)
-        })
+      was_read(hour, field, grid) or (field == rain_field and was_derived(hour, grid))
     }
   }
 
@@ -168,7 +169,11 @@ fn Intake.copy_in(self, hour: Hour, was_published: Bool) {
 
   // A field that was found to survive keeps its values.
   claim before runs.add(_, checked) {
-    every Intake.surviving_fields returned surviving { inbox.keeps_all(checked.fields, surviving) }
+    every Intake.surviving_fields(_, source) returned surviving {
+      source != hour or every field, grid in surviving {
+        if checked.fields.get(field) is some(kept) { identical(kept, grid) or grid == kept }
+      }
+    }
   }
 
   claim if succeeds {
@@ -179,15 +184,29 @@ fn Intake.copy_in(self, hour: Hour, was_published: Bool) {
   had_fields = runs.recorded_fields(@store, hour)
   was_stored = was_published or had_fields is not none
   checks = Checks { ..@checks, fields: had_fields else @checks.fields }
-  surviving = if was_stored { @surviving_fields(hour, checks.fields) } else { Map() }
-  checked = @read_hour(hour, checks, surviving) catch holdup {
+  surviving = if was_stored { @surviving_fields(hour) } else { Map() }
+  checked = @read_hour(hour, checks, only_listed(surviving, checks)) catch holdup {
     @refuse_rerun(hour, surviving)  // A rerun may be the cause, so it's reported first.
     fail holdup
   }
 
   // This comes after the reads, so that it sees a rerun that began during them.
   @refuse_rerun(hour, surviving)
+  prove every field, grid in checked.fields {
+    if field != rain_field and surviving.get(field) is some(kept) and identical(kept, grid) {
+      inbox.was_unchanged(hour, field, kept)
+    }
+  }
+
   runs.add(@store, checked)
+}
+
+// An hour that has lost its manifest may have other fields, which its new one leaves out.
+fn only_listed(surviving: Map<Text, Grid>, checks: Checks) -> Map<Text, Grid> {
+  claim every field, grid in result { surviving.get(field) is some(kept) and identical(kept, grid) }
+  claim every field, _ in surviving { result.has(field) == checks.needs(field) }
+
+  surviving.filter((field, _) => checks.needs(field))
 }
 
 fn needs_rain(surviving: Map<Text, Grid>) -> Bool {
@@ -195,6 +214,18 @@ fn needs_rain(surviving: Map<Text, Grid>) -> Bool {
 }
 
 fn Intake.read_hour(self, hour: Hour, checks: Checks, surviving: Map<Text, Grid>) -> CheckedHour {
+  claim if succeeds {
+    result.hour == hour and inbox.keeps_all(result.fields, surviving)
+  }
+
+  claim if succeeds {
+    every field, grid in result.fields {
+      (surviving.get(field) is some(kept) and identical(kept, grid))
+        or (checks.needs(field) and inbox.was_delivered(hour, field, grid))
+        or (field == rain_field and was_derived(hour, grid))
+    }
+  }
+
   if not needs_rain(surviving) { return @source.complete_hour(hour, surviving, checks) }
 
   checked = @source.check_hour(hour, @total_before(hour), checks, surviving)
@@ -204,28 +235,45 @@ fn Intake.read_hour(self, hour: Hour, checks: Checks, surviving: Map<Text, Grid>
 
 // A rerun has the same folders as the original, so only its values can give it away.
 fn Intake.refuse_rerun(self, hour: Hour, surviving: Map<Text, Grid>) {
+  claim if succeeds {
+    every field, grid in surviving {
+      field == rain_field or inbox.was_unchanged(hour, field, grid)
+    }
+  }
+
+  claim if succeeds and needs_rain(surviving) and hour.previous() is some(previous) {
+    was_total_compared(previous)
+  }
+
+  claim every Intake.surviving_fields(_, earlier) returned _ { earlier.valid < hour.valid }
+
+  for field, grid in surviving {
+    if field != rain_field { @source.compare(hour, field, grid) }
+  }
+
   if needs_rain(surviving) and hour.previous() is some(previous) { @compare_total(previous) }
 }
 
-// If the store has lost this total, the inbox's stands in, and the hour before has to vouch for it.
+// If the store has lost this total, the inbox's stands in, so its own hour mustn't show a rerun.
 fn Intake.compare_total(self, hour: Hour) {
   claim if succeeds { was_total_compared(hour) }
+  claim every Intake.surviving_fields(_, source) returned _ { source.valid <= hour.valid }
 
   if runs.read_field(@store, hour, total_field) is some(stored) {
     @source.compare(hour, total_field, stored)
-  } else if @source.has(hour, total_field) and hour.previous() is some(previous) {
-    @compare_total(previous)
+  } else if @source.has(hour, total_field) {
+    @refuse_rerun(hour, @surviving_fields(hour))
   }
 }
 
-fn Intake.surviving_fields(self, hour: Hour, fields: [FieldName]) -> Map<Text, Grid> {
+fn Intake.surviving_fields(self, hour: Hour) -> Map<Text, Grid> {
   claim if succeeds {
     every field, grid in result { runs.was_found(hour, field, grid) }
   }
 
   var surviving = Map<Text, Grid>()
   names: List<Text> = [total_field, rain_field]
-  for field in names + fields {
+  for field in names + runs.delivered_fields(@store, hour) {
     if runs.read_field(@store, hour, field) is some(grid) { surviving[field] = grid }
   }
 

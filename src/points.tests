@@ -5,6 +5,7 @@ import ./scenes
 
 pub const run_a = "2025010700"
 pub const run_b = "2025010706"
+pub const is_rerun = "differs from its stored copy, so it may be from a rerun\n"
 
 pub fn put_field(run: Str, lead: Int, field: Str, value: F32) {
   write_file("in/{run}/{lead.zero_pad(3)}/{field}.npy", npy([value]))

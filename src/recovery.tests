@@ -138,8 +138,12 @@ fn expect_steady_rain() {
 const second_hour = "store/runs/2027010700/002"
 const has_changed = "rain_total.npy doesn't agree with the totals and rain that are stored\n"
 
+// The store's second total is then the only copy.
+fn withdraw_changed_total() { remove_all("in/2027010700/002/rain_total.npy") }
+
 test "restoring an hour leaves its surviving files as they were" {
   with_changed_total(() => {
+    withdraw_changed_total()
     match each(0..3) {
       0 => scenarios.remove_file("{second_hour}/wind.npy")
       1 => write_file("{second_hour}/wind.npy", npy([7.0, 7.0]))
@@ -167,10 +171,11 @@ test "a total that has changed can't restore the total or the rain" {
     lost = each("rain_total", "rain", "rain_total rain", "rain_total rain wind")
     for field in lost.words() { scenarios.remove_file("{second_hour}/{field}.npy") }
     if each(true, false) { scenarios.remove_file("{second_hour}/manifest.json") }
+    refusal: Text = if lost == "rain" { "rain_total.npy {points.is_rerun}" } else { has_changed }
     expect try_publish() == CommandResult {
       exit_code: 1,
       stderr: "forecast: runs/2027010700/002 is damaged, and can't be restored: "
-        + "2027010700/002/{has_changed}",
+        + "2027010700/002/{refusal}",
     }
 
     deliver_point(2, 2.0)
@@ -186,6 +191,8 @@ test "a field of another shape doesn't join those that survive" {
       write_file("in/2027010700/001/{field}.npy", npy([1.0, 1.0]))
     }
 
+    expect try_publish().stderr.ends_with("001/rain_total.npy {points.is_rerun}")
+    remove_all("in/2027010700/001/rain_total.npy")
     expect try_publish().stderr.ends_with("001/wind.npy has another shape than rain_total\n")
     expect series("rain_total") == [1.0, 2.0, 3.0]
   })
@@ -218,6 +225,7 @@ test "a total isn't restored if the next hour's would fall from it" {
 
 test "a file that's cut doesn't count as surviving, even when the manifest has gone" {
   with_changed_total(() => {
+    withdraw_changed_total()
     scenarios.remove_file("{second_hour}/manifest.json")
     write_file("{second_hour}/wind.npy", npy([7.0])[..130])
     publish()
@@ -238,6 +246,7 @@ test "once a gap is closed, the run carries on past its stranded hours in the sa
 
 test "a damaged hour keeps its surviving files even if the views have gone" {
   with_changed_total(() => {
+    withdraw_changed_total()
     for lost in ["current", "views"] { remove_all("store/{lost}") }
     scenarios.remove_file("{second_hour}/wind.npy")
     publish()
@@ -287,6 +296,7 @@ test "a total that has changed doesn't close the gap before a stranded hour" {
 test "whatever fails while an hour is restored, its surviving files stay" {
   set_time_limit(300s)
   with_changed_total(() => {
+    withdraw_changed_total()
     remove_all("store/runs/2027010700/002/wind.npy")
     _ = simulate(() => try_publish())
     expect series("rain_total") == [1.0, 2.0, 3.0] and series("rain") == [1.0, 1.0, 1.0]

@@ -3,7 +3,9 @@ import io
 import sim
 import server/scenarios { CommandResult, main_host, write_file }
 import ./main
-import ./points { is_current, put_field, put_hour, put_totals, run_a, run_b, series, status }
+import ./points {
+  is_current, is_rerun, put_field, put_hour, put_totals, run_a, run_b, series, status,
+}
 import ./samples { npy }
 import ./scenes { publish, remove_all, try_publish }
 
@@ -16,8 +18,6 @@ fn with_two_hours(scene: fn()) {
     scene()
   })
 }
-
-const is_rerun = "differs from its stored copy, so it may be from a rerun\n"
 
 fn expect_third_hour_refused() {
   expect try_publish()
@@ -173,7 +173,9 @@ test "whichever file is lost, a change to any field that survives keeps it from 
     expect try_publish(fields).stderr == "{not_restored}2025010700/001/{changed}.npy {is_rerun}"
     expect scenes.names_in("store/runs/2025010700/001") == kept
 
+    // A file that has gone is no obstacle, though lost rain needs its total.
     scenarios.remove_file("in/2025010700/001/{changed}.npy")
+    if lost == "rain.npy" { put_field(run_a, 1, "rain_total", 1.0) }
     publish("-f t2m")
     expect ["wind", "t2m", "rain_total", "rain"].flat_map(series) == [1.0, 3.0, 1.0, 1.0]
   })

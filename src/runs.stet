@@ -104,8 +104,17 @@ pub fn has_manifest(store: io.Folder, hour: Hour) -> Bool { last_manifest(store,
 // The delivered fields that the hour had when it was last whole, if that's known.
 pub fn recorded_fields(store: io.Folder, hour: Hour) -> List<FieldName>? {
   manifest = try last_manifest(store, hour)
-  manifest.files.keys().filter_map(file => FieldName.of(copy file.trim_suffix(".npy")))
+  manifest.files.keys().filter_map(file => delivered_field(file))
 }
+
+// Without a manifest, only the hour's files say which delivered fields it has.
+pub fn delivered_fields(store: io.Folder, hour: Hour) -> List<FieldName> {
+  if recorded_fields(store, hour) is some(recorded) { return recorded }
+  files = store.list_names(path_of(hour)) catch io.Error { reason: :missing, .. } { return [] }
+  files.filter_map(file => delivered_field(file))
+}
+
+fn delivered_field(file: Str) -> FieldName? { FieldName.of(copy (try file.strip_suffix(".npy"))) }
 
 fn last_manifest(store: io.Folder, hour: Hour) -> Manifest? {
   read_manifest(store, hour, manifest_name) else read_manifest(store, hour, set_aside_name)
