@@ -1,6 +1,7 @@
 // Plays the model and the readers, for the tests that run main on a simulated machine.
 //
 // Times here are hours of 7 January 2027. Every value tells which run, hour and point it came from.
+import file_details
 import io
 import server/scenarios { CommandResult, main_host, run_command, write_file }
 import ./grids
@@ -60,6 +61,14 @@ pub fn names_in(folder: Path) -> List<Text> {
 
 pub fn remove_all(path: Path) {
   main_host().run_function(() => io.remove_tree(path) catch e { panic("{e}") })
+}
+
+// Where each of a view's links leads, whether or not the hour is there, such as 2027010700/001.
+pub fn targets_in(view: Path = "store/current") -> List<Text> {
+  names_in(view).map(name => main_host().run_function(() => {
+    target = file_details.link_target("{view}/{name}") catch e { panic("{e}") }
+    copy target.utf8_lossy().trim_prefix("../../runs/")
+  }))
 }
 
 // Takes a reader's lock on the current view, until the result is dropped.
