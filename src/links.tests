@@ -55,3 +55,88 @@ test "status reports a link that has gone from the end of the view" {
     expect status() == CommandResult { stdout: "view 3\n{both_runs}" }
   })
 }
+
+type Position = Int where 0 <= it < 6
+
+type Loss =
+  | link(Position)
+  | latest_view
+  | all_views
+  | current
+  | manifest(Position)
+  | stored_hour(Position)
+  | all_runs
+  | delivery(Position)
+
+// Returns whether the latest view is left without some of its links.
+fn lose(loss: Loss, latest: Int, shown: [Text]) -> Bool {
+  view: Path = "store/views/{latest.zero_pad(6)}"
+  lost: Path = match loss {
+    :link(at) => "{view}/20250107{(7 + at).zero_pad(2)}"
+    :latest_view => view
+    :all_views => "store/views"
+    :current => "store/current"
+    :manifest(at) => "{hour_in("store/runs", shown[at])}/manifest.json"
+    :stored_hour(at) => hour_in("store/runs", shown[at])
+    :all_runs => "store/runs"
+    :delivery(at) => hour_in("in", shown[at])
+  }
+
+  remove_all(lost)
+  loss is :link(_) | :latest_view | :all_views
+}
+
+fn hour_in(folder: Path, hour: Str) -> Path { folder.inside(hour) else panic("that's no hour") }
+
+test "whatever is lost, each time keeps its run, and lost links get a new number" (
+  rounds: [[Loss; 3]; 3],
+) {
+  set_time_limit(300s)
+  with_two_views(() => {
+    shown = targets_in()
+    var latest = 2
+    for losses in rounds {
+      if losses.count(loss => lose(loss, latest, shown)) > 0 { latest += 1 }
+      outcome = try_publish("--keep 2")
+      expect is_current(latest) and targets_in() == shown
+
+      damaged = shown.filter(hour => not names_in(hour_in("store/runs", hour)).has("manifest.json"))
+      expect damaged == shown.filter(hour => outcome.stderr.contains("runs/{hour} is damaged"))
+      expect status().stderr == damaged.map(hour => "forecast: runs/{hour} is damaged\n").join("")
+      expect (outcome.exit_code == 0) == damaged.is_empty()
+    }
+  })
+}
+
+test "whatever fails, readers get whole hours, and no later loss takes back what they got" {
+  set_time_limit(300s)
+  scenarios.run(main.main, autostart: false, () => {
+    scenes.deliver(0, [1, 2])
+    publish()
+    scenes.deliver(1, [1])
+    _ = simulate(() => try_publish())
+    seen = scenes.read_view()
+    if seen == [(1, 0), (2, 0)] { publish() }
+    expect scenes.read_view() == [(2, 1)]
+
+    for lost in ["views", "current"] { remove_all("store/{lost}") }
+    remove_all("store/runs/2027010701")
+    remove_all("in/2027010701")
+    expect try_publish().exit_code == 1 and targets_in() == ["2027010701/001"] and is_current(3)
+  })
+}
+
+test "a view that's lost at any point in a pass doesn't send readers to the one before" {
+  set_time_limit(300s)
+  scenarios.run(main.main, autostart: false, () => {
+    for run in [0, 1] {
+      scenes.deliver(run, [1])
+      publish()
+    }
+
+    scenes.during_a_pass(() => remove_all("store/views/000002"))
+    expect not is_current(1)
+    publish()
+    expect scenes.read_view() == [(2, 1)]
+  })
+}

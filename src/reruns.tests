@@ -1,13 +1,12 @@
 // These tests run the real main beside a model that's rerun for the same start.
 import io
-import sim
 import server/scenarios { CommandResult, main_host, write_file }
 import ./main
 import ./points {
   is_current, is_rerun, put_field, put_hour, put_totals, run_a, run_b, series, status,
 }
 import ./samples { npy }
-import ./scenes { publish, remove_all, try_publish }
+import ./scenes { during_a_pass, publish, remove_all, try_publish }
 
 with scenarios
 
@@ -111,13 +110,6 @@ test "a rerun doesn't get in behind hours that the store has lost" {
     publish()
     expect series("rain") == [1.0, 1.0, 1.0, 1.0]
   })
-}
-
-// Has the model deliver in the middle of a pass, at each of its file operations in turn.
-fn during_a_pass(deliver: concurrent fn()) {
-  operation = each(1..=400)
-  (_, delivered) = sim.pause_at_file_operation(operation, 1m, () => try_publish(), _ => deliver())
-  if operation == 400 { expect delivered is none }  // So no operation was left out.
 }
 
 test "a rerun that arrives at any point in a pass gives no rain" {

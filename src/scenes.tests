@@ -3,6 +3,7 @@
 // Times here are hours of 7 January 2027. Every value tells which run, hour and point it came from.
 import file_details
 import io
+import sim
 import server/scenarios { CommandResult, main_host, run_command, write_file }
 import ./grids
 import ./samples { npy }
@@ -51,6 +52,13 @@ pub fn try_publish(more: Str = "") -> CommandResult { run_command("publish {opti
 pub fn publish(more: Str = "") {
   outcome = try_publish(more)
   expect outcome.stderr == "" and outcome.exit_code == 0
+}
+
+// Does something in the middle of a pass, at each of its file operations in turn.
+pub fn during_a_pass(act: concurrent fn()) {
+  operation = each(1..=400)
+  (_, acted) = sim.pause_at_file_operation(operation, 1m, () => try_publish(), _ => act())
+  if operation == 400 { expect acted is none }  // So no operation was left out.
 }
 
 pub fn names_in(folder: Path) -> List<Text> {
