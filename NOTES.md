@@ -2,17 +2,15 @@
 
 ## Open questions
 SPEC.md is a brief, so these were decided without the owner.
-- **Should a view list its own hours?** It doesn't, since the links are its only record. So `status` can't tell a view that has lost its last links from one that's waiting for them.
-- **When the latest view has lost links, and their hours can't be made whole, is an older run better than nothing?** It's taken to be, so an older run may fill in, with no warning, and a lost view's number may be used again. The alternative is to record what was published, and leave a gap.
 - **Should a link that the publisher didn't make stop it?** In `current` or the latest view, it's reported, and nothing is published or pruned until it's removed. In an older view, it only stops the pruning of hours. The alternative is to treat it as a lost link.
 
 ## Rules that must always hold
 1. I get the new run as far as it's unbroken, and older runs beyond that.
 2. Every hour that I see has all its fields, checked, and all from one run.
-3. An hour never goes back to an older run.
+3. An hour never goes back to an older run, whichever links, views and stored hours are lost.
 4. An hour's rain is never the difference between totals of different runs. A rerun is another run, and nothing is taken for an hour whose comparison shows one.
 5. No file of a retained view is ever pruned.
-6. I see a whole view, the old one or the new one, even after a crash or a power cut, and a restart finishes the work.
+6. I see a whole view, the old one or the new one, even after a crash or a power cut, and a restart finishes the work. Neither alone leaves me an hour that isn't whole.
 
 ## Other rules
 - The model delivers one NumPy `.npy` grid for each field of each hour. GRIB or NetCDF has to be converted first.
@@ -37,8 +35,10 @@ SPEC.md is a brief, so these were decided without the owner.
 - An older run's late hours still lengthen the tail. So each run's furthest hour stays stored while the run's folder is in the inbox.
 - A published hour that's damaged and can't be restored keeps its link, and is reported, until its own run or a newer one replaces it.
 - A stored hour that can't be read is reported, and kept until it can be read or someone removes it. Publishing goes on, unless the view has no link to it and no newer run has reached its time. A run's folder in the store that can't be listed stops the pass.
-- An hour that has gone from both the view and the store is copied in again. If it can't be, and a later hour of its run is shown, that's reported.
+- In a store with no record, an hour that has gone from both the view and the store is copied in again. If it can't be, and a later hour of its run is shown, that's reported.
+- A record that's missing or damaged is written again without a word. One that can't be read is reported. It's replaced if `current` leads to the last view and that has no gap, and otherwise stops the pass until it can be read or is deleted.
+- Readers aren't sent to a view until it has been recorded, so a record that can't be saved holds up the flip.
 - A power cut during a flip may leave readers on the previous view until the restart.
 - Only one publisher may use a store at a time, and the inbox and the store can't be inside one another.
-- A folder that has hours in runs/, but no views/, `current` or manifest, is refused as a store, since pruning would delete them.
+- A folder that has hours in runs/, but no views/, `current`, record or manifest, is refused as a store, since pruning would delete them.
 - `watch` uses whatever is at the store's path at each pass, and makes a new store if nothing is. So stop it before moving the store.

@@ -20,11 +20,9 @@ That prints:
 |-|-|
 | `publish --inbox FOLDER --store FOLDER --field NAME` | Publishes what's ready, prunes and exits. Repeat `--field` for each field that an hour needs |
 | `watch`, with the same options | Does that whenever files arrive, and every 10 seconds. Stop it with any signal, at any time |
-| `status --store FOLDER` | Describes the current view, and reports gaps, links to the wrong time, and files that are missing or the wrong size |
+| `status --store FOLDER` | Describes the current view, and reports each link that's missing, links to the wrong time, and files that are missing or the wrong size |
 
 `--keep N` retains the latest N views (5 by default). `--rain-tolerance AMOUNT` is how far rounding may make a total fall (0.1). Leave it some room, since in float32 a fall from 1.1 to 1.0 is a little over 0.1. The exit code is 1 if a problem was reported, and 2 for a wrong command line. Waiting for a file isn't a problem.
-
-`status` can't tell that links have gone from the end of a view. The next pass puts them back.
 
 ## What the model delivers
 Each field is a file, `INBOX/RUN/LEAD/FIELD.npy`, and they may come in any order. RUN is the run's start in UTC, as YYYYMMDDHH, and LEAD counts hours from 001. Every hour needs the listed fields, and `rain_total`, the rain since the run began.
@@ -49,19 +47,24 @@ So `STORE/current/2025010707/rain.npy` is the rain in the hour up to 07:00. `cur
 A view can expire just before it's locked, so a careful reader then checks that `views/NUMBER` is still there.
 
 ## After a crash
-Just start it again. The stored hours and the links are its only state, and every pass rebuilds the join from them. If an hour of the latest view has a file that's missing or the wrong size, that file is copied in again from its own run, and the others stay as they are. A total that the model has changed meanwhile is refused if it doesn't agree with the totals and rain that are stored.
+Just start it again. Every pass rebuilds the join from the stored hours, the links and `STORE/published.json`, which records the latest view's number and hours. If an hour of the latest view has a file that's missing or the wrong size, that file is copied in again from its own run, and the others stay as they are. A total that the model has changed meanwhile is refused if it doesn't agree with the totals and rain that are stored.
+
+## If links are lost
+Losing links, views or `current` changes nothing about which run has each time. The next pass publishes the latest view's links again, under a higher number than any before. A lost `current` alone needs no new view. An hour that can't be restored gets its link all the same, and is reported until it's restored or replaced.
+
+**A store whose record is missing or damaged is rebuilt from its surviving files,** and protected from then on. That includes any that was written before there was a record. If it has lost links and their hours too, an older run may fill in, and a view's number may be used again. `status` needs the record to see links that have gone from a view's end. So it misses them in such a store, or after a crash just before a flip, until the next pass.
 
 ## What's proved
 The numbers are those of the rules in NOTES.md. Each proof is about the calls that a pass makes, and the answers that it gets from the disk. A run is known by its start, so none of them tells a rerun from the original.
-1. **The newest run leads.** The view that a pass chooses has every hour that the pass stored, and every whole stored hour that begins its run or follows one that's shown, unless a newer run has that time or has made it the past. It has no gap unless the last view had one. Unless something fails or an hour is held up, every run that's found in the inbox, and has started, is taken as far as it was found to go, or a newer one is, and a changed view is written with a link for each hour.
-2. **An hour is whole, and from one run.** Each hour that's added to a view was found whole in the store, or has just been stored. A new hour is stored with every listed field, and a restored one with those that its manifest had. They're finite and in its total's shape, and all but its derived rain were read from that hour's own folder in the inbox or the store. A delivered file is used only if no writer was seen before or after its read, and it hadn't visibly changed. A field that's found to survive damage keeps its values. The check of a new hour refuses it only for a file that's missing, unfinished or bad, for its rain, or for a field's shape.
-3. **No hour goes back.** A pass starts from the links of the view with the highest number. The view that it writes gives none of those times to an older run, and drops one only when a run that starts at or after it is shown. It gets a higher number, and readers are only ever sent to the highest. No older run fills in for a stored hour that can't be read. But one may if links are deleted and their hours are damaged too.
+1. **The newest run leads.** The view that a pass chooses has every hour that the pass stored, and every whole stored hour that begins its run or follows one that's shown, unless a newer run has that time or has made it the past. It has no gap unless the last view had one. Unless something fails or an hour is held up, every run that's found in the inbox, and has started, is taken as far as it was found to go, or a newer one is, and a view that has changed or lost links is written with a link for each hour.
+2. **An hour is whole, and from one run.** Each hour that the latest view didn't have was found whole in the store, or has just been stored. A new hour is stored with every listed field, and a restored one with those that its manifest had. They're finite and in its total's shape, and all but its derived rain were read from that hour's own folder in the inbox or the store. A delivered file is used only if no writer was seen before or after its read, and it hadn't visibly changed. A field that's found to survive damage keeps its values. The check of a new hour refuses it only for a file that's missing, unfinished or bad, for its rain, or for a field's shape.
+3. **No hour goes back.** A pass starts from the record, whichever links are left, and from the links of the view with the highest number, if that's later or there's no record. The view that it writes gives none of those times to an older run, and drops one only when a run that starts at or after it is shown. It gets a higher number than the record, `current` or any view has. Readers are only ever sent to that view, or else the latest, and only once it has been recorded. No older run fills in for a stored hour that can't be read.
 4. **Rain comes from one run.** It's the total that was read from its hour's file, less the one from the file of the same run's previous hour, or the total itself in the first hour. A dip counts as zero. The subtraction is refused exactly when the grid has changed, or some point falls by more than the tolerance.
 5. **Retained views keep their files.** A view is removed only if it isn't current, its lock could be taken, and at least `--keep` later ones are in the store. A stored hour is pruned only after every link of every view has been read, and none leads to it. Only a few listed functions may change the store at all.
 6. **Writes come in a safe order.** An hour's manifest is saved after its fields. A view gets its number only after its new hours and its links have been synced, and `current` is replaced by a rename, after the views have been synced. Pruning waits for a sync too.
 
 ## What's only tested
-- That hours, times and view numbers read back from their names, and grids from .npy files. The proofs rely on both, and on telling a whole stored hour by its manifest.
+- That hours, times and view numbers read back from their names, grids from .npy files, and the record from its file. The proofs rely on those, and on telling a whole stored hour by its manifest.
 - That the order of writes really does survive a crash, and that a restart finishes the work. The tests try a kill, a power cut and a failing disk at each file operation of a pass, some with a reader holding a view.
 - Finding damage, which restorations succeed, and refusing a total that has changed.
 - Finding the runs and hours in the inbox and the store, and that a finished file isn't kept waiting.

@@ -123,6 +123,13 @@ pub fn View.advance(self, stored: [Hour]) -> View {
     result.by_time.has(at) or any _, newer in result.by_time { at <= newer.run }
   }
 
+  // So readers are never worse off.
+  claim every run: Int {
+    every time: Int {
+      if @is_up_to(run, time) { result.is_up_to(run, time) }
+    }
+  }
+
   // Every stored hour is taken up, unless a newer run has its time, and nothing else is.
   claim every hour in stored { result.is_up_to(hour.run, hour.valid) }
   claim every at, hour in result.by_time { @by_time.get(at) == hour or stored.has(hour) }

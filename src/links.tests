@@ -1,5 +1,5 @@
 // These tests run the real main on a store whose links have been lost or changed.
-import server/scenarios { CommandResult }
+import server/scenarios { CommandResult, write_file }
 import ./main
 import ./points { is_current, put_totals, run_a, run_b, series, status }
 import ./scenes { names_in, publish, remove_all, targets_in, try_publish }
@@ -51,6 +51,37 @@ test "status reports a link that has gone from the end of the view" {
     expect status().exit_code == 1
     expect status().stderr == "forecast: view 2 has lost its hour for 2025010712\n"
 
+    publish()
+    expect status() == CommandResult { stdout: "view 3\n{both_runs}" }
+  })
+}
+
+test "a store whose record is missing or damaged is protected from its next pass on" {
+  with_two_views(() => {
+    shown = targets_in()
+    saved = scenarios.read_file("store/published.json") else panic("there's no record")
+    remove_all("store/published.json")
+    match each(0..4) {
+      0 => {}
+      1 => write_file("store/published.json", "")
+      2 => write_file("store/published.json", saved.replace("06/001", "00/007"))
+      else => write_file("store/published.json/notes", "")
+    }
+
+    expect status().exit_code == 0 and try_publish() == CommandResult {}
+    for lost in ["views", "runs"] { remove_all("store/{lost}") }
+    remove_all("in/2025010706")
+    expect try_publish().exit_code == 1 and is_current(3) and targets_in() == shown
+  })
+}
+
+test "the record is enough to show that a folder is a store" {
+  with_two_views(() => {
+    for hour in targets_in("store/views/000001") + targets_in() {
+      remove_all("{hour_in("store/runs", hour)}/manifest.json")
+    }
+
+    for lost in ["views", "current"] { remove_all("store/{lost}") }
     publish()
     expect status() == CommandResult { stdout: "view 3\n{both_runs}" }
   })

@@ -11,13 +11,15 @@ import ./runs
 import ./status
 import ./views
 import ./watching
+import ./record
 
 // Pruning, which checks the views first, is the only caller that may remove an hour or a view.
 claim never uses runs.remove except [pruning.prune_hours]
 claim never uses views.remove_unless_held except [pruning.expire_views]
 
-// The claims on a pass cover every view that's written, and every flip.
+// The claims on a pass cover every view that's written or recorded, and every flip.
 claim never uses views.add except [Publisher.publish]
+claim never uses record.save except [Publisher.publish]
 claim never uses views.flip except [Publisher.publish]
 claim never uses Publisher.publish except [Publisher.update]
 
@@ -31,6 +33,7 @@ claim never uses files except [
   io.Folder.sync,
   Publisher.open,
   publisher.prepare,
+  record.save,
   runs.add,
   runs.remove,
   runs.remove_empty_runs,

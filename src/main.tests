@@ -299,6 +299,8 @@ test "status reports the links that a view has lost" {
   with_tool(() => {
     deliver(0, [1, 2, 3])
     publish()
+    has_record = each(true, false)
+    if not has_record { remove_all("store/published.json") }
     remove_all("store/views/000001/2027010702")
     expect run_command("status --store store") == CommandResult {
       exit_code: 1,
@@ -319,11 +321,16 @@ test "status reports the links that a view has lost" {
       """
 
     remove_all("store/views/000001/2027010703")
-    expect run_command("status --store store") == CommandResult {
-      exit_code: 1,
-      stdout: "view 1\n",
-      stderr: "forecast: view 1 has no hours\n",
+    if each(false, true) { remove_all("store/views") }
+    var stderr = "forecast: view 1 has no hours\n"
+    if has_record {
+      for time in 1..=3 {
+        stderr += "forecast: view 1 has lost its hour for 202701070{time}\n"
+      }
     }
+
+    expect run_command("status --store store")
+      == CommandResult { exit_code: 1, stdout: "view 1\n", stderr }
   })
 }
 

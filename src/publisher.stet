@@ -8,8 +8,9 @@ import ./intake { Intake }
 import ./join { View }
 import ./notices { Notice }
 import ./pruning
+import ./record { Record }
 import ./runs
-import ./views
+import ./views { Latest }
 
 pub data Settings { inbox: Path, store: Path, checks: Checks, keep: pruning.ViewCount }
 
@@ -47,6 +48,7 @@ fn has_foreign_runs(store: io.Folder) -> Bool {
   not found.is_empty()
     and views.current(store) is none
     and not found.any(hour => runs.has_manifest(store, hour))
+    and record.load(store) is none
 }
 
 // Between passes, the store may have lost its folders, or another may have taken its place.
@@ -76,12 +78,27 @@ fn Publisher.update(self, edit log: List<Notice>) {
   claim before Publisher.publish(_, shown, next, _) {
     last views.latest returned latest
       and identical(shown, latest)
-      and every at, hour in latest.by_time {
+      and every at, hour in latest.view.by_time {
         match next.by_time.get(at) {
           some(now) => now.run >= hour.run
           none => any _, newer in next.by_time { at <= newer.run }
         }
       }
+  }
+
+  // Nor does any time that was recorded, whichever links are left, and no number is used again.
+  claim before Publisher.publish(_, _, next, _) {
+    record.load called and every record.load returned recorded {
+      if recorded is some(known) {
+        every _, hour in known.view.by_time { next.is_up_to(hour.run, hour.valid) }
+      }
+    }
+  }
+
+  claim before views.add(_, number, _) {
+    every record.load returned recorded {
+      if recorded is some(known) { known.number < number }
+    }
   }
 
   // The inbox is tried first, and the view takes up every hour that was stored from it.
@@ -108,13 +125,13 @@ fn Publisher.update(self, edit log: List<Notice>) {
 
   // It has no gap unless the latest view had one.
   claim before Publisher.publish(_, shown, next, _) {
-    if shown.has_no_gap() { next.has_no_gap() }
+    if shown.view.has_no_gap() { next.has_no_gap() }
   }
 
   // Each hour that it adds was whole in the store, or has just been made so.
   claim before Publisher.publish(_, shown, next, _) {
     last runs.survey returned stored and every at, hour in next.by_time {
-      shown.by_time.get(at) == hour
+      shown.view.by_time.get(at) == hour
         or stored.whole.has(hour)
         or Intake.copy_in(hour: hour) returned _
     }
@@ -127,7 +144,8 @@ fn Publisher.update(self, edit log: List<Notice>) {
 
   claim if succeeds { Publisher.publish called }
 
-  shown = views.latest(@store)
+  latest = views.latest(@store, @load_record(edit log))
+  shown = latest.view
   stored = runs.survey(@store)
   for hour, cause in stored.unreadable {
     log.push(:problem("{runs.path_of(hour)} can't be read: {cause.reason}"))
@@ -143,15 +161,25 @@ fn Publisher.update(self, edit log: List<Notice>) {
   @take_deliveries(damaged, edit accepted, edit log) catch e { log.push(:problem(e.unquoted())) }
   join.accept_unbroken(edit accepted, stored.whole)  // A delivery may have closed a gap.
   next = shown.advance(accepted)
+  prove every _, hour in next.by_time { accepted.has(hour) }
   if not unreadable.all(hour => next.can_do_without(hour)) {
     fail error.other("nothing is published, since the view may need an hour that can't be read")
   }
 
-  @publish(shown, next, edit log) catch e { log.push(:problem("{e}")) }
+  @publish(latest, next, edit log) catch e { log.push(:problem("{e}")) }
 
   stranded = stored.whole.filter(hour => not accepted.has(hour))
   pruning.expire_views(@store, @settings.keep)
   pruning.prune_hours(@store, next.in_order() + stranded + unreadable + @growing_ends(accepted))
+}
+
+// A record that can't be read may yet be whole, so it's given up only if no link seems to be lost.
+fn Publisher.load_record(self, edit log: List<Notice>) -> Record? {
+  record.load(@store) catch e {
+    if not views.shows_no_loss(@store) { fail e }
+    log.push(:problem("{e}"))
+    none
+  }
 }
 
 fn Publisher.take_deliveries(
@@ -185,10 +213,11 @@ fn Publisher.growing_ends(self, accepted: [Hour]) -> List<Hour> {
     .filter_map(run => intake.furthest_hour(accepted, run))
 }
 
-fn Publisher.publish(self, shown: View, next: View, edit log: List<Notice>) {
-  // A view that has changed is written, with a higher number than any that's in the store.
+fn Publisher.publish(self, latest: Latest, next: View, edit log: List<Notice>) {
+  // A view that has changed, or lost links, is written, with a higher number than any in the store.
   claim if succeeds {
-    next == shown or any views.add(_, _, view) returned _ { identical(view, next) }
+    (next == latest.view and latest.is_intact)
+      or any views.add(_, _, view) returned _ { identical(view, next) }
   }
 
   claim before views.add(_, number, _) {
@@ -202,43 +231,57 @@ fn Publisher.publish(self, shown: View, next: View, edit log: List<Notice>) {
   // The hours that it adds are on the disk first.
   claim before views.add(_, _, _) {
     any runs.sync(_, synced) returned _ {
-      every at, hour in next.by_time { shown.by_time.get(at) == hour or synced.has(hour) }
+      every at, hour in next.by_time { latest.view.by_time.get(at) == hour or synced.has(hour) }
     }
   }
 
-  // Readers are sent to the view with the highest number, and never to another.
-  claim before views.flip(_, number) {
-    last views.numbers returned numbers and numbers.last() == number
-  }
-
+  // Readers are sent to the view that was added, or else the latest, and never to another.
+  claim before views.flip(_, number) { is_highest(number, latest) }
   claim if succeeds {
-    last views.numbers returned numbers
-      and if numbers.last() is some(latest) {
-        views.flip(number: latest) returned _
-          or (last views.current returned current and current == latest and runs.was_synced(""))
-      }
+    (latest.number is none and views.add never called)
+      or (any views.flip(_, number) returned _ { is_highest(number, latest) })
+      or (last views.current returned current
+        and current is some(number)
+        and is_highest(number, latest)
+        and runs.was_synced(""))
   }
 
-  if next != shown { @add_view(shown, next) }
-  @flip_to_latest(edit log)
-}
+  // It's recorded before they're sent there, and so is one that they have already.
+  claim before views.flip(_, number) {
+    any record.save(_, saved) returned _ { saved.number == number }
+  }
 
-fn Publisher.add_view(self, shown: View, next: View) {
-  runs.sync(@store, next.in_order().filter(hour => not shown.shows(hour)))
+  claim before record.save(_, saved) { is_highest(saved.number, latest) and saved.view == next }
+  claim if succeeds {
+    latest.number is none or latest.is_recorded or record.save returned _
+  }
 
-  // `current` may name a view that has been lost, and readers mustn't see its number used again.
-  highest = max(views.numbers(@store).last() else 0, views.current(@store) else 0)
-  views.add(@store, highest + 1, next)
-}
+  is_unchanged = next == latest.view and latest.is_intact
+  number = if is_unchanged { latest.number else return } else { @add_view(latest, next) }
 
-// This also finishes the work of a pass that crashed between adding its view and flipping to it.
-fn Publisher.flip_to_latest(self, edit log: List<Notice>) {
-  latest = views.numbers(@store).last() else return
-  if views.current(@store) == latest {
+  // This also finishes the work of a pass that crashed between adding its view and flipping to it.
+  is_current = views.current(@store) == number
+  if not (is_current and latest.is_recorded) { record.save(@store, Record { number, view: next }) }
+  if is_current {
     @store.sync()  // The process that flipped it may have been killed before its sync.
     return
   }
 
-  views.flip(@store, latest)
-  log.push(:news("published {notices.describe_view(latest, views.linked_hours(@store, latest))}"))
+  views.flip(@store, number)
+  log.push(:news("published {notices.describe_view(number, next.in_order())}"))
+}
+
+spec fn is_highest(number: Int, latest: Latest) -> Bool {
+  views.add(number: number) returned _ or (views.add never called and latest.number == number)
+}
+
+// Returns the new view's number.
+fn Publisher.add_view(self, latest: Latest, next: View) -> Int {
+  runs.sync(@store, next.in_order().filter(hour => not latest.view.shows(hour)))
+
+  // The record or `current` may name a lost view, and readers mustn't see its number used again.
+  highest = max(views.numbers(@store).last() else 0, views.current(@store) else 0)
+  number = max(highest, latest.number else 0) + 1
+  views.add(@store, number, next)
+  number
 }

@@ -1,4 +1,5 @@
 // These tests run the real main on what's left after a crash or a loss of files.
+import file_details
 import server/scenarios { CommandResult, main_host, write_file }
 import ./main
 import ./points { series }
@@ -20,8 +21,13 @@ fn with_joined_runs(scene: fn()) {
 
 const joined: [(Int, Int); 3] = [(2, 1), (3, 1), (4, 0)]
 
+fn maybe_lose_record() {
+  if each(false, true) { remove_all("store/published.json") }
+}
+
 test "the join is rebuilt from the stored hours alone" {
   with_joined_runs(() => {
+    maybe_lose_record()
     for run in names_in("in") { remove_all("in/{run}") }
     lost: Path =
       each("store/current", "store/views", "store/views/000002", "store/views/000002/2027010703")
@@ -59,6 +65,7 @@ test "a damaged hour waits for its own run, and doesn't go back to an older one"
 
 test "a view gets back whichever links it has lost" {
   with_joined_runs(() => {
+    maybe_lose_record()
     for run in names_in("in") { remove_all("in/{run}") }
     for name in names_in("store/current") {
       if each(false, true) { remove_all("store/views/000002/{name}") }
@@ -71,6 +78,7 @@ test "a view gets back whichever links it has lost" {
 
 test "an hour that has gone from both the view and the store comes back from its own run" {
   with_joined_runs(() => {
+    maybe_lose_record()
     deliver(1, [3])
     publish()
     lead = each(1..=3)
@@ -83,6 +91,7 @@ test "an hour that has gone from both the view and the store comes back from its
 
 test "if the inbox has lost it too, that's reported until it's delivered again" {
   with_joined_runs(() => {
+    maybe_lose_record()
     remove_all("store/views/000002/2027010702")
     remove_all("store/runs/2027010701/001")
     remove_all("in/2027010701/001")
@@ -101,6 +110,7 @@ test "if the inbox has lost it too, that's reported until it's delivered again" 
 test "an hour behind a lost one is kept, but not shown until the gap is filled" {
   with_joined_runs(() => {
     // This is the store as it was just before run 1 was published.
+    remove_all("store/published.json")
     remove_all("store/current")
     remove_all("store/views/000002")
 
@@ -235,7 +245,7 @@ test "a file that's cut doesn't count as surviving, even when the manifest has g
 
 test "once a gap is closed, the run carries on past its stranded hours in the same pass" {
   with_changed_total(() => {
-    for lost in ["current", "views"] { remove_all("store/{lost}") }
+    for lost in ["current", "views", "published.json"] { remove_all("store/{lost}") }
     remove_all("store/runs/2027010700/001")
     remove_all("in/2027010700/003")
     deliver_point(4, 4.0)
@@ -247,7 +257,7 @@ test "once a gap is closed, the run carries on past its stranded hours in the sa
 test "a damaged hour keeps its surviving files even if the views have gone" {
   with_changed_total(() => {
     withdraw_changed_total()
-    for lost in ["current", "views"] { remove_all("store/{lost}") }
+    for lost in ["current", "views", "published.json"] { remove_all("store/{lost}") }
     scenarios.remove_file("{second_hour}/wind.npy")
     publish()
     expect_steady_rain()
@@ -281,7 +291,7 @@ test "a new hour's rain isn't derived from a total that has changed" {
 
 test "a total that has changed doesn't close the gap before a stranded hour" {
   with_changed_total(() => {
-    for lost in ["current", "views"] { remove_all("store/{lost}") }
+    for lost in ["current", "views", "published.json"] { remove_all("store/{lost}") }
     remove_all("store/runs/2027010700/002")
     remove_all("in/2027010700/003")
     expect try_publish().stderr == "forecast: 2027010700/002/{has_changed}"
@@ -406,11 +416,41 @@ test "an older run doesn't fill in for an hour that can't be read" {
   with_joined_runs(() => {
     remove_all(each("store/views", "store/views/000002"))
     make_unreadable(["store/runs/{scenes.folder_of(1, each(1, 2))}/manifest.json"])
-    expect try_publish().exit_code == 1 and read_view().is_empty()
+    if each(true, false) {
+      expect try_publish().exit_code == 1 and read_view() == joined
+    } else {
+      remove_all("store/published.json")
+      expect try_publish().exit_code == 1 and read_view().is_empty()
+    }
 
     make_unreadable([])
     publish()
     expect read_view() == joined
+  })
+}
+
+const unreadable_record = "forecast: \"store/published.json\": access is denied\n"
+
+test "a record that can't be read stops the pass if links have been lost" {
+  with_joined_runs(() => {
+    remove_all(each("store/views", "store/views/000002", "store/views/000002/2027010702"))
+    make_unreadable(["store/published.json"])
+    expect try_publish() == CommandResult { exit_code: 1, stderr: unreadable_record }
+
+    make_unreadable([])
+    publish()
+    expect read_view() == joined
+  })
+}
+
+test "a record that can't be read is reported and replaced if no link has been lost" {
+  with_joined_runs(() => {
+    main_host()
+      .run_function(() => file_details.chmod("store/published.json", 0) catch e { panic("{e}") })
+    expect points.status().stderr == unreadable_record
+    deliver(2, [1])
+    expect try_publish().stderr == unreadable_record
+    expect read_view() == [(3, 2), (4, 0)] and points.status().exit_code == 0
   })
 }
 

@@ -1,8 +1,9 @@
 // Reports on the current view. It takes no lock, so it can run beside a publisher.
 import io
-import ./hours { time_name }
+import ./hours { Hour, time_name }
 import ./join
 import ./notices { Notice }
+import ./record
 import ./runs
 import ./views
 
@@ -18,10 +19,23 @@ pub fn of_store(path: Path) -> List<Notice> {
 }
 
 fn inspect(store: io.Folder, number: Int) -> List<Notice> {
-  linked = views.linked_hours(store, number)
+  is_there = store.exists(views.path_of(number))
+  linked: List<Hour> = if is_there { views.linked_hours(store, number) } else { [] }
   var findings: List<Notice> = [:news(notices.describe_view(number, linked))]
   if linked.is_empty() { findings.push(:problem("view {number} has no hours")) }
-  for hour in join.join(linked).lost_hours() {
+  recorded = record.load(store) catch e {
+    findings.push(:problem("{e}"))
+    none
+  }
+
+  lost = if recorded is some(known) and known.number == number {
+    known.view.in_order().filter(hour => not linked.has(hour))
+  } else {
+    []
+  }
+
+  // Without a record, or in a view that was recorded with a gap, only later hours show what's lost.
+  for hour in lost + join.join(linked + lost).lost_hours() {
     findings.push(:problem("view {number} has lost its hour for {time_name(hour.valid)}"))
   }
 

@@ -5,6 +5,7 @@ import file_details
 import io
 import ./hours { Hour, Time }
 import ./join { View }
+import ./record { Record }
 import ./runs
 
 pub const folder = "views"
@@ -42,21 +43,76 @@ pub fn numbers(store: io.Folder) -> List<Int> {
   Set.of(store.list_names(folder).filter_map(name => number_of(name))).keys().sorted()
 }
 
-// The view with the highest number, which is empty if there's none.
-pub fn latest(store: io.Folder) -> View {
+// The last view that was made, which is empty and has no number if there's none.
+pub data Latest {
+  number: Int?,
+  view: View,
+  is_intact: Bool,  // its folder still has just these links
+  is_recorded: Bool,
+}
+
+// A view is recorded after it's made, so a crash may leave one that's later than the record.
+pub fn latest(store: io.Folder, recorded: Record?) -> Latest {
+  // Whatever has become of the links, it has all that was recorded.
+  claim if succeeds and recorded is some(known) {
+    result.number is some(number)
+      and number >= known.number
+      and every _, hour in known.view.by_time { result.view.is_up_to(hour.run, hour.valid) }
+  }
+
+  claim if succeeds and result.is_recorded {
+    recorded is some(known) and result.number == known.number and result.view == known.view
+  }
+
+  // No view in the store is later, and one that isn't recorded is known by its links.
   claim if succeeds {
-    last numbers returned all and match all.last() {
-      none => result.by_time.is_empty()
-      some(highest) => any linked_hours(_, number) returned linked {
-        number == highest
-          and (every hour in linked { result.is_up_to(hour.run, hour.valid) })
-          and every _, hour in result.by_time { linked.has(hour) }
+    last numbers returned all
+      and if all.last() is some(highest) {
+        result.number is some(number)
+          and number >= highest
+          and (result.is_recorded or any linked_hours(_, asked) returned linked {
+            asked == highest and every hour in linked { result.view.is_up_to(hour.run, hour.valid) }
+          })
       }
+  }
+
+  // It has no other hours.
+  claim if succeeds {
+    every _, hour in result.view.by_time {
+      (recorded is some(known) and known.view.shows(hour))
+        or any linked_hours(_, asked) returned linked {
+          result.number == asked and linked.has(hour)
+        }
     }
   }
 
-  highest = numbers(store).last() else return join.join([])
-  join.join(linked_hours(store, highest))
+  // It's intact only if it's in the store, with a link for each hour.
+  claim if succeeds and result.is_intact and result.number is some(number) {
+    any linked_hours(_, asked) returned linked {
+      asked == number and every _, hour in result.view.by_time { linked.has(hour) }
+    }
+  }
+
+  highest = numbers(store).last()
+  if recorded is some(known) and not (highest is some(last) and last >= known.number) {
+    return Latest { number: known.number, view: known.view, is_intact: false, is_recorded: true }
+  }
+
+  linked: List<Hour> = if highest is some(number) { linked_hours(store, number) } else { [] }
+  is_recorded = recorded is some(known) and known.number == highest
+  view = match recorded {
+    some(known) if is_recorded => known.view
+    some(known) => known.view.advance(linked)
+    none => join.join(linked)
+  }
+
+  Latest { number: highest, view, is_intact: view == join.join(linked), is_recorded }
+}
+
+// Whether readers have the last view in the store, and it has no gap.
+pub fn shows_no_loss(store: io.Folder) -> Bool {
+  Latest { number, view, .. } = latest(store, none)
+  current(store) == number and not view.by_time.is_empty() and view.lost_hours().is_empty()
 }
 
 // The view that readers are sent to.
