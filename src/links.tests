@@ -1,4 +1,5 @@
 // These tests run the real main on a store whose links have been lost or changed.
+import io
 import server/scenarios { CommandResult, write_file }
 import ./main
 import ./points { is_current, put_totals, run_a, run_b, series, status }
@@ -169,5 +170,33 @@ test "a view that's lost at any point in a pass doesn't send readers to the one 
     expect not is_current(1)
     publish()
     expect scenes.read_view() == [(2, 1)]
+  })
+}
+
+fn rename(from: Path, to: Path) {
+  scenarios.main_host().run_function(() => io.rename(from, to) catch e { panic("{e}") })
+}
+
+fn not_made(link: Str) -> Text {
+  "forecast: \"store/{link}\" isn't a link that the publisher made\n"
+}
+
+test "a misnamed link is reported, and publishing goes on without it" {
+  scenarios.run(main.main, autostart: false, () => {
+    put_totals(run_a, [1.0, 2.0])
+    publish()
+    if each(false, true) { remove_all("store/published.json") }
+    rename("store/views/000001/2025010702", "store/views/000001/2025010703")
+    expect try_publish() == CommandResult {
+      exit_code: 1,
+      stdout: "published view 2\n  2025010701 to 2025010702 from run 2025010700\n",
+      stderr: not_made("views/000001/2025010703"),
+    }
+
+    expect names_in("store/current") == ["2025010701", "2025010702"]
+
+    put_totals(run_b, [4.0])
+    _ = try_publish()
+    expect is_current(3) and names_in("store/current") == ["2025010707"]
   })
 }
