@@ -1,4 +1,5 @@
 // These tests run the real main on a store whose links have been lost or changed.
+import file_details
 import io
 import server/scenarios { CommandResult, write_file }
 import ./main
@@ -198,5 +199,79 @@ test "a misnamed link is reported, and publishing goes on without it" {
     put_totals(run_b, [4.0])
     _ = try_publish()
     expect is_current(3) and names_in("store/current") == ["2025010707"]
+  })
+}
+
+// Puts a link in the store, in place of whatever is there.
+fn plant(link: Str, target: Str) {
+  scenarios.main_host().run_function(() => {
+    {
+      store = io.Folder.open_to_edit("store")
+      store.remove_tree(link)
+      file_details.make_symlink_below(store, link, target)
+    } catch e {
+      panic("{e}")
+    }
+  })
+}
+
+test "whatever is planted in the latest view is reported, and left out of the next" {
+  set_time_limit(300s)
+  with_two_views(() => {
+    shown = targets_in()
+    name = each("2025010706", "2025010707", "2025010712", "2025010713", "latest")
+    link = "views/000002/{name}"
+    lead = name.trim_prefix("20250107").to_int() else 7
+    kind = each(0..5)
+    match kind {
+      0 => plant(link, "../../runs/2025010700/{lead.zero_pad(3)}")
+      1 => plant(link, "../../runs/20250107{(lead - 1).zero_pad(2)}/001")
+      2 => plant(link, "../../runs/2025010706/002")
+      3 => plant(link, "elsewhere")
+      else => {
+        remove_all("store/views/000002/{name}")
+        write_file("store/views/000002/{name}/notes", "")
+      }
+    }
+
+    // Some of those are the very link that the publisher made, or neither a link nor a time.
+    is_folder = kind == 4
+    if (is_folder and name == "latest") or (not is_folder and targets_in() == shown) {
+      expect try_publish() == CommandResult {}
+      return
+    }
+
+    expect status().stderr.contains(not_made(link))
+    expect try_publish() == CommandResult {
+      exit_code: 1,
+      stdout: "published view 3\n{both_runs}",
+      stderr: not_made(link),
+    }
+
+    expect targets_in() == shown and status().exit_code == 0
+  })
+}
+
+test "no hour is pruned while a retained view has a misnamed link" {
+  with_two_views(() => {
+    rename("store/views/000002/2025010712", "store/views/000002/2025010713")
+    for _ in 0..2 {
+      expect try_publish("--keep 2").stderr == not_made("views/000002/2025010713")
+    }
+
+    expect names_in("store/views") == ["000002", "000003"]
+    expect names_in("store/runs/2025010700").size == 12
+
+    publish("--keep 1")
+    expect names_in("store/runs/2025010700") == ["010", "011", "012"]
+  })
+}
+
+test "a foreign current stops the pass" {
+  with_two_views(() => {
+    plant("current", "elsewhere")
+    points.put_hour(run_b, 4, 8.0)
+    expect try_publish("--keep 1") == CommandResult { exit_code: 1, stderr: not_made("current") }
+    expect names_in("store/views") == ["000001", "000002"]
   })
 }
