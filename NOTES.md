@@ -1,8 +1,7 @@
 # Notes
 
 ## Open questions
-SPEC.md is a brief, so these were decided without the owner.
-- **Should a link that the publisher didn't make stop it?** In `current` or the latest view, it's reported, and nothing is published or pruned until it's removed. In an older view, it only stops the pruning of hours. The alternative is to treat it as a lost link.
+- **Should a refused restore stop the run's new hours too?** It doesn't, so long as their own comparisons pass. If an hour's t2m has changed but its total hasn't, its lost wind is refused, and the next hour is still taken, as it would be if nothing were lost.
 
 ## Rules that must always hold
 1. I get the new run as far as it's unbroken, and older runs beyond that.
@@ -38,6 +37,8 @@ SPEC.md is a brief, so these were decided without the owner.
 - In a store with no record, an hour that has gone from both the view and the store is copied in again. If it can't be, and a later hour of its run is shown, that's reported.
 - A record that's missing or damaged is written again without a word. One that can't be read is reported. It's replaced if `current` leads to the last view and that has no gap, and otherwise stops the pass until it can be read or is deleted.
 - Readers aren't sent to a view until it has been recorded, so a record that can't be saved holds up the flip.
+- A link in a view is foreign if its name or target isn't of the publisher's form, and so is anything else with a time's name. Each pass reports it, and prunes no hour, until it's removed or its view expires. Other files in a view are ignored.
+- A link of the right form is foreign too if the record lacks it, which is only known while its view is the latest. After that, pruning goes on, and keeps the hour that it leads to.
 - A power cut during a flip may leave readers on the previous view until the restart.
 - Only one publisher may use a store at a time, and the inbox and the store can't be inside one another.
 - A folder that has hours in runs/, but no views/, `current`, record or manifest, is refused as a store, since pruning would delete them.

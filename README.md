@@ -20,7 +20,7 @@ That prints:
 |-|-|
 | `publish --inbox FOLDER --store FOLDER --field NAME` | Publishes what's ready, prunes and exits. Repeat `--field` for each field that an hour needs |
 | `watch`, with the same options | Does that whenever files arrive, and every 10 seconds. Stop it with any signal, at any time |
-| `status --store FOLDER` | Describes the current view, and reports each link that's missing, links to the wrong time, and files that are missing or the wrong size |
+| `status --store FOLDER` | Describes the current view, and reports each link that's missing or foreign, and files that are missing or the wrong size |
 
 `--keep N` retains the latest N views (5 by default). `--rain-tolerance AMOUNT` is how far rounding may make a total fall (0.1). Leave it some room, since in float32 a fall from 1.1 to 1.0 is a little over 0.1. The exit code is 1 if a problem was reported, and 2 for a wrong command line. Waiting for a file isn't a problem.
 
@@ -54,9 +54,11 @@ Losing links, views or `current` changes nothing about which run has each time. 
 
 **A store whose record is missing or damaged is rebuilt from its surviving files,** and protected from then on. That includes any that was written before there was a record. If it has lost links and their hours too, an older run may fill in, and a view's number may be used again. `status` needs the record to see links that have gone from a view's end. So it misses them in such a store, or after a crash just before a flip, until the next pass.
 
+A link in the latest view that the publisher didn't make is reported, and a correct new view is published without it. Pruning of hours waits while a retained view has a misnamed or malformed link, and a foreign `current` stops the pass.
+
 ## What's proved
 The numbers are those of the rules in NOTES.md. Each proof is about the calls that a pass makes, and the answers that it gets from the disk. A run is known by its start, so none of them tells a rerun from the original.
-1. **The newest run leads.** The view that a pass chooses has every hour that the pass stored, and every whole stored hour that begins its run or follows one that's shown, unless a newer run has that time or has made it the past. It has no gap unless the last view had one. Unless something fails or an hour is held up, every run that's found in the inbox, and has started, is taken as far as it was found to go, or a newer one is, and a view that has changed or lost links is written with a link for each hour.
+1. **The newest run leads.** The view that a pass chooses has every hour that the pass stored, and every whole stored hour that begins its run or follows one that's shown, unless a newer run has that time or has made it the past. It has no gap unless the last view had one. Unless something fails or an hour is held up, every run that's found in the inbox, and has started, is taken as far as it was found to go, or a newer one is, and a view that has changed, lost links or gained foreign ones is written with a link for each hour.
 2. **An hour is whole, and from one run.** Each hour that the latest view didn't have was found whole in the store, or has just been stored. A new hour is stored with every listed field, and a restored one with those that its manifest had. They're finite and in its total's shape, and all but its derived rain were read from that hour's own folder in the inbox or the store. A delivered file is used only if no writer was seen before or after its read, and it hadn't visibly changed. A field that's found to survive damage keeps its values. The check of a new hour refuses it only for a file that's missing, unfinished or bad, for its rain, or for a field's shape.
 3. **No hour goes back.** A pass starts from the record, whichever links are left, and from the links of the view with the highest number, if that's later or there's no record. The view that it writes gives none of those times to an older run, and drops one only when a run that starts at or after it is shown. It gets a higher number than the record, `current` or any view has. Readers are only ever sent to that view, or else the latest, and only once it has been recorded. No older run fills in for a stored hour that can't be read.
 4. **Rain comes from one run.** It's the total that was read from its hour's file, less the one from the file of the same run's previous hour, or the total itself in the first hour. A dip counts as zero. The subtraction is refused exactly when the grid has changed, or some point falls by more than the tolerance.

@@ -186,8 +186,11 @@ test "a misnamed link is reported, and publishing goes on without it" {
   scenarios.run(main.main, autostart: false, () => {
     put_totals(run_a, [1.0, 2.0])
     publish()
-    if each(false, true) { remove_all("store/published.json") }
+    has_record = each(true, false)
+    if not has_record { remove_all("store/published.json") }
     rename("store/views/000001/2025010702", "store/views/000001/2025010703")
+    expect status().stderr.starts_with(not_made("views/000001/2025010703"))
+    expect status().stderr.contains("has lost its hour for 2025010702") == has_record
     expect try_publish() == CommandResult {
       exit_code: 1,
       stdout: "published view 2\n  2025010701 to 2025010702 from run 2025010700\n",

@@ -66,7 +66,7 @@ pub fn Publisher.pass(self) -> List<Notice> {
   claim before pruning.expire_views(_, keep) { keep == @settings.keep }
 
   var log = List<Notice>()
-  @update(edit log) catch e { log.push(:problem("{e}")) }
+  @update(edit log) catch e { log.push_unique(:problem("{e}")) }
   log
 }
 
@@ -145,6 +145,7 @@ fn Publisher.update(self, edit log: List<Notice>) {
   claim if succeeds { Publisher.publish called }
 
   latest = views.latest(@store, @load_record(edit log))
+  for link in latest.foreign { log.push(:problem("{views.foreign(@store, link)}")) }
   shown = latest.view
   stored = runs.survey(@store)
   for hour, cause in stored.unreadable {

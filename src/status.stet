@@ -1,6 +1,6 @@
 // Reports on the current view. It takes no lock, so it can run beside a publisher.
 import io
-import ./hours { Hour, time_name }
+import ./hours { time_name }
 import ./join
 import ./notices { Notice }
 import ./record
@@ -19,15 +19,18 @@ pub fn of_store(path: Path) -> List<Notice> {
 }
 
 fn inspect(store: io.Folder, number: Int) -> List<Notice> {
-  is_there = store.exists(views.path_of(number))
-  linked: List<Hour> = if is_there { views.linked_hours(store, number) } else { [] }
-  var findings: List<Notice> = [:news(notices.describe_view(number, linked))]
-  if linked.is_empty() { findings.push(:problem("view {number} has no hours")) }
+  var findings = List<Notice>()
   recorded = record.load(store) catch e {
     findings.push(:problem("{e}"))
     none
   }
 
+  is_there = store.exists(views.path_of(number))
+  links = if is_there { views.check_links(store, number, recorded) } else { views.Links {} }
+  linked = links.hours
+  findings.push(:news(notices.describe_view(number, linked)))
+  for link in links.foreign { findings.push(:problem("{views.foreign(store, link)}")) }
+  if linked.is_empty() { findings.push(:problem("view {number} has no hours")) }
   lost = if recorded is some(known) and known.number == number {
     known.view.in_order().filter(hour => not linked.has(hour))
   } else {

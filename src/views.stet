@@ -49,6 +49,7 @@ pub data Latest {
   view: View,
   is_intact: Bool,  // its folder still has just these links
   is_recorded: Bool,
+  foreign: List<Text> = [],
 }
 
 // A view is recorded after it's made, so a crash may leave one that's later than the record.
@@ -70,8 +71,9 @@ pub fn latest(store: io.Folder, recorded: Record?) -> Latest {
       and if all.last() is some(highest) {
         result.number is some(number)
           and number >= highest
-          and (result.is_recorded or any linked_hours(_, asked) returned linked {
-            asked == highest and every hour in linked { result.view.is_up_to(hour.run, hour.valid) }
+          and (result.is_recorded or any read_links(_, asked) returned links {
+            asked == highest
+              and every hour in links.hours { result.view.is_up_to(hour.run, hour.valid) }
           })
       }
   }
@@ -80,16 +82,19 @@ pub fn latest(store: io.Folder, recorded: Record?) -> Latest {
   claim if succeeds {
     every _, hour in result.view.by_time {
       (recorded is some(known) and known.view.shows(hour))
-        or any linked_hours(_, asked) returned linked {
-          result.number == asked and linked.has(hour)
+        or any read_links(_, asked) returned links {
+          result.number == asked and links.hours.has(hour)
         }
     }
   }
 
-  // It's intact only if it's in the store, with a link for each hour.
+  // It's intact only if it's in the store, with a link for each hour, and no other.
   claim if succeeds and result.is_intact and result.number is some(number) {
-    any linked_hours(_, asked) returned linked {
-      asked == number and every _, hour in result.view.by_time { linked.has(hour) }
+    any read_links(_, asked) returned links {
+      asked == number
+        and links.foreign.is_empty()
+        and (every _, hour in result.view.by_time { links.hours.has(hour) })
+        and every hour in links.hours { result.view.shows(hour) }
     }
   }
 
@@ -98,84 +103,129 @@ pub fn latest(store: io.Folder, recorded: Record?) -> Latest {
     return Latest { number: known.number, view: known.view, is_intact: false, is_recorded: true }
   }
 
-  linked: List<Hour> = if highest is some(number) { linked_hours(store, number) } else { [] }
+  links = if highest is some(number) { check_links(store, number, recorded) } else { Links {} }
   is_recorded = recorded is some(known) and known.number == highest
   view = match recorded {
     some(known) if is_recorded => known.view
-    some(known) => known.view.advance(linked)
-    none => join.join(linked)
+    some(known) => known.view.advance(links.hours)
+    none => join.join(links.hours)
   }
 
-  Latest { number: highest, view, is_intact: view == join.join(linked), is_recorded }
+  is_intact = links.foreign.is_empty() and view.in_order() == links.hours
+  Latest { number: highest, view, is_intact, is_recorded, foreign: links.foreign }
 }
 
-// Whether readers have the last view in the store, and it has no gap.
+// Whether readers have the last view in the store, and it has no gap or foreign link.
 pub fn shows_no_loss(store: io.Folder) -> Bool {
-  Latest { number, view, .. } = latest(store, none)
-  current(store) == number and not view.by_time.is_empty() and view.lost_hours().is_empty()
+  Latest { number, view, is_intact, .. } = latest(store, none)
+  current(store) == number
+    and is_intact
+    and not view.by_time.is_empty()
+    and view.lost_hours().is_empty()
 }
 
 // The view that readers are sent to.
 pub fn current(store: io.Folder) -> Int? {
   if store.stat(current_link) is none { return none }
-  number = parse_path(link_target(store, current_link)) else fail foreign(store, current_link)
+  target = link_target(store, current_link) else fail foreign(store, current_link)
+  number = parse_path(target) else fail foreign(store, current_link)
   number
 }
 
-// The hours that a view links to, in order of time.
+// What's in a view's folder.
+pub data Links {
+  hours: List<Hour> = [],    // in order of time
+  foreign: List<Text> = [],  // the paths of any links that the publisher didn't make
+}
+
+// Fails if there's a link that might lead to some other hour.
 pub fn linked_hours(store: io.Folder, number: Int) -> List<Hour> {
   // No link is overlooked: each time in the folder gives an hour.
   claim if succeeds {
     any io.Folder.list_names(_, path) returned names {
       path == path_of(number) and every name in names {
-        hours.parse_time(name) is none or any read_link(_, view, link) returned hour {
+        hours.parse_time(name) is none or any read_link(_, view, link) returned some(hour) {
           view == number and link == name and result.has(hour)
         }
       }
     }
   }
 
-  var linked = List<Hour>()
-  names = store.list_names(path_of(number))
-  for index, name in names {
-    invariant every done in names[..index] {
-      hours.parse_time(done) is none or any read_link(_, view, link) returned hour {
-        view == number and link == done and linked.has(hour)
-      }
-    }
+  links = read_links(store, number)
+  if links.foreign.first() is some(link) { fail foreign(store, link) }
+  links.hours
+}
 
-    if hours.parse_time(name) is not none { linked.push(read_link(store, number, name)) }
+// If this view is the recorded one, even a link of the right form may be known to be foreign.
+pub fn check_links(store: io.Folder, number: Int, recorded: Record?) -> Links {
+  var links = read_links(store, number)
+  if recorded is some(known) and known.number == number {
+    others = links.hours.filter(hour => not known.view.shows(hour))
+    links.foreign += others.map(hour => link_path(number, hours.time_name(hour.valid)))
+    links.hours.retain(hour => known.view.shows(hour))
   }
 
-  linked
+  links
+}
+
+spec fn Links.accounts_for(self, number: Int, name: Str) -> Bool {
+  hours.parse_time(name) is none or any read_link(_, view, link) returned found {
+    view == number
+      and link == name
+      and if found is some(hour) { @hours.has(hour) } else { not @foreign.is_empty() }
+  }
+}
+
+fn read_links(store: io.Folder, number: Int) -> Links {
+  claim if succeeds {
+    any io.Folder.list_names(_, path) returned names {
+      path == path_of(number) and every name in names { result.accounts_for(number, name) }
+    }
+  }
+
+  var links = Links {}
+  names = store.list_names(path_of(number))
+  for index, name in names {
+    invariant every done in names[..index] { links.accounts_for(number, done) }
+
+    link = link_path(number, name)
+    if hours.parse_time(name) is none and store.stat(link)?.kind != :link { continue }
+    match read_link(store, number, name) {
+      some(hour) => links.hours.push(hour)
+      none => links.foreign.push(link)
+    }
+  }
+
+  links
 }
 
 // Accepts only the link that `add` makes for an hour, so a time can't lead to another time's files.
-fn read_link(store: io.Folder, number: Int, name: Str) -> Hour {
-  claim if succeeds {
-    name == hours.time_name(result.valid) and any link_target(_, link) returned target {
-      link == "{path_of(number)}/{name}" and target == target_for(result)
+fn read_link(store: io.Folder, number: Int, name: Str) -> Hour? {
+  claim if succeeds and result is some(hour) {
+    name == hours.time_name(hour.valid) and any link_target(_, link) returned some(target) {
+      link == "{path_of(number)}/{name}" and target == target_for(hour)
     }
   }
 
-  link = "{path_of(number)}/{name}"
-  target = link_target(store, link)
-  hour = hours.parse_hour(target.trim_prefix("../../{runs.folder}/")) else fail foreign(store, link)
-  if name != hours.time_name(hour.valid) or target != target_for(hour) { fail foreign(store, link) }
-  hour
+  target = try link_target(store, link_path(number, name))
+  hour = try hours.parse_hour(target.trim_prefix("../../{runs.folder}/"))
+  if name == hours.time_name(hour.valid) and target == target_for(hour) { hour } else { none }
 }
+
+fn link_path(number: Int, name: Str) -> Text { "{path_of(number)}/{name}" }
 
 fn target_for(hour: Hour) -> Text { "../../{runs.path_of(hour)}" }
 
-fn link_target(store: io.Folder, link: Str) -> Text {
+// Returns none if it isn't a link.
+fn link_target(store: io.Folder, link: Str) -> Text? {
   target = file_details.link_target_in(store, link) catch io.Error { reason: :invalid, .. } {
-    fail foreign(store, link)
+    return none
   }
 
   target.utf8_lossy()
 }
 
-fn foreign(store: io.Folder, link: Str) -> error.Error {
+pub fn foreign(store: io.Folder, link: Str) -> error.Error {
   error.other("{store.name_of(link)} isn't a link that the publisher made")
 }
 
