@@ -57,18 +57,20 @@ Losing links, views or `current` changes nothing about which run has each time. 
 A link in the latest view that the publisher didn't make is reported, and a correct new view is published without it. Pruning of hours waits while a retained view has a misnamed or malformed link, and a foreign `current` stops the pass.
 
 ## What's proved
-The numbers are those of the rules in NOTES.md. Each proof is about the calls that a pass makes, and the answers that it gets from the disk. A run is known by its start, so none of them tells a rerun from the original.
+The numbers are those of the rules in NOTES.md. Each proof is about the calls that a pass makes, and the answers that it gets from the disk. A run is known by its start, so they tell a rerun from the original only as the comparisons above do.
 1. **The newest run leads.** The view that a pass chooses has every hour that the pass stored, and every whole stored hour that begins its run or follows one that's shown, unless a newer run has that time or has made it the past. It has no gap unless the last view had one. Unless something fails or an hour is held up, every run that's found in the inbox, and has started, is taken as far as it was found to go, or a newer one is, and a view that has changed, lost links or gained foreign ones is written with a link for each hour.
-2. **An hour is whole, and from one run.** Each hour that the latest view didn't have was found whole in the store, or has just been stored. A new hour is stored with every listed field, and a restored one with those that its manifest had. They're finite and in its total's shape, and all but its derived rain were read from that hour's own folder in the inbox or the store. A delivered file is used only if no writer was seen before or after its read, and it hadn't visibly changed. A field that's found to survive damage keeps its values. The check of a new hour refuses it only for a file that's missing, unfinished or bad, for its rain, or for a field's shape.
+2. **An hour is whole, and from one run.** Each hour that the latest view didn't have was found whole in the store, or has just been stored. A new hour is stored with every listed field, and a restored one with those that its manifest had. They're finite and in its total's shape, and all but its derived rain were read from that hour's own folder in the inbox or the store. A delivered file is used only if no writer was seen before or after its read, and it hadn't visibly changed. A needed field that's found to survive damage keeps its values, and unless it's the rain, the inbox was found to have the same values or no file. Apart from the comparison, the check of a new hour refuses it only for a file that's missing, unfinished or bad, for its rain, or for a field's shape.
 3. **No hour goes back.** A pass starts from the record, whichever links are left, and from the links of the view with the highest number, if that's later or there's no record. The view that it writes gives none of those times to an older run, and drops one only when a run that starts at or after it is shown. It gets a higher number than the record, `current` or any view has. Readers are only ever sent to that view, or else the latest, and only once it has been recorded. No older run fills in for a stored hour that can't be read.
-4. **Rain comes from one run.** It's the total that was read from its hour's file, less the one from the file of the same run's previous hour, or the total itself in the first hour. A dip counts as zero. The subtraction is refused exactly when the grid has changed, or some point falls by more than the tolerance.
+4. **Rain comes from one run.** It's the total that was read from its hour's file, less the one from the file of the same run's previous hour, or the total itself in the first hour. It's stored only if the previous hour's total was found to be the same in the store and the inbox, or missing from either. A comparison never refuses a file that's equal or has gone. A dip counts as zero. The subtraction is refused exactly when the grid has changed, or some point falls by more than the tolerance.
 5. **Retained views keep their files.** A view is removed only if it isn't current, its lock could be taken, and at least `--keep` later ones are in the store. A stored hour is pruned only after every link of every view has been read, and none leads to it. Only a few listed functions may change the store at all.
 6. **Writes come in a safe order.** An hour's manifest is saved after its fields. A view gets its number only after its new hours and its links have been synced, and `current` is replaced by a rename, after the views have been synced. Pruning waits for a sync too.
 
 ## What's only tested
 - That hours, times and view numbers read back from their names, grids from .npy files, and the record from its file. The proofs rely on those, and on telling a whole stored hour by its manifest.
 - That the order of writes really does survive a crash, and that a restart finishes the work. The tests try a kill, a power cut and a failing disk at each file operation of a pass, some with a reader holding a view.
-- Finding damage, which restorations succeed, and refusing a total that has changed.
+- Finding damage, which restorations succeed, and refusing a total that doesn't agree with the stored rain.
+- Seeing a rerun that arrives during a pass, or behind hours that the store has lost, or in a field that's no longer listed.
+- Telling that the record is damaged, and reporting foreign links.
 - Finding the runs and hours in the inbox and the store, and that a finished file isn't kept waiting.
 - That a removal touches only its own path, that a view stays locked until it has gone, and that pruning removes all that it may.
 - The options, refusing a folder that isn't a store, `status` and `watch`.

@@ -57,6 +57,8 @@ pub fn Inbox.has(self, hour: Hour, field: Str) -> Bool {
 // Fails unless the field's file is what was stored, or has gone.
 pub fn Inbox.compare(self, hour: Hour, field: Str, stored: Grid) {
   claim if succeeds { was_unchanged(hour, field, stored) }
+  claim every Inbox.has returned is_there { is_there or succeeds }
+  claim every Inbox.read_field returned found { (found == stored) == succeeds }
 
   if @has(hour, field) and @read_field(hour, field) != stored {
     reason = "differs from its stored copy, so it may be from a rerun"
