@@ -64,15 +64,14 @@ fn rain_between(earlier: [F32], total: [F32]) -> List<F32>? {
   if rain.any(amount => amount < 0.0) { none } else { rain }
 }
 
-// Whether the total before this hour is no longer the one that was accepted.
-fn Model.follows_rerun(self, hour: Key) -> Bool {
-  previous = (hour.0, hour.1 - 1)
-  hour.1 > 1 and @inbox[(previous, :rain_total)] != @accepted[previous].total
+// Whether the hour's total is no longer the one that was accepted.
+fn Model.has_changed(self, hour: Key) -> Bool {
+  @inbox[(hour, :rain_total)] != @accepted[hour].total
 }
 
 // What the inbox has for an hour, given the total before it.
 fn Model.judge(self, hour: Key, before: List<F32>?) -> Verdict {
-  if @follows_rerun(hour) { return :refused }
+  if hour.1 > 1 and @has_changed((hour.0, hour.1 - 1)) { return :refused }
   total = @inbox.get((hour, :rain_total)) else return :waits
   rain = rain_between(before else total.map(_ => F32(0)), total) else return :refused
   wind = @inbox.get((hour, :wind)) else return :waits
@@ -187,9 +186,14 @@ fn Model.lose_file(edit self, hour: Key, part: Part) {
   file = if part is :manifest { "manifest.json" } else { "{part.name}.npy" }
   write_file("store/runs/{folder_of(hour.0, hour.1)}/{file}", "")
   expect run_command("status --store store").exit_code == 1
+
+  // The total that's compared is the nearest one before this hour that hasn't been pruned.
+  compared = @views.last_items(2)
+    .flat_map(view => view.filter(other => other.0 == hour.0 and other.1 < hour.1))
+    .max()
   is_rerun = (part is not :wind and @inbox[(hour, :wind)] != published.wind)
     or (part is not :rain_total and @inbox[(hour, :rain_total)] != published.total)
-    or (part is :rain_total | :rain and not is_pruned and @follows_rerun(hour))
+    or (part is :rain_total | :rain and compared is some(nearest) and @has_changed(nearest))
   if not is_rerun and @restored(hour, part, before) is some(values) {
     @accepted[hour] = values
   } else {
@@ -197,7 +201,8 @@ fn Model.lose_file(edit self, hour: Key, part: Part) {
     expect @is_at(@current(), "store/current", lost: (hour, part.name))
 
     // The hour is delivered again, as it was published.
-    if hour.1 > 1 { @put(previous, :rain_total, earlier) }
+    if is_pruned { @put(previous, :rain_total, earlier) }
+    if compared is some(nearest) { @put(nearest, :rain_total, @accepted[nearest].total) }
     @put(hour, :rain_total, published.total)
     @put(hour, :wind, published.wind)
   }
@@ -252,4 +257,17 @@ test "any file of a joined view is lost, after any change to its hour or the one
   change: Step = :deliver_file(run, lead, each(Field.all), each(Version.revised, Version.cut_short))
   damage: Step = :damage(position, each(Part.wind, Part.rain_total, Part.rain))
   play_all([:deliver_through(0, 4), :deliver_through(1, 1), :publish, change, damage])
+}
+
+test "rain is lost after the hour before it was pruned, and an earlier total has changed"
+    with scenarios {
+  play_all([
+    :deliver_through(0, 2),
+    :publish,
+    :deliver_through(1, 2),
+    :deliver_through(0, 4),
+    :publish,
+    :revise_hour(0, each(1..=3)),
+    :damage(2, :rain),
+  ])
 }
