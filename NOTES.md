@@ -1,20 +1,24 @@
 # Notes
 
 ## Open questions
-- **Should a refused restore stop the run's new hours too?** It doesn't, so long as their own comparisons pass. If an hour's t2m has changed but its total hasn't, its lost wind is refused, and the next hour is still taken, as it would be if nothing were lost.
+- **Should a late run fill in past times before the view's first hour?** It doesn't, since a view never begins earlier than the one before it. If a new store with `--past 6` is first published from run 06 alone, and run 00 arrives afterward, 01:00 to 06:00 stay out, though they're after the cutoff. A gap that has an earlier hour before it is filled.
 
 ## Rules that must always hold
-1. I get the new run as far as it's unbroken, and older runs beyond that.
+1. I get the new run as far as it's unbroken, and older runs beyond that. A past time too goes to the newest run that reaches it unbroken.
 2. Every hour that I see has all its fields, checked, and all from one run.
-3. An hour never goes back to an older run, whichever links, views and stored hours are lost.
+3. An hour never goes back to an older run, whichever links, views and stored hours are lost, and however `--past` changes.
 4. An hour's rain is never the difference between totals of different runs. A rerun is another run, and nothing is taken for an hour whose comparison shows one.
 5. No file of a retained view is ever pruned.
 6. I see a whole view, the old one or the new one, even after a crash or a power cut, and a restart finishes the work. Neither alone leaves me an hour that isn't whole.
+7. A sum of rain counts each hour of its period exactly once, all from one view, or I get no sum.
+
+They hold for past hours too.
 
 ## Other rules
 - The model delivers one NumPy `.npy` grid for each field of each hour. GRIB or NetCDF has to be converted first.
 - A run starts at hour 1, with rain totals counted from zero at the run's start. Hour 0 is never published.
-- Past hours leave the view, which begins at the first hour of its newest run.
+- The view has the times after its cutoff, which is its newest run's start less `--past`. It never begins earlier than the view before it.
+- A past time that no run reaches is left out, and isn't a problem.
 - NaN is refused, so a masked field needs a fill value. `rain_total` can't have one: -9999 is refused, and 9.97e36 gives that much rain in the first hour and none after.
 - Whoever fills the inbox empties it. The publisher only reads there, and prunes only its own copies.
 - A model that writes as another user, or over NFS, must rename its files into place. Linux can't then tell that a file is open, so one that got its full size before its values would be published as zeros.
@@ -30,8 +34,9 @@
 - If nothing that's stored could show that a total has changed, as when the run's only hour is lost whole, the inbox is believed.
 - Other names in the inbox are ignored, as are fields that weren't listed. Links in the inbox aren't followed.
 - Runs may have different grids, so the shape can change at a join.
-- A run isn't taken up, or checked, while a newer one reaches as far as it has begun to arrive.
-- An older run's late hours still lengthen the tail. So each run's furthest hour stays stored while the run's folder is in the inbox.
+- A run is taken up, and checked, only as far as the last hour that has a folder in the inbox, is after the cutoff, and isn't reached by a newer run.
+- A refused restore doesn't stop the run's new hours, so long as their own comparisons pass.
+- An older run's late hours still lengthen the tail, or improve the past. So each run's furthest hour stays stored while the run's folder is in the inbox.
 - A published hour that's damaged and can't be restored keeps its link, and is reported, until its own run or a newer one replaces it.
 - A stored hour that can't be read is reported, and kept until it can be read or someone removes it. Publishing goes on, unless the view has no link to it and no newer run has reached its time. A run's folder in the store that can't be listed stops the pass.
 - In a store with no record, an hour that has gone from both the view and the store is copied in again. If it can't be, and a later hour of its run is shown, that's reported.
@@ -42,4 +47,5 @@
 - A power cut during a flip may leave readers on the previous view until the restart.
 - Only one publisher may use a store at a time, and the inbox and the store can't be inside one another.
 - A folder that has hours in runs/, but no views/, `current`, record or manifest, is refused as a store, since pruning would delete them.
+- `rain` refuses a period with an hour that's missing, reported by `status`, not a finite grid or of another shape, and names the earliest. It also refuses a sum that's too large for float32, and a FILE inside the store.
 - `watch` uses whatever is at the store's path at each pass, and makes a new store if nothing is. So stop it before moving the store.
