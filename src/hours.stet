@@ -25,6 +25,9 @@ pub fn parse_time(name: Str) -> Time? {
 // How many hours into its run this is. A run's first hour has a lead of 1.
 pub fn Hour.lead(self) -> Int { @valid - @run }
 
+// Whether that time is this hour's, or an earlier hour's of the same run.
+pub fn Hour.reaches(self, at: Int) -> Bool { @run < at <= @valid }
+
 // The hour before this one in the same run, or none for a run's first hour.
 pub fn Hour.previous(self) -> Hour? {
   if @lead() > 1 { Hour { run: @run, valid: @valid - 1 } } else { none }

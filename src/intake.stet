@@ -3,19 +3,19 @@ import io
 import ./grids { Grid }
 import ./hours { Hour, Time, time_name }
 import ./inbox { CheckedHour, Checks, Holdup, Inbox, rain_field, total_field }
-import ./join
+import ./join { Window }
 import ./notices { Notice }
 import ./rain
 import ./runs
 
-pub data Intake { source: Inbox, store: read io.Folder, checks: Checks }
+pub data Intake { source: Inbox, store: read io.Folder, checks: Checks, window: Window }
 
 // Whether the accepted hours have gained just those that were copied in, and no gap.
-pub spec fn has_grown(was: [Hour], now: [Hour]) -> Bool {
+pub spec fn has_grown(was: [Hour], now: [Hour], window: Window) -> Bool {
   (every hour in was { now.has(hour) })
     and (every Intake.copy_in(_, hour, _) returned _ { now.has(hour) })
     and (every hour in now { was.has(hour) or Intake.copy_in(hour: hour) returned _ })
-    and (join.is_unbroken(now) or not join.is_unbroken(was))
+    and (join.is_unbroken(now, window) or not join.is_unbroken(was, window))
 }
 
 spec fn has_had_turn(run: Time) -> Bool {
@@ -25,7 +25,7 @@ spec fn has_had_turn(run: Time) -> Bool {
 // `accepted` has the hours that are known to have passed their checks, and gains those that are
 // stored now. A run that's held up doesn't hold up the others.
 pub fn Intake.extend_runs(self, edit accepted: List<Hour>, edit log: List<Notice>) {
-  claim has_grown(old accepted, accepted)
+  claim has_grown(old accepted, accepted, @window)
 
   // Every run in the inbox gets its turn, unless it starts in the future.
   claim if succeeds {
@@ -90,7 +90,7 @@ fn Intake.extend_run(self, run: Time, edit accepted: List<Hour>) {
     }
   }
 
-  claim has_grown(old accepted, accepted)
+  claim has_grown(old accepted, accepted, @window)
 
   last = @source.last_hour(run) else return
   is_overtaken = accepted.any(hour => hour.run >= run and hour.valid >= last.valid)

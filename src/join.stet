@@ -1,38 +1,58 @@
 // Decides which run each hour of a view comes from.
 import ./hours { Hour, Time }
 
-// What readers see: one hour of one run for each time that's forecast.
-pub type View { pub readonly by_time: Map<Time, Hour> = Map() }
-  claim every at, hour in @by_time { hour.valid == at }
-  // It has no time that one of its runs has made the past.
-  claim every at, _ in @by_time {
-    every _, other in @by_time { other.run < at }
-  }
+// How many hours a view keeps from before its newest run's start.
+pub type Past = Int where 0 <= it <= 744
 
-// Whether `hour` does for readers what `run` would at that time: it's that time's hour from the run
-// or a newer one, or its run has made that time the past.
-spec fn stands_for(hour: Hour, run: Int, time: Int) -> Bool {
-  hour.run >= run and (hour.valid == time or hour.run >= time)
+const before_all_time = Int.min_value()
+
+// What readers see: one hour of one run for each time after the cutoff that a run reaches.
+pub type View {
+  pub readonly by_time: Map<Time, Hour> = Map(),
+  pub readonly cutoff: Int = before_all_time,
 }
+  claim every at, hour in @by_time { hour.valid == at and at > @cutoff }
 
-// Whether readers are no worse off than they would be with this run's hour for that time.
+// Whether readers are no worse off than they would be with this run's hour for that time: they get
+// it from the run or a newer one, or it has left the view.
 pub spec fn View.is_up_to(self, run: Int, time: Int) -> Bool {
-  any _, shown in @by_time { stands_for(shown, run, time) }
+  time <= @cutoff or any at, shown in @by_time { at == time and shown.run >= run }
 }
 
-// Whether each hour has every earlier time before it, from its own run or a newer one.
+// Whether each hour has every earlier time of its run before it, from that run or a newer one.
 pub spec fn View.has_no_gap(self) -> Bool {
   every at, hour in @by_time {
     every time in hour.run + 1..at { @is_up_to(hour.run, time) }
   }
 }
 
-// The same, of hours that haven't been joined yet.
-pub spec fn is_unbroken(accepted: [Hour]) -> Bool {
+// The times that the next view may have: those after `floor`, and after each run's start less
+// `past`.
+pub data Window { floor: Int, past: Past }
+
+// A time that has left the view never comes back, since an older run might have it by then.
+pub fn View.window(self, past: Past) -> Window { Window { floor: @cutoff, past } }
+
+// The cutoff of a view of these hours.
+pub fn Window.cutoff(self, offered: [Hour]) -> Int {
+  claim result >= @floor and every hour in offered { result >= hour.run - @past }
+  claim result == @floor or any hour in offered { result == hour.run - @past }
+
+  newest = offered.max_by(hour => hour.run) else return @floor
+  max(@floor, newest.run - @past)
+}
+
+// What `View.is_up_to` says, of hours that haven't been joined yet.
+pub spec fn Window.is_up_to(self, accepted: [Hour], run: Int, time: Int) -> Bool {
+  time <= @floor or any hour in accepted {
+    hour.run >= run and (hour.valid == time or time <= hour.run - @past)
+  }
+}
+
+// What `View.has_no_gap` says, of the same.
+pub spec fn is_unbroken(accepted: [Hour], window: Window) -> Bool {
   every hour in accepted {
-    every time in hour.run + 1..hour.valid {
-      any other in accepted { stands_for(other, hour.run, time) }
-    }
+    every time in hour.run + 1..hour.valid { window.is_up_to(accepted, hour.run, time) }
   }
 }
 
@@ -41,11 +61,11 @@ pub fn View.covers(self, hour: Hour) -> Bool {
   @by_time.get(hour.valid) is some(shown) and shown.run >= hour.run
 }
 
-// Whether this hour would add nothing, since its time is covered or past.
+// Whether this hour would add nothing, since its time is covered or has left the view.
 pub fn View.can_do_without(self, hour: Hour) -> Bool {
   claim result == @is_up_to(hour.run, hour.valid)
 
-  @covers(hour) or @by_time.any((_, shown) => shown.run >= hour.valid)
+  @covers(hour) or hour.valid <= @cutoff
 }
 
 pub fn View.shows(self, hour: Hour) -> Bool { @by_time.get(hour.valid) == hour }
@@ -53,7 +73,9 @@ pub fn View.shows(self, hour: Hour) -> Bool { @by_time.get(hour.valid) == hour }
 pub fn View.in_order(self) -> List<Hour> {
   claim every hour in result { @by_time.get(hour.valid) == hour }
   claim every _, hour in @by_time { result.has(hour) }
-  claim if @has_no_gap() { is_unbroken(result) }
+  claim every past: Past {
+    if @has_no_gap() { is_unbroken(result, @window(past)) }
+  }
 
   @by_time.values().sorted_by(hour => hour.valid)
 }
@@ -63,64 +85,60 @@ pub fn View.in_order(self) -> List<Hour> {
 pub fn View.lost_hours(self) -> List<Hour> {
   claim result.is_empty() == @has_no_gap()
 
-  newest = @by_time.values().max_by(hour => hour.run) else return []
-  last = @by_time.values().max_by(hour => hour.valid) else return []
-  var lost = List<Hour>(), run = last.run
-  for valid in reverse newest.run + 1..last.valid {
-    invariant any at, later in @by_time { at >= valid and later.run == run }
-    invariant every at, later in @by_time { at < valid or later.run <= run }
-    invariant if lost.is_empty() {
-      every at, later in @by_time {
-        every time in valid..at { @by_time.get(time) is some(shown) and shown.run >= later.run }
-      }
-    }
-
-    invariant lost.is_empty() or not @has_no_gap()
-
-    if @by_time.get(valid) is some(shown) and shown.run >= run {
-      run = shown.run
-    } else {
-      lost.push(Hour { run, valid })
-    }
+  shown = @by_time.values()
+  last = shown.max_by(hour => hour.valid) else return []
+  var lost = List<Hour>()
+  for valid in @cutoff + 1..last.valid {
+    later = shown.filter(hour => hour.reaches(valid)).max_by(hour => hour.run) else continue
+    due = Hour { run: later.run, valid }
+    if not @covers(due) { lost.push(due) }
   }
 
-  lost.reversed()
+  lost
 }
 
-// Gives each time to the newest run that has it, from the first hour of the newest run of all.
-pub fn join(offered: [Hour]) -> View {
+// Gives each time after the cutoff to the newest run that has it.
+fn join_after(cutoff: Int, offered: [Hour]) -> View {
+  claim result.cutoff == cutoff
   claim every _, hour in result.by_time { offered.has(hour) }
-  claim every at, _ in result.by_time {
-    every hour in offered { hour.run < at }
-  }
-
-  claim every hour in offered {
-    result.covers(hour) or any newer in offered { hour.valid <= newer.run }
-  }
-
   claim every hour in offered { result.is_up_to(hour.run, hour.valid) }
-  claim if is_unbroken(offered) { result.has_no_gap() }
 
-  newest = offered.max_by(hour => hour.run) else return View {}
-  var view = View {}
+  var view = View { cutoff }
   for hour in offered {
-    if hour.valid > newest.run and not view.covers(hour) { view.by_time[hour.valid] = hour }
+    if not view.can_do_without(hour) { view.by_time[hour.valid] = hour }
   }
 
   view
 }
 
+// The view that has these hours. It begins at the first of them, or at its newest run's first hour
+// if that's earlier, and so has been lost.
+pub fn join(linked: [Hour]) -> View {
+  claim every _, hour in result.by_time { linked.has(hour) }
+  claim every hour in linked { result.covers(hour) }
+  claim every hour in linked { result.is_up_to(hour.run, hour.valid) }
+
+  first = linked.min_by(hour => hour.valid) else return View {}
+  newest = linked.max_by(hour => hour.run) else return View {}
+  join_after(min(first.valid - 1, newest.run), linked)
+}
+
 // The view that follows this one. Its own hours are offered again even if their files have been
 // lost, since an older run would otherwise take their place.
-pub fn View.advance(self, stored: [Hour]) -> View {
+pub fn View.advance(self, stored: [Hour], past: Past) -> View {
   // No time goes back to an older run.
   claim every at, hour in @by_time {
     if result.by_time.get(at) is some(next) { next.run >= hour.run }
   }
 
-  // A time only leaves the view when a run that starts no earlier is shown.
+  // A time only leaves the view when a run that starts at least `past` hours later is shown.
   claim every at, _ in @by_time {
-    result.by_time.has(at) or any _, newer in result.by_time { at <= newer.run }
+    result.by_time.has(at) or any _, newer in result.by_time { at <= newer.run - past }
+  }
+
+  // It has no time that's as old as that, or that had left already.
+  claim every at, _ in result.by_time {
+    at > @cutoff and every _, other in result.by_time { at > other.run - past }
   }
 
   // So readers are never worse off.
@@ -133,31 +151,42 @@ pub fn View.advance(self, stored: [Hour]) -> View {
   // Every stored hour is taken up, unless a newer run has its time, and nothing else is.
   claim every hour in stored { result.is_up_to(hour.run, hour.valid) }
   claim every at, hour in result.by_time { @by_time.get(at) == hour or stored.has(hour) }
-  claim if @has_no_gap() and is_unbroken(stored) { result.has_no_gap() }
+  claim if @has_no_gap() and is_unbroken(stored, @window(past)) { result.has_no_gap() }
 
-  join(@by_time.values() + stored)
+  offered = @by_time.values() + stored
+  join_after(@window(past).cutoff(offered), offered)
 }
 
-// Whether no gap comes before this hour: it begins its run, or follows an accepted hour of its run,
-// or a newer run has replaced everything before it.
-fn follows_on(accepted: [Hour], hour: Hour) -> Bool {
-  hour.valid == hour.run + 1 or accepted.any(other => {
-    (other.run == hour.run and other.valid == hour.valid - 1)
-      or (other.run > hour.run and other.valid >= hour.valid - 1)
-  })
+// A later view that's known only by its links. This one makes up for any that it has lost.
+pub fn View.followed_by(self, linked: [Hour]) -> View {
+  join_after(max(@cutoff, join(linked).cutoff), @by_time.values() + linked)
+}
+
+// Whether a run that's newer than this one reaches that time.
+fn is_overtaken(accepted: [Hour], run: Time, time: Int) -> Bool {
+  accepted.any(newer => newer.run > run and newer.reaches(time))
+}
+
+// Whether no gap comes before this hour: it follows an accepted hour of its run, or each earlier
+// hour of its run is accepted, overtaken or outside the window.
+fn follows_on(accepted: [Hour], hour: Hour, window: Window) -> Bool {
+  previous = hour.previous() else return true
+  accepted.has(previous) or every valid in max(hour.run, window.cutoff(accepted)) + 1..hour.valid {
+    is_overtaken(accepted, hour.run, valid) or accepted.has(Hour { run: hour.run, valid })
+  }
 }
 
 // Accepts the stored hours that follow on. Any others are stranded behind an hour that was lost.
-pub fn accept_unbroken(edit accepted: List<Hour>, stored: [Hour]) {
+pub fn accept_unbroken(edit accepted: List<Hour>, stored: [Hour], window: Window) {
   claim every hour in accepted {
-    (old accepted).has(hour) or (stored.has(hour) and follows_on(accepted, hour))
+    (old accepted).has(hour) or (stored.has(hour) and follows_on(accepted, hour, window))
   }
 
   claim every hour in old accepted { accepted.has(hour) }
-  claim every hour in stored { accepted.has(hour) or not follows_on(accepted, hour) }
+  claim every hour in stored { accepted.has(hour) or not follows_on(accepted, hour, window) }
 
   // It opens no gap, and takes each run as far as it's stored without one.
-  claim if is_unbroken(old accepted) { is_unbroken(accepted) }
+  claim if is_unbroken(old accepted, window) { is_unbroken(accepted, window) }
   claim every hour in stored {
     if hour.valid == hour.run + 1
         or any before in accepted { before.run == hour.run and before.valid + 1 == hour.valid } {
@@ -168,9 +197,9 @@ pub fn accept_unbroken(edit accepted: List<Hour>, stored: [Hour]) {
   in_order = stored.sorted_by(each => (-each.run, each.valid))
   for index, hour in in_order {
     invariant every done in in_order[..index] {
-      accepted.has(done) or not follows_on(accepted, done)
+      accepted.has(done) or not follows_on(accepted, done, window)
     }
 
-    if not accepted.has(hour) and follows_on(accepted, hour) { accepted.push(hour) }
+    if not accepted.has(hour) and follows_on(accepted, hour, window) { accepted.push(hour) }
   }
 }

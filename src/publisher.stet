@@ -155,13 +155,17 @@ fn Publisher.update(self, edit log: List<Notice>) {
   unreadable = stored.unreadable.keys()
   var accepted = shown.in_order()
   damaged = accepted.filter(hour => not stored.whole.has(hour) and not unreadable.has(hour))
-  join.accept_unbroken(edit accepted, stored.whole)
+  window = shown.window(0)
+  join.accept_unbroken(edit accepted, stored.whole, window)
 
   // Each step goes on even if the last one failed. What's stored can be published while the inbox
   // is out of reach, and a full disk needs pruning most.
-  @take_deliveries(damaged, edit accepted, edit log) catch e { log.push(:problem(e.unquoted())) }
-  join.accept_unbroken(edit accepted, stored.whole)  // A delivery may have closed a gap.
-  next = shown.advance(accepted)
+  @take_deliveries(shown, damaged, edit accepted, edit log) catch e {
+    log.push(:problem(e.unquoted()))
+  }
+
+  join.accept_unbroken(edit accepted, stored.whole, window)  // A delivery may have closed a gap.
+  next = shown.advance(accepted, 0)
   prove every _, hour in next.by_time { accepted.has(hour) }
   if not unreadable.all(hour => next.can_do_without(hour)) {
     fail error.other("nothing is published, since the view may need an hour that can't be read")
@@ -185,22 +189,29 @@ fn Publisher.load_record(self, edit log: List<Notice>) -> Record? {
 
 fn Publisher.take_deliveries(
   self,
+  shown: View,
   damaged: [Hour],
   edit accepted: List<Hour>,
   edit log: List<Notice>,
 ) {
   proved require every hour in damaged { accepted.has(hour) }
-  claim intake.has_grown(old accepted, accepted)
+  claim intake.has_grown(old accepted, accepted, shown.window(0))
   claim if succeeds {
     Intake.extend_runs returned _ and every hour in damaged { Intake.restore(hour: hour) called }
   }
 
-  work = Intake { source: Inbox.open(@settings.inbox), store: @store, checks: @settings.checks }
+  work = Intake {
+    source: Inbox.open(@settings.inbox),
+    store: @store,
+    checks: @settings.checks,
+    window: shown.window(0),
+  }
+
   for hour in damaged { _ = work.restore(hour, edit log) }
   work.extend_runs(edit accepted, edit log)
 
   // A run carries on from its furthest hour, so that didn't bring back any that are lost before it.
-  for hour in join.join(accepted).lost_hours() {
+  for hour in shown.advance(accepted, 0).lost_hours() {
     if work.restore(hour, edit log) { accepted.push(hour) }
   }
 }
@@ -217,7 +228,7 @@ fn Publisher.growing_ends(self, accepted: [Hour]) -> List<Hour> {
 fn Publisher.publish(self, latest: Latest, next: View, edit log: List<Notice>) {
   // A view that has changed, or lost links, is written, with a higher number than any in the store.
   claim if succeeds {
-    (next == latest.view and latest.is_intact)
+    (next.by_time == latest.view.by_time and latest.is_intact)
       or any views.add(_, _, view) returned _ { identical(view, next) }
   }
 
@@ -257,7 +268,7 @@ fn Publisher.publish(self, latest: Latest, next: View, edit log: List<Notice>) {
     latest.number is none or latest.is_recorded or record.save returned _
   }
 
-  is_unchanged = next == latest.view and latest.is_intact
+  is_unchanged = next.by_time == latest.view.by_time and latest.is_intact
   number = if is_unchanged { latest.number else return } else { @add_view(latest, next) }
 
   // This also finishes the work of a pass that crashed between adding its view and flipping to it.

@@ -107,7 +107,7 @@ pub fn latest(store: io.Folder, recorded: Record?) -> Latest {
   is_recorded = recorded is some(known) and known.number == highest
   view = match recorded {
     some(known) if is_recorded => known.view
-    some(known) => known.view.advance(links.hours)
+    some(known) => known.view.followed_by(links.hours)
     none => join.join(links.hours)
   }
 
