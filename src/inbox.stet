@@ -38,11 +38,11 @@ pub fn Inbox.runs(self) -> List<Time> {
   @folder.list_names().filter_map(name => hours.parse_time(name)).sorted().reversed()
 }
 
-// The furthest hour that has begun to arrive, whatever is missing before it.
-pub fn Inbox.last_hour(self, run: Time) -> Hour? {
+// The hours that have begun to arrive, whatever is missing before them.
+pub fn Inbox.begun_hours(self, run: Time) -> List<Hour> {
   run_name = hours.time_name(run)
-  leads = @folder.list_names(run_name) catch io.Error { reason: :missing, .. } { return none }
-  leads.filter_map(lead => hours.parse_hour("{run_name}/{lead}")).max_by(hour => hour.valid)
+  leads = @folder.list_names(run_name) catch io.Error { reason: :missing, .. } { return [] }
+  leads.filter_map(lead => hours.parse_hour("{run_name}/{lead}"))
 }
 
 pub fn Inbox.read_total(self, hour: Hour) -> rain.Total {

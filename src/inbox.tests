@@ -52,7 +52,8 @@ test "runs and hours are found among other names" {
 
   inbox = Inbox.open("in")
   expect inbox.runs().map(hours.time_name).join(" ") == "2027010706 2027010700"
-  expect inbox.last_hour(inbox.runs()[0]) == hour_named("2027010706/1000")
+  expect inbox.begun_hours(inbox.runs()[0]).sorted_by(hour => hour.valid)
+    == [hour_named("2027010706/999"), hour_named("2027010706/1000")]
 }
 
 expect not is_field_name(each("", "rain", "../wind", "wind,cloud"))

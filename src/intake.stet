@@ -80,22 +80,22 @@ pub fn furthest_hour(accepted: [Hour], run: Time) -> Hour? {
 }
 
 fn Intake.extend_run(self, run: Time, edit accepted: List<Hour>) {
-  // Unless an hour is held up, the run or a newer one goes as far as the inbox does.
+  // Unless an hour is held up, the run or a newer one reaches each time in the window that it has
+  // begun to deliver.
   claim if succeeds {
-    any Inbox.last_hour(_, asked) returned furthest {
-      asked == run
-        and if furthest is some(last) and last.run == run {
-          any hour in accepted { hour.run >= run and hour.valid >= last.valid }
-        }
+    any Inbox.begun_hours(_, asked) returned begun {
+      asked == run and every due in begun {
+        due.run != run
+          or due.valid <= @window.cutoff(accepted)
+          or any hour in accepted { run <= hour.run < due.valid <= hour.valid }
+      }
     }
   }
 
   claim has_grown(old accepted, accepted, @window)
 
-  last = @source.last_hour(run) else return
-  is_overtaken = accepted.any(hour => hour.run >= run and hour.valid >= last.valid)
-  if is_overtaken { return }
-
+  wanted = @window.wanted(@source.begun_hours(run), accepted)
+  last = wanted.max_by(hour => hour.valid) else return
   var reach = furthest_hour(accepted, run)?.valid else run
   while reach < last.valid {
     invariant reach == run

@@ -167,6 +167,12 @@ fn is_overtaken(accepted: [Hour], run: Time, time: Int) -> Bool {
   accepted.any(newer => newer.run > run and newer.reaches(time))
 }
 
+// Those of a run's hours that could be shown, since they're in the window and aren't overtaken.
+pub fn Window.wanted(self, begun: [Hour], accepted: [Hour]) -> List<Hour> {
+  cutoff = @cutoff(accepted)
+  begun.filter(hour => hour.valid > cutoff and not is_overtaken(accepted, hour.run, hour.valid))
+}
+
 // Whether no gap comes before this hour: it follows an accepted hour of its run, or each earlier
 // hour of its run is accepted, overtaken or outside the window.
 fn follows_on(accepted: [Hour], hour: Hour, window: Window) -> Bool {

@@ -3,6 +3,7 @@ import cli
 import io
 import ./inbox { Checks, FieldName }
 import ./intake { Intake }
+import ./join
 import ./notices { Notice }
 import ./pruning
 import ./publisher { Publisher, Settings }
@@ -50,10 +51,11 @@ type Command =
   | status(StatusOptions)  // say which runs the current view uses, and whether it's damaged
 
 data Options {
-  inbox: cli.File,                       // where the model delivers RUN/LEAD/FIELD.npy
-  store: cli.File,                       // the publisher's own folder, where readers find current/
-  fields: Fields,                        // a field that every hour needs
-  keep: pruning.ViewCount = 5,           // how many of the latest views to retain
+  inbox: cli.File,  // where the model delivers RUN/LEAD/FIELD.npy
+  store: cli.File,  // the publisher's own folder, where readers find current/
+  fields: Fields,  // a field that every hour needs
+  keep: pruning.ViewCount = 5,  // how many of the latest views to retain
+  past: join.Past = 0,  // how many hours to keep from before the newest run's start
   rain_tolerance: rain.Tolerance = 0.1,  // how far rounding may make a rain total fall
 }
 
@@ -69,6 +71,7 @@ Options is cli.Cli {
   inbox as "--inbox FOLDER"
   store as "--store FOLDER"
   fields as "-f --field NAME"
+  past as "--past HOURS"
   rain_tolerance as "--rain-tolerance AMOUNT"
 }
 
@@ -76,7 +79,7 @@ StatusOptions is cli.Cli { store as "--store FOLDER" }
 
 fn Options.settings(self) -> Settings {
   checks = Checks { fields: @fields, rain_tolerance: @rain_tolerance }
-  Settings { inbox: @inbox.path(), store: @store.path(), checks, keep: @keep }
+  Settings { inbox: @inbox.path(), store: @store.path(), checks, keep: @keep, past: @past }
 }
 
 fn run(command: Command) -> List<Notice> {

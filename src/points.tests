@@ -5,6 +5,8 @@ import ./scenes
 
 pub const run_a = "2025010700"
 pub const run_b = "2025010706"
+pub const run_c = "2025010712"
+pub const run_d = "2025010718"
 pub const is_rerun = "differs from its stored copy, so it may be from a rerun\n"
 
 pub fn put_field(run: Str, lead: Int, field: Str, value: F32) {
@@ -19,6 +21,32 @@ pub fn put_hour(run: Str, lead: Int, total: F32, wind: F32 = 1.0) {
 // Delivers a run's first hours.
 pub fn put_totals(run: Str, totals: [F32]) {
   for index, total in totals { put_hour(run, index + 1, total) }
+}
+
+// Delivers a stretch of a run's hours. A's totals rise by 1 an hour, B's by 10 and others' by 100.
+pub fn put_hours(run: Str, first: Int, last: Int) {
+  rate = if run == run_a { 1 } else if run == run_b { 10 } else { 100 }
+  for lead in first..=last { put_hour(run, lead, F32(rate * lead)) }
+}
+
+// The name of the time that's this many hours after run A's start.
+pub fn at(time: Int) -> Text {
+  "202501{(7 + time / 24).zero_pad(2)}{(time % 24).zero_pad(2)}"
+}
+
+// How a view is described. Each stretch is its first time, its last and its run.
+pub fn view_text(number: Int, stretches: [(Int, Int, Str)]) -> Text {
+  var text = "view {number}\n"
+  for (first, last, run) in stretches { text += "  {at(first)} to {at(last)} from run {run}\n" }
+  text
+}
+
+// View 1 has twelve hours of run A, and view 2 has three of run B in their midst.
+pub fn publish_two_views(options: Str = "--past 6") {
+  put_hours(run_a, 1, 12)
+  scenes.publish(options)
+  put_hours(run_b, 1, 3)
+  scenes.publish(options)
 }
 
 // A field's value in each hour of the current view.

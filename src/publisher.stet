@@ -12,7 +12,13 @@ import ./record { Record }
 import ./runs
 import ./views { Latest }
 
-pub data Settings { inbox: Path, store: Path, checks: Checks, keep: pruning.ViewCount }
+pub data Settings {
+  inbox: Path,
+  store: Path,
+  checks: Checks,
+  keep: pruning.ViewCount,
+  past: join.Past,
+}
 
 // The system releases the lock however the process ends.
 pub type Publisher { settings: Settings, store: io.Folder, lock: io.Lock }
@@ -81,7 +87,7 @@ fn Publisher.update(self, edit log: List<Notice>) {
       and every at, hour in latest.view.by_time {
         match next.by_time.get(at) {
           some(now) => now.run >= hour.run
-          none => any _, newer in next.by_time { at <= newer.run }
+          none => any _, newer in next.by_time { at <= newer.run - @settings.past }
         }
       }
   }
@@ -155,7 +161,10 @@ fn Publisher.update(self, edit log: List<Notice>) {
   unreadable = stored.unreadable.keys()
   var accepted = shown.in_order()
   damaged = accepted.filter(hour => not stored.whole.has(hour) and not unreadable.has(hour))
-  window = shown.window(0)
+
+  // If every view is lost, so is its cutoff, and a pruned past hour can't be told from a lost one.
+  is_rebuilding = shown.by_time.is_empty()
+  window = shown.window(if is_rebuilding { 0 } else { @settings.past })
   join.accept_unbroken(edit accepted, stored.whole, window)
 
   // Each step goes on even if the last one failed. What's stored can be published while the inbox
@@ -165,7 +174,7 @@ fn Publisher.update(self, edit log: List<Notice>) {
   }
 
   join.accept_unbroken(edit accepted, stored.whole, window)  // A delivery may have closed a gap.
-  next = shown.advance(accepted, 0)
+  next = shown.advance(accepted, @settings.past)
   prove every _, hour in next.by_time { accepted.has(hour) }
   if not unreadable.all(hour => next.can_do_without(hour)) {
     fail error.other("nothing is published, since the view may need an hour that can't be read")
@@ -195,7 +204,7 @@ fn Publisher.take_deliveries(
   edit log: List<Notice>,
 ) {
   proved require every hour in damaged { accepted.has(hour) }
-  claim intake.has_grown(old accepted, accepted, shown.window(0))
+  claim intake.has_grown(old accepted, accepted, shown.window(@settings.past))
   claim if succeeds {
     Intake.extend_runs returned _ and every hour in damaged { Intake.restore(hour: hour) called }
   }
@@ -204,14 +213,14 @@ fn Publisher.take_deliveries(
     source: Inbox.open(@settings.inbox),
     store: @store,
     checks: @settings.checks,
-    window: shown.window(0),
+    window: shown.window(@settings.past),
   }
 
   for hour in damaged { _ = work.restore(hour, edit log) }
   work.extend_runs(edit accepted, edit log)
 
   // A run carries on from its furthest hour, so that didn't bring back any that are lost before it.
-  for hour in shown.advance(accepted, 0).lost_hours() {
+  for hour in shown.advance(accepted, @settings.past).lost_hours() {
     if work.restore(hour, edit log) { accepted.push(hour) }
   }
 }
