@@ -1,10 +1,12 @@
 // Compares the real main with a slow model of SPEC.md, as files arrive in any order.
 import server/scenarios
 import ./main
+import ./points
 import ./scenes { names_in, publish, read_view }
 
-type Run = Int where 0 <= it <= 2
+type Run = Int where 0 <= it <= 5
 type Lead = Int where 1 <= it <= 4
+type Past = Int where 0 <= it <= 6
 type Delivery = wind(Run, Lead) | total(Run, Lead) | hours_through(Run, Lead)
 
 data Arrived { winds: Set<(Int, Int)> = Set(), totals: Set<(Int, Int)> = Set() }
@@ -31,33 +33,57 @@ fn Arrived.is_unbroken_to(self, run: Int, time: Int) -> Bool {
     and every lead in 1..=time - run { @winds.has((run, lead)) and @totals.has((run, lead)) }
 }
 
-fn Arrived.expected_view(self) -> List<(Int, Int)> {
-  newest_first = [2, 1, 0]
+// `earliest` is the time that the last view began at.
+fn Arrived.expected_view(self, past: Int, earliest: Int) -> List<(Int, Int)> {
+  newest_first = List.filled_by(6, run => run).reversed()
   start = newest_first.first_where(run => @is_unbroken_to(run, run + 1)) else return []
   var view = List<(Int, Int)>()
-  for time in start + 1..24 {
-    source = newest_first.first_where(run => @is_unbroken_to(run, time)) else break
+  for time in max(start - past + 1, earliest)..24 {
+    source = newest_first.first_where(run => @is_unbroken_to(run, time)) else continue
     view.push((time, source))
   }
 
   view
 }
 
-test "every retained view is the one that the model gives" (steps: [(Delivery, Bool); 10])
-    with scenarios {
-  set_time_limit(300s)
+// Each step is a delivery, and the --past of the pass that follows it, if one does.
+fn play(steps: [(Delivery, Past?)]) {
   scenarios.run(main.main, autostart: false, files: [("in/README", "")], () => {
-    var arrived = Arrived {}, history = List<List<(Int, Int)>>()
+    var arrived = Arrived {}, history = List<List<(Int, Int)>>(), shown = Map<Int, Int>()
     for (delivery, then_publish) in steps {
       arrived.deliver(delivery)
-      if not then_publish { continue }
+      past = then_publish else continue
 
-      publish("--keep 2")
-      expected = arrived.expected_view()
+      publish("--keep 2 --past {past}")
+      expected = arrived.expected_view(past, history.last().map(view => view[0].0) else 0)
       expect read_view() == expected
-      if not expected.is_empty() { history.push_unique(expected) }
+      for (time, run) in expected {
+        expect run >= (shown.get(time) else run)
+        shown[time] = run
+      }
+
+      if not expected.is_empty() {
+        history.push_unique(expected)
+        expect points.status().exit_code == 0
+      }
+
       retained = names_in("store/views").map(name => read_view("store/views/{name}"))
       expect retained == history.last_items(2)
     }
   })
+}
+
+test "every retained view is the one that the model gives" (steps: [(Delivery, Bool); 10])
+    with scenarios {
+  set_time_limit(300s)
+  play(
+    steps.map(
+      ((delivery, then_publish)) => (delivery, if then_publish { Past.of(0) } else { none })
+    )
+  )
+}
+
+test "it's the same however --past changes" (steps: [(Delivery, Past?); 10]) with scenarios {
+  set_time_limit(300s)
+  play(steps)
 }

@@ -145,3 +145,118 @@ test "watch keeps past hours too" {
     expect watcher.wait_for_exit(1s) == 143
   })
 }
+
+test "a past hour is recorded, reported and restored like any other" {
+  with_tool(() => {
+    publish_two_views()
+    shown = scenes.targets_in()
+    for run in names_in("in") { remove_all("in/{run}") }
+    for lost in ["views", "current"] { remove_all("store/{lost}") }
+    remove_all("store/runs/2025010700/002")
+    expect try_publish("--past 6") == CommandResult {
+      exit_code: 1,
+      stdout: "published {view_text(3, [(1, 6, run_a), (7, 9, run_b), (10, 12, run_a)])}",
+      stderr: "forecast: runs/2025010700/002 is damaged, and can't be restored: "
+        + "waiting for 2025010700/002/rain_total.npy\n",
+    }
+
+    expect scenes.targets_in() == shown
+    expect status().stderr == "forecast: runs/2025010700/002 is damaged\n"
+
+    put_hours(run_a, 2, 2)
+    expect try_publish("--past 6") == CommandResult { stdout: "restored runs/2025010700/002\n" }
+  })
+}
+
+test "without a record, a later hour of its run shows that a past hour is lost" {
+  with_tool(() => {
+    publish_two_views()
+    remove_all("store/published.json")
+    remove_all("store/views/000002/2025010702")
+    remove_all("store/runs/2025010700/002")
+    expect status().stderr == "forecast: view 2 has lost its hour for 2025010702\n"
+
+    publish("--past 6")
+    expect_view(3, [(1, 6, run_a), (7, 9, run_b), (10, 12, run_a)])
+  })
+}
+
+test "the past is rebuilt from the stored hours alone" {
+  with_tool(() => {
+    publish_two_views("--past 2 --keep 1")
+    for run in names_in("in") { remove_all("in/{run}") }
+    for lost in ["views", "published.json"] { remove_all("store/{lost}") }
+
+    // A longer past makes the pruned hour for 04 look lost, for that one pass.
+    past = each(2, 3)
+    expect try_publish("--past {past}").exit_code == if past == 2 { 0 } else { 1 }
+    expect_view(3, [(5, 6, run_a), (7, 9, run_b), (10, 12, run_a)])
+    expect try_publish("--past {past}") == CommandResult {}
+  })
+}
+
+test "a past hour behind a lost one is kept, but not shown until the gap is filled" {
+  with_tool(() => {
+    publish_two_views()
+
+    // This is the store as it was just before run B was published.
+    for lost in ["current", "published.json"] { remove_all("store/{lost}") }
+    remove_all("store/views/000002")
+
+    remove_all("in/2025010706")
+    remove_all("store/runs/2025010706/001")
+    put_hours(run_c, 1, 1)
+    publish("--past 6")
+    expect_view(2, [(7, 12, run_a), (13, 13, run_c)])
+
+    put_hours(run_b, 1, 1)
+    publish("--past 6")
+    expect_view(3, [(7, 9, run_b), (10, 12, run_a), (13, 13, run_c)])
+  })
+}
+
+test "a rebuilt view doesn't give up a past hour that can't be read" {
+  with_tool(() => {
+    publish_two_views()
+    for lost in ["views", "published.json"] { remove_all("store/{lost}") }
+    manifest = "store/runs/2025010700/{each("001", "006")}/manifest.json"
+    scenarios.main_host().edit_disk(disk => { disk.denied = [manifest] })
+    expect try_publish("--past 6").exit_code == 1 and names_in("store/views").is_empty()
+
+    scenarios.main_host().edit_disk(disk => { disk.denied = [] })
+    publish("--past 6")
+    expect_view(3, [(1, 6, run_a), (7, 9, run_b), (10, 12, run_a)])
+  })
+}
+
+test "a time that has left the view doesn't come back from an older run" {
+  with_tool(() => {
+    publish_two_views()
+    put_hours(run_c, 1, 1)
+    remove_all("in/2025010706")
+    publish("--keep 1")
+    remove_all("store/{each("nothing", "views", "published.json")}")
+    publish("--past 12")
+    expect scenes.targets_in() == ["2025010712/001"]
+  })
+}
+
+test "whatever fails while the past is shortened, a longer one doesn't bring it back" {
+  set_time_limit(300s)
+  with_tool(() => {
+    scenes.deliver(0, [1, 2])
+    scenes.deliver(2, [1])
+    publish("--past 2")
+    (long, short) = ([(1, 0), (2, 0), (3, 2)], [(2, 0), (3, 2)])
+    _ = simulate(() => try_publish("--past 1 --keep 1"))
+    expect scenes.read_view() == long or scenes.read_view() == short
+
+    was_shortened = names_in("store/views").has("000002")
+    publish("--past 2")
+    if was_shortened {
+      expect points.is_current(2) and scenes.read_view() == short
+    } else {
+      expect points.is_current(1) and scenes.read_view() == long
+    }
+  })
+}
