@@ -1,10 +1,9 @@
 // These tests run the real main on a store whose links have been lost or changed.
-import file_details
 import io
 import server/scenarios { CommandResult, write_file }
 import ./main
 import ./points { is_current, put_totals, run_a, run_b, series, status }
-import ./scenes { names_in, publish, remove_all, targets_in, try_publish }
+import ./scenes { names_in, plant, publish, remove_all, targets_in, try_publish }
 
 with scenarios
 
@@ -202,19 +201,6 @@ test "a misnamed link is reported, and publishing goes on without it" {
     put_totals(run_b, [4.0])
     _ = try_publish()
     expect is_current(3) and names_in("store/current") == ["2025010707"]
-  })
-}
-
-// Puts a link in the store, in place of whatever is there.
-fn plant(link: Str, target: Str) {
-  scenarios.main_host().run_function(() => {
-    {
-      store = io.Folder.open_to_edit("store")
-      store.remove_tree(link)
-      file_details.make_symlink_below(store, link, target)
-    } catch e {
-      panic("{e}")
-    }
   })
 }
 

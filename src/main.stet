@@ -1,6 +1,7 @@
 // The command line.
 import cli
 import io
+import ./hours { Time }
 import ./inbox { Checks, FieldName }
 import ./intake { Intake }
 import ./join
@@ -10,6 +11,7 @@ import ./publisher { Publisher, Settings }
 import ./rain
 import ./runs
 import ./status
+import ./sums { Period }
 import ./views
 import ./watching
 import ./record
@@ -28,7 +30,8 @@ claim never uses Publisher.publish except [Publisher.update]
 claim never uses rain.hourly except [Intake.copy_in]
 claim never uses runs.add except [Intake.copy_in]
 
-// Only these change the store.
+// Only these change the store, or in the case of the last two, lock a view or write a sum
+// elsewhere.
 claim never uses files except [
   files.read,
   io.Folder.sync,
@@ -42,6 +45,8 @@ claim never uses files except [
   views.flip,
   views.remove_unless_held,
   views.empty_trash,
+  views.hold,
+  sums.write,
 ]
 
 // Moves readers onto a new forecast run as its hours complete.
@@ -49,6 +54,7 @@ type Command =
   | publish(Options)       // publish the hours that are ready, and exit
   | watch(Options)         // keep publishing as files arrive
   | status(StatusOptions)  // say which runs the current view uses, and whether it's damaged
+  | rain(RainOptions)      // add up the current view's rain over a period
 
 data Options {
   inbox: cli.File,  // where the model delivers RUN/LEAD/FIELD.npy
@@ -61,6 +67,24 @@ data Options {
 
 data StatusOptions {
   store: cli.File,  // the publisher's own folder
+}
+
+data RainOptions {
+  store: cli.File,   // the publisher's own folder
+  from: TimeOption,  // when the period starts, as YYYYMMDDHH
+  to: TimeOption,    // when it ends
+  out: cli.File,     // the .npy file to write
+} where from.at < to.at, "--to must be after --from"
+
+data TimeOption { at: Time }
+
+TimeOption is Shown {
+  fn text(self) -> Text { hours.time_name(@at) }
+}
+
+TimeOption is FromText {
+  misfit = "must be a time, as YYYYMMDDHH"
+  fn read(text: Str) -> TimeOption? { TimeOption { at: try hours.parse_time(text) } }
 }
 
 type Fields = List<FieldName> where it.size > 0, "is needed at least once"
@@ -77,6 +101,13 @@ Options is cli.Cli {
 
 StatusOptions is cli.Cli { store as "--store FOLDER" }
 
+RainOptions is cli.Cli {
+  store as "--store FOLDER"
+  from as "--from TIME"
+  to as "--to TIME"
+  out as "--out FILE"
+}
+
 fn Options.settings(self) -> Settings {
   checks = Checks { fields: @fields, rain_tolerance: @rain_tolerance }
   Settings { inbox: @inbox.path(), store: @store.path(), checks, keep: @keep, past: @past }
@@ -90,6 +121,10 @@ fn run(command: Command) -> List<Notice> {
       []
     }
     :status(options) => status.of_store(options.store.path())
+    :rain(options) => {
+      period = Period { from: options.from.at, to: options.to.at }
+      [sums.write(options.store.path(), period, options.out.path())]
+    }
   }
 }
 

@@ -71,6 +71,19 @@ pub fn remove_all(path: Path) {
   main_host().run_function(() => io.remove_tree(path) catch e { panic("{e}") })
 }
 
+// Puts a link in the store, in place of whatever is there.
+pub fn plant(link: Str, target: Str) {
+  scenarios.main_host().run_function(() => {
+    {
+      store = io.Folder.open_to_edit("store")
+      store.remove_tree(link)
+      file_details.make_symlink_below(store, link, target)
+    } catch e {
+      panic("{e}")
+    }
+  })
+}
+
 // Where each of a view's links leads, whether or not the hour is there, such as 2027010700/001.
 pub fn targets_in(view: Path = "store/current") -> List<Text> {
   names_in(view).map(name => main_host().run_function(() => {

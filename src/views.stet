@@ -290,6 +290,12 @@ pub fn flip(store: io.Folder, number: Int) {
   store.rename(next_link, current_link)
 }
 
+// Retains a view until the result is dropped. It doesn't wait, and returns none if there's no lock
+// to be had, as when the view is being removed or has gone.
+pub fn hold(store: io.Folder, number: Int) -> io.Lock? {
+  store.subfolder(path_of(number)).lock(0s, shared: true) catch _ { return none }
+}
+
 // A reader holds a view with a shared flock on its folder. The view is renamed first, so that a
 // crash can't leave part of it under its number.
 pub fn remove_unless_held(store: io.Folder, number: Int) {
