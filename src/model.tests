@@ -46,6 +46,24 @@ fn Arrived.expected_view(self, past: Int, earliest: Int) -> List<(Int, Int)> {
   view
 }
 
+// The whole view's rain adds up, unless it has a gap.
+fn check_sum(view: [(Int, Int)]) {
+  (from, to) = (view[0].0 - 1, view[view.size - 1].0)
+  period = "--from {scenes.name_of(from)} --to {scenes.name_of(to)}"
+  outcome = scenarios.run_command("rain --store store {period} --out sum.npy")
+  if view.size < to - from {
+    expect outcome.exit_code == 1
+    return
+  }
+
+  var expected: List<F32> = [0.0, 0.0, 0.0]
+  for (time, run) in view {
+    for point, amount in scenes.rain_of(run, time - run) { expected[point] += amount }
+  }
+
+  expect outcome.exit_code == 0 and scenes.values_in("sum.npy") == expected
+}
+
 // Each step is a delivery, and the --past of the pass that follows it, if one does.
 fn play(steps: [(Delivery, Past?)]) {
   scenarios.run(main.main, autostart: false, files: [("in/README", "")], () => {
@@ -65,6 +83,7 @@ fn play(steps: [(Delivery, Past?)]) {
       if not expected.is_empty() {
         history.push_unique(expected)
         expect points.status().exit_code == 0
+        check_sum(expected)
       }
 
       retained = names_in("store/views").map(name => read_view("store/views/{name}"))

@@ -1,5 +1,7 @@
 // These tests run the real main's rain command.
 import file_details
+import io
+import sim
 import server/scenarios { CommandResult, read_file_bytes, run_command, write_file }
 import ./main
 import ./points { at, publish_two_views, put_hours, run_a, run_b, run_c }
@@ -220,5 +222,69 @@ test "a file inside the store is refused" {
       == CommandResult { exit_code: 1, stderr: "forecast: the output can't be inside the store\n" }
     expect scenes.values_in("store/current/2025010707/rain.npy") == [10.0]
     expect not names_in("store").has("sum.npy")
+  })
+}
+
+test "whatever fails, the file has the old sum or the new one" {
+  set_time_limit(300s)
+  with_tool(() => {
+    put_hours(run_a, 1, 2)
+    publish()
+    if each(false, true) { expect_sum(0, 1, [1.0]) }
+    before = read_file_bytes("sum.npy")
+    outcome = simulate(() => run_command(command(0, 2)))
+    after = read_file_bytes("sum.npy")
+    expect after == npy([2.0]) or (after == before and outcome.exit_code != 0)
+  })
+}
+
+// Each pass replaces one of the period's two hours, and prunes all that it may.
+fn publish_twice() {
+  for lead in 1..=2 {
+    put_hours(run_b, lead, lead)
+    publish("--keep 1")
+  }
+}
+
+fn lock_current_exclusively() -> io.Lock {
+  scenarios.main_host().run_function(() => io.lock("store/current/") catch e { panic("{e}") })
+}
+
+// View 1 has 1 mm at 07 and at 08. Views 2 and 3 come before one of the sum's file operations.
+fn sum_during(flips: concurrent fn()) {
+  operation = each(1..=150)
+  (outcome, flipped) =
+    sim.pause_at_file_operation(operation, 1m, () => run_command(command(6, 8)), _ => flips())
+  if operation == 150 { expect flipped is none }  // So no operation was left out.
+  (view, amount) = if outcome.stdout.starts_with("rain from view 1") {
+    (points.view_text(1, [(7, 8, "2025010705")]), F32(2))
+  } else {
+    (points.view_text(3, [(7, 8, run_b)]), F32(20))
+  }
+
+  expect outcome == CommandResult { stdout: "rain from {view}" }
+  expect read_file_bytes("sum.npy") == npy([amount])
+}
+
+test "flips and pruning at any point in a sum neither fail it, mix its views nor wait for it" {
+  set_time_limit(300s)
+  with_tool(() => {
+    points.put_totals(at(5), [1.0, 2.0, 3.0])
+    publish()
+    sum_during(() => publish_twice())
+  })
+}
+
+test "a sum needs no lock, and starts again if its view is pruned for want of one" {
+  set_time_limit(300s)
+  with_tool(() => {
+    points.put_totals(at(5), [1.0, 2.0, 3.0])
+    publish()
+    _lock = lock_current_exclusively()
+    sum_during(() => {
+      publish_twice()
+      remove_all("store/views/000001")  // as the publisher would, once the lock was free
+      publish("--keep 1")
+    })
   })
 }
