@@ -4,7 +4,7 @@ import ./hours { Hour, Time }
 // How many hours a view keeps from before its newest run's start.
 pub type Past = Int where 0 <= it <= 744
 
-const before_all_time = Int.min_value()
+pub const before_all_time = Int.min_value()
 
 // What readers see: one hour of one run for each time after the cutoff that a run reaches.
 pub type View {
@@ -12,6 +12,8 @@ pub type View {
   pub readonly cutoff: Int = before_all_time,
 }
   claim every at, hour in @by_time { hour.valid == at and at > @cutoff }
+  // The cutoff is never after its newest run's start.
+  claim @cutoff == before_all_time or any _, hour in @by_time { @cutoff <= hour.run }
 
 // Whether readers are no worse off than they would be with this run's hour for that time: they get
 // it from the run or a newer one, or it has left the view.
@@ -89,8 +91,18 @@ pub fn View.lost_hours(self) -> List<Hour> {
   last = shown.max_by(hour => hour.valid) else return []
   var lost = List<Hour>()
   for valid in @cutoff + 1..last.valid {
+    invariant if lost.is_empty() {
+      every at, hour in @by_time {
+        every time in hour.run + 1..min(at, valid) { @is_up_to(hour.run, time) }
+      }
+    }
+
+    invariant lost.is_empty() or not @has_no_gap()
+
     later = shown.filter(hour => hour.reaches(valid)).max_by(hour => hour.run) else continue
     due = Hour { run: later.run, valid }
+    prove @by_time.get(later.valid) == later
+    prove if @has_no_gap() { @is_up_to(later.run, valid) }
     if not @covers(due) { lost.push(due) }
   }
 
@@ -99,16 +111,19 @@ pub fn View.lost_hours(self) -> List<Hour> {
 
 // Gives each time after the cutoff to the newest run that has it.
 fn join_after(cutoff: Int, offered: [Hour]) -> View {
+  proved require cutoff == before_all_time or any hour in offered { cutoff <= hour.run }
+
   claim result.cutoff == cutoff
   claim every _, hour in result.by_time { offered.has(hour) }
   claim every hour in offered { result.is_up_to(hour.run, hour.valid) }
 
-  var view = View { cutoff }
+  var by_time = Map<Time, Hour>()
   for hour in offered {
-    if not view.can_do_without(hour) { view.by_time[hour.valid] = hour }
+    is_covered = by_time.get(hour.valid) is some(shown) and shown.run >= hour.run
+    if hour.valid > cutoff and not is_covered { by_time[hour.valid] = hour }
   }
 
-  view
+  View { by_time, cutoff }
 }
 
 // The view that has these hours. It begins at the first of them, or at its newest run's first hour
@@ -117,10 +132,30 @@ pub fn join(linked: [Hour]) -> View {
   claim every _, hour in result.by_time { linked.has(hour) }
   claim every hour in linked { result.covers(hour) }
   claim every hour in linked { result.is_up_to(hour.run, hour.valid) }
+  claim (any first in linked { result.cutoff == first.valid - 1 })
+    or every hour in linked { hour.run <= result.cutoff }
 
   first = linked.min_by(hour => hour.valid) else return View {}
   newest = linked.max_by(hour => hour.run) else return View {}
   join_after(min(first.valid - 1, newest.run), linked)
+}
+
+// The record has a view's hours and not its cutoff, but they're enough: no time that has left can
+// come back at a later pass.
+pub proof fn hours_are_enough(view: View, linked: [Hour]) {
+  require every hour in linked { view.by_time.get(hour.valid) == hour }
+  require every _, hour in view.by_time { linked.has(hour) }
+
+  claim join(linked).cutoff >= view.cutoff
+  claim every at, hour in view.by_time { join(linked).by_time.get(at) == hour }
+}
+
+// Gives each time in the window to the newest run that has it.
+pub fn Window.view_of(self, offered: [Hour]) -> View {
+  proved require @floor == before_all_time or any hour in offered { @floor <= hour.run }
+  claim if is_unbroken(offered, self) { result.has_no_gap() }
+
+  join_after(@cutoff(offered), offered)
 }
 
 // The view that follows this one. Its own hours are offered again even if their files have been
@@ -136,10 +171,11 @@ pub fn View.advance(self, stored: [Hour], past: Past) -> View {
     result.by_time.has(at) or any _, newer in result.by_time { at <= newer.run - past }
   }
 
-  // It has no time that's as old as that, or that had left already.
-  claim every at, _ in result.by_time {
-    at > @cutoff and every _, other in result.by_time { at > other.run - past }
-  }
+  // The cutoff is this one's, or the newest run's start less `past` if that's later.
+  claim result.cutoff >= @cutoff
+    and every _, hour in result.by_time { result.cutoff >= hour.run - past }
+  claim result.cutoff == @cutoff
+    or any _, hour in result.by_time { result.cutoff == hour.run - past }
 
   // So readers are never worse off.
   claim every run: Int {
@@ -153,8 +189,7 @@ pub fn View.advance(self, stored: [Hour], past: Past) -> View {
   claim every at, hour in result.by_time { @by_time.get(at) == hour or stored.has(hour) }
   claim if @has_no_gap() and is_unbroken(stored, @window(past)) { result.has_no_gap() }
 
-  offered = @by_time.values() + stored
-  join_after(@window(past).cutoff(offered), offered)
+  @window(past).view_of(@by_time.values() + stored)
 }
 
 // A later view that's known only by its links. This one makes up for any that it has lost.

@@ -5,7 +5,7 @@ import io
 import ./hours { Hour }
 import ./inbox { Checks, Inbox }
 import ./intake { Intake }
-import ./join { View }
+import ./join { View, Window }
 import ./notices { Notice }
 import ./pruning
 import ./record { Record }
@@ -107,6 +107,14 @@ fn Publisher.update(self, edit log: List<Notice>) {
     }
   }
 
+  // Its cutoff is the latest view's, or its newest run's start less --past if that's later.
+  claim before Publisher.publish(_, shown, next, _) {
+    next.cutoff >= shown.view.cutoff
+      and (every _, hour in next.by_time { next.cutoff >= hour.run - @settings.past })
+      and (next.cutoff == shown.view.cutoff
+        or any _, hour in next.by_time { next.cutoff == hour.run - @settings.past })
+  }
+
   // The inbox is tried first, and the view takes up every hour that was stored from it.
   claim before Publisher.publish(_, _, next, _) {
     Publisher.take_deliveries called
@@ -129,9 +137,14 @@ fn Publisher.update(self, edit log: List<Notice>) {
       and every hour, _ in stored.unreadable { next.is_up_to(hour.run, hour.valid) }
   }
 
-  // It has no gap unless the latest view had one.
+  // No run is shown beyond a gap, unless one was already, or a past is rebuilt with no view to go
+  // by.
   claim before Publisher.publish(_, shown, next, _) {
-    if shown.view.has_no_gap() { next.has_no_gap() }
+    last runs.survey returned stored
+      and if shown.view.has_no_gap() {
+        next.has_no_gap()
+          or (@settings.past > 0 and shown.view.by_time.is_empty() and not stored.whole.is_empty())
+      }
   }
 
   // Each hour that it adds was whole in the store, or has just been made so.
@@ -163,17 +176,19 @@ fn Publisher.update(self, edit log: List<Notice>) {
   damaged = accepted.filter(hour => not stored.whole.has(hour) and not unreadable.has(hour))
 
   // If every view is lost, so is its cutoff, and a pruned past hour can't be told from a lost one.
-  is_rebuilding = shown.by_time.is_empty()
-  window = shown.window(if is_rebuilding { 0 } else { @settings.past })
-  join.accept_unbroken(edit accepted, stored.whole, window)
+  // A gap in the past then strands nothing, lest an older run fill in.
+  is_rebuilding = shown.by_time.is_empty() and not stored.whole.is_empty()
+  window = shown.window(@settings.past)
+  unbroken_in = if is_rebuilding { shown.window(0) } else { window }
+  join.accept_unbroken(edit accepted, stored.whole, unbroken_in)
 
   // Each step goes on even if the last one failed. What's stored can be published while the inbox
   // is out of reach, and a full disk needs pruning most.
-  @take_deliveries(shown, damaged, edit accepted, edit log) catch e {
+  @take_deliveries(window, damaged, edit accepted, edit log) catch e {
     log.push(:problem(e.unquoted()))
   }
 
-  join.accept_unbroken(edit accepted, stored.whole, window)  // A delivery may have closed a gap.
+  join.accept_unbroken(edit accepted, stored.whole, unbroken_in)  // A delivery may close a gap.
   next = shown.advance(accepted, @settings.past)
   prove every _, hour in next.by_time { accepted.has(hour) }
   if not unreadable.all(hour => next.can_do_without(hour)) {
@@ -198,13 +213,15 @@ fn Publisher.load_record(self, edit log: List<Notice>) -> Record? {
 
 fn Publisher.take_deliveries(
   self,
-  shown: View,
+  window: Window,
   damaged: [Hour],
   edit accepted: List<Hour>,
   edit log: List<Notice>,
 ) {
   proved require every hour in damaged { accepted.has(hour) }
-  claim intake.has_grown(old accepted, accepted, shown.window(@settings.past))
+  proved require window.floor == join.before_all_time
+    or any hour in accepted { window.floor <= hour.run }
+  claim intake.has_grown(old accepted, accepted, window)
   claim if succeeds {
     Intake.extend_runs returned _ and every hour in damaged { Intake.restore(hour: hour) called }
   }
@@ -213,14 +230,14 @@ fn Publisher.take_deliveries(
     source: Inbox.open(@settings.inbox),
     store: @store,
     checks: @settings.checks,
-    window: shown.window(@settings.past),
+    window,
   }
 
   for hour in damaged { _ = work.restore(hour, edit log) }
   work.extend_runs(edit accepted, edit log)
 
   // A run carries on from its furthest hour, so that didn't bring back any that are lost before it.
-  for hour in shown.advance(accepted, @settings.past).lost_hours() {
+  for hour in window.view_of(accepted).lost_hours() {
     if work.restore(hour, edit log) { accepted.push(hour) }
   }
 }
