@@ -71,6 +71,19 @@ def keep_reading():
             seen[at] = run
 
 
+def keep_summing():
+    """Every view has this period, so each sum has to be that of the stretches that it prints."""
+    options = "rain --store store --from 2025010706 --to 2025010720 --out sum.npy".split()
+    while not finished.wait(0.01):
+        printed = subprocess.check_output([os.environ["PROGRAM"], *options], text=True)
+        hours = []
+        for first, _, last, _, _, run in map(str.split, printed.splitlines()[1:]):
+            hours += [(at, run) for at in range(int(first[-2:]), int(last[-2:]) + 1)]
+        assert [at for at, _ in hours] == list(range(7, 21))
+        rain = [model.rain(run, at - int(run[-2:])) for at, run in hours]
+        assert Path("sum.npy").read_bytes() == model.npy([sum(amounts) for amounts in zip(*rain)])
+
+
 for lead in range(1, 21):
     model.deliver("in", "2025010700", lead)
 
@@ -83,8 +96,8 @@ try:
     hold = os.open(first_view, os.O_RDONLY)
     fcntl.flock(hold, fcntl.LOCK_SH)
 
-    pool = ThreadPoolExecutor(3)
-    readers = [pool.submit(keep_reading) for _ in range(3)]
+    pool = ThreadPoolExecutor(4)
+    readers = [pool.submit(keep_reading) for _ in range(3)] + [pool.submit(keep_summing)]
 
     chance = random.Random(1)
     hours = [(run, lead) for run in (2, 4, 6) for lead in range(1, 21 - 2 * run)]
