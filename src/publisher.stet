@@ -115,6 +115,12 @@ fn Publisher.update(self, edit log: List<Notice>) {
         or any _, hour in next.by_time { next.cutoff == hour.run - @settings.past })
   }
 
+  // Runs are taken up for that same window.
+  claim before Intake.extend_runs(work, _, _) {
+    last views.latest returned latest
+      and work.window == Window { floor: latest.view.cutoff, past: @settings.past }
+  }
+
   // The inbox is tried first, and the view takes up every hour that was stored from it.
   claim before Publisher.publish(_, _, next, _) {
     Publisher.take_deliveries called
