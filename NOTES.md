@@ -17,8 +17,8 @@ They hold for past hours too.
 ## Other rules
 - The model delivers one NumPy `.npy` grid for each field of each hour. GRIB or NetCDF has to be converted first.
 - A run starts at hour 1, with rain totals counted from zero at the run's start. Hour 0 is never published.
-- The view has the times after its cutoff, which is its newest run's start less `--past`. It never begins earlier than the view before it.
-- A past time that no run reaches is left out, and isn't a problem.
+- A view that isn't in the record begins at its first surviving link, or its newest run's first hour if that's earlier. Past hours whose links were lost before that point stay out, since a lowered `--past` would look the same.
+- If the record and every view are lost, an overtaken run's stored hours are shown even beyond a missing one, which is copied in again or reported. After `--past` has been raised, that may be an hour that was only pruned.
 - NaN is refused, so a masked field needs a fill value. `rain_total` can't have one: -9999 is refused, and 9.97e36 gives that much rain in the first hour and none after.
 - Whoever fills the inbox empties it. The publisher only reads there, and prunes only its own copies.
 - A model that writes as another user, or over NFS, must rename its files into place. Linux can't then tell that a file is open, so one that got its full size before its values would be published as zeros.
@@ -47,5 +47,6 @@ They hold for past hours too.
 - A power cut during a flip may leave readers on the previous view until the restart.
 - Only one publisher may use a store at a time, and the inbox and the store can't be inside one another.
 - A folder that has hours in runs/, but no views/, `current`, record or manifest, is refused as a store, since pruning would delete them.
-- `rain` refuses a period with an hour that's missing, reported by `status`, not a finite grid or of another shape, and names the earliest. It also refuses a sum that's too large for float32, and a FILE inside the store.
+- If `rain`'s FILE is a link, the file that it leads to is replaced, unless that's inside the store. FILE's folder has to exist.
+- `rain` goes by the links alone if the record can't be read, and doesn't report that.
 - `watch` uses whatever is at the store's path at each pass, and makes a new store if nothing is. So stop it before moving the store.

@@ -21,8 +21,21 @@ That prints:
 | `publish --inbox FOLDER --store FOLDER --field NAME` | Publishes what's ready, prunes and exits. Repeat `--field` for each field that an hour needs |
 | `watch`, with the same options | Does that whenever files arrive, and every 10 seconds. Stop it with any signal, at any time |
 | `status --store FOLDER` | Describes the current view, and reports each link that's missing or foreign, and files that are missing or the wrong size |
+| `rain --store FOLDER --from TIME --to TIME --out FILE` | Writes the current view's rain between two times, as a .npy grid |
 
-`--keep N` retains the latest N views (5 by default). `--rain-tolerance AMOUNT` is how far rounding may make a total fall (0.1). Leave it some room, since in float32 a fall from 1.1 to 1.0 is a little over 0.1. The exit code is 1 if a problem was reported, and 2 for a wrong command line. Waiting for a file isn't a problem.
+`--keep N` retains the latest N views (5 by default). `--past HOURS` keeps past hours in the view, from 0 to 744 (0). `--rain-tolerance AMOUNT` is how far rounding may make a total fall (0.1). Leave it some room, since in float32 a fall from 1.1 to 1.0 is a little over 0.1. The exit code is 1 if a problem was reported, and 2 for a wrong command line. Waiting for a file isn't a problem.
+
+## Past hours
+A view has the times after its cutoff, which is its newest run's start less `--past`. The clock plays no part. Each time goes to the newest run that reaches it unbroken, so an overtaken run's late hours still improve the past, and a new store takes its past from the older runs in the inbox. A past time that no run reaches is left out, which isn't a problem. Otherwise a past hour is like any other.
+
+**A view never begins earlier than the one before it.** So lowering `--past` takes effect at the next pass, and can't be undone: one pass without the option drops the whole past. Raising it, as on any store that was written without it, lengthens the past only as new runs arrive. Have the older runs in the inbox before a new store's first pass.
+
+## Rain over a period
+    tmp/main rain --store data/store --from 2025010706 --to 2025010712 --out data/sum.npy
+
+That adds up the hourly rain for each time after `--from`, up to and including `--to`, and prints the view's number and the period's stretches. Each point is summed in order of time, in 64-bit floats, and rounded once to float32. Don't subtract two of a view's totals, which may be different runs'.
+
+It exits with 1, and names the earliest time at fault, if an hour of the period isn't in the view, would be reported by `status`, has rain that isn't a finite grid, or has another shape than the first. It also refuses a sum that's too large for float32, and a FILE inside the store. FILE is replaced whole or left as it was. The command only reads the store, and retains its view as any reader may, so publishing and pruning can go on beside it. Summing 1,128 hours of 721x1440 took 26 MB, the same as two.
 
 ## What the model delivers
 Each field is a file, `INBOX/RUN/LEAD/FIELD.npy`, and they may come in any order. RUN is the run's start in UTC, as YYYYMMDDHH, and LEAD counts hours from 001. Every hour needs the listed fields, and `rain_total`, the rain since the run began.
@@ -50,20 +63,21 @@ A view can expire just before it's locked, so a careful reader then checks that 
 Just start it again. Every pass rebuilds the join from the stored hours, the links and `STORE/published.json`, which records the latest view's number and hours. If an hour of the latest view has a file that's missing or the wrong size, that file is copied in again from its own run, and the others stay as they are. A total that the model has changed meanwhile is refused if it doesn't agree with the totals and rain that are stored.
 
 ## If links are lost
-Losing links, views or `current` changes nothing about which run has each time. The next pass publishes the latest view's links again, under a higher number than any before. A lost `current` alone needs no new view. An hour that can't be restored gets its link all the same, and is reported until it's restored or replaced.
+Losing links, views or `current` changes nothing about which run has each time. The next pass publishes the latest view's links again, under a higher number than any before. A lost `current` alone needs no new view. An hour that can't be restored gets its link all the same, and is reported until it's restored or replaced. But if a crash left a view unrecorded, and that then loses its earliest links, the past is shortened to match.
 
-**A store whose record is missing or damaged is rebuilt from its surviving files,** and protected from then on. That includes any that was written before there was a record. If it has lost links and their hours too, an older run may fill in, and a view's number may be used again. `status` needs the record to see links that have gone from a view's end. So it misses them in such a store, or after a crash just before a flip, until the next pass.
+**A store whose record is missing or damaged is rebuilt from its surviving files,** and protected from then on. That includes any that was written before there was a record. If it has lost links and their hours too, an older run may fill in, and a view's number may be used again. If it has lost its latest view, a raised `--past` may bring back times that had left, from whichever run still has them. `status` needs the record to see links that have gone from the start of a view's past, or from the end of a run's hours. So it misses them in such a store, or after a crash just before a flip, until the next pass.
 
 A link in the latest view that the publisher didn't make is reported, and a correct new view is published without it. Pruning of hours waits while a retained view has a misnamed or malformed link, and a foreign `current` stops the pass.
 
 ## What's proved
 The numbers are those of the rules in NOTES.md. Each proof is about the calls that a pass makes, and the answers that it gets from the disk. A run is known by its start, so they tell a rerun from the original only as the comparisons above do.
-1. **The newest run leads.** The view that a pass chooses has every hour that the pass stored, and every whole stored hour that begins its run or follows one that's shown, unless a newer run has that time or has made it the past. It has no gap unless the last view had one. Unless something fails or an hour is held up, every run that's found in the inbox, and has started, is taken as far as it was found to go, or a newer one is, and a view that has changed, lost links or gained foreign ones is written with a link for each hour.
+1. **The newest run leads.** The view that a pass chooses has every hour that the pass stored, and every whole stored hour that begins its run or follows one that's shown, unless a newer run has that time or it isn't after the cutoff. That cutoff is the newest run's start less `--past`, or where the last view began if that's later. No run is shown beyond a gap in its hours unless one was in the last view, or a past is being rebuilt from stored hours alone. Unless something fails or an hour is held up, every run that's found in the inbox, and has started, reaches each time after the cutoff that it was found to have begun, or a newer one does, and a view that has changed, lost links or gained foreign ones is written with a link for each hour.
 2. **An hour is whole, and from one run.** Each hour that the latest view didn't have was found whole in the store, or has just been stored. A new hour is stored with every listed field, and a restored one with those that its manifest had. They're finite and in its total's shape, and all but its derived rain were read from that hour's own folder in the inbox or the store. A delivered file is used only if no writer was seen before or after its read, and it hadn't visibly changed. A needed field that's found to survive damage keeps its values, and unless it's the rain, the inbox was found to have the same values or no file. Apart from the comparison, the check of a new hour refuses it only for a file that's missing, unfinished or bad, for its rain, or for a field's shape.
-3. **No hour goes back.** A pass starts from the record, whichever links are left, and from the links of the view with the highest number, if that's later or there's no record. The view that it writes gives none of those times to an older run, and drops one only when a run that starts at or after it is shown. It gets a higher number than the record, `current` or any view has. Readers are only ever sent to that view, or else the latest, and only once it has been recorded. No older run fills in for a stored hour that can't be read.
+3. **No hour goes back.** A pass starts from the record, whichever links are left, and from the links of the view with the highest number, if that's later or there's no record. The view that it writes gives none of those times to an older run, and drops one only when a run that starts at least `--past` hours after it is shown, or that later view's links begin after it. A view's hours are enough to keep a dropped time out of the next, whatever `--past` is then. The new view gets a higher number than the record, `current` or any view has. Readers are only ever sent to that view, or else the latest, and only once it has been recorded. No older run fills in for a stored hour that can't be read.
 4. **Rain comes from one run.** It's the total that was read from its hour's file, less the one from the file of the same run's previous hour, or the total itself in the first hour. It's stored only if the previous hour's total was found to be the same in the store and the inbox, or missing from either. A comparison never refuses a file that's equal or has gone. A dip counts as zero. The subtraction is refused exactly when the grid has changed, or some point falls by more than the tolerance.
 5. **Retained views keep their files.** A view is removed only if it isn't current, its lock could be taken, and at least `--keep` later ones are in the store. A stored hour is pruned only after every link of every view has been read, and none leads to it. Only a few listed functions may change the store at all.
 6. **Writes come in a safe order.** An hour's manifest is saved after its fields. A view gets its number only after its new hours and its links have been synced, and `current` is replaced by a rename, after the views have been synced. Pruning waits for a sync too.
+7. **A sum counts each hour once.** It reads the links of one view, which was found to be current, and then the rain of each time in the period, once and in order, from the hour that its link leads to. Each was found whole, and all have one shape. Each point is their 64-bit sum, rounded once, and is finite. Nothing but such a sum is written.
 
 ## What's only tested
 - That hours, times and view numbers read back from their names, grids from .npy files, and the record from its file. The proofs rely on those, and on telling a whole stored hour by its manifest.
@@ -73,8 +87,10 @@ The numbers are those of the rules in NOTES.md. Each proof is about the calls th
 - Telling that the record is damaged, and reporting foreign links.
 - Finding the runs and hours in the inbox and the store, and that a finished file isn't kept waiting.
 - That a removal touches only its own path, that a view stays locked until it has gone, and that pruning removes all that it may.
+- Finding where the last view began, and that an overtaken run is checked no further than it could be shown.
+- That `rain` gives a sum whenever it should, even during flips and pruning, and what it prints. So are its refusals of a lost or foreign link and of a FILE in the store, and that FILE is whole after a crash.
 - The options, refusing a folder that isn't a store, `status` and `watch`.
 
-Two slow models check the whole program. One has files arriving in any order, and the other adds bad files, redeliveries, damage and crashes. Their values differ with the run, the hour and the point. The scripts in test/ run it on a real disk, beside live readers.
+Two slow models check the whole program. One has files arriving in any order, a changing `--past` and sums. The other keeps no past, and adds bad files, redeliveries, damage and crashes. Their values differ with the run, the hour and the point. The scripts in test/ run it on a real disk, beside live readers.
 
 The .npy code follows the format's description, and hasn't been tried against NumPy itself.

@@ -57,11 +57,11 @@ type Command =
   | rain(RainOptions)      // add up the current view's rain over a period
 
 data Options {
-  inbox: cli.File,  // where the model delivers RUN/LEAD/FIELD.npy
-  store: cli.File,  // the publisher's own folder, where readers find current/
-  fields: Fields,  // a field that every hour needs
-  keep: pruning.ViewCount = 5,  // how many of the latest views to retain
-  past: join.Past = 0,  // how many hours to keep from before the newest run's start
+  inbox: cli.File,                       // where the model delivers RUN/LEAD/FIELD.npy
+  store: cli.File,                       // the publisher's own folder, where readers find current/
+  fields: Fields,                        // a field that every hour needs
+  keep: pruning.ViewCount = 5,           // how many of the latest views to retain
+  past: join.Past = 0,                   // how many hours to keep from before the newest run
   rain_tolerance: rain.Tolerance = 0.1,  // how far rounding may make a rain total fall
 }
 
