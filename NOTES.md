@@ -1,7 +1,7 @@
 # Notes
 
 ## Open questions
-- **Should a late run fill in past times before the view's first hour?** It doesn't, since a view never begins earlier than the one before it. If a new store with `--past 6` is first published from run 06 alone, and run 00 arrives afterward, 01:00 to 06:00 stay out, though they're after the cutoff. A gap that has an earlier hour before it is filled.
+- **Should `--clear` remove a file that has been delivered again with other values?** It doesn't, though its hour is whole in the view. Such a file is the only sign of a rerun, so removing it would let the next pass subtract the original's total from the rerun's, against rule 4. Readers were never given its values, either. It stays without a word, and the hour's unchanged files are cleared.
 
 ## Rules that must always hold
 1. I get the new run as far as it's unbroken, and older runs beyond that. A past time too goes to the newest run that reaches it unbroken.
@@ -11,6 +11,8 @@
 5. No file of a retained view is ever pruned.
 6. I see a whole view, the old one or the new one, even after a crash or a power cut, and a restart finishes the work. Neither alone leaves me an hour that isn't whole.
 7. A sum of rain counts each hour of its period exactly once, all from one view, or I get no sum.
+8. An hour is cleared from the inbox only after readers have been given it whole.
+9. Without `--clear`, nothing in the inbox is changed.
 
 They hold for past hours too.
 
@@ -20,7 +22,10 @@ They hold for past hours too.
 - A view that isn't in the record begins at its first surviving link, or its newest run's first hour if that's earlier. Past hours whose links were lost before that point stay out, since a lowered `--past` would look the same.
 - If the record and every view are lost, an overtaken run's stored hours are shown even beyond a missing one, which is copied in again or reported. After `--past` has been raised, that may be an hour that was only pruned.
 - NaN is refused, so a masked field needs a fill value. `rain_total` can't have one: -9999 is refused, and 9.97e36 gives that much rain in the first hour and none after.
-- Whoever fills the inbox empties it. The publisher only reads there, and prunes only its own copies.
+- A late run doesn't fill in times before the view's first hour, even if they're after the cutoff. A gap that has an earlier hour before it is filled.
+- A file isn't cleared while it's open for writing. One that can't be compared with its stored copy, since it's unreadable, a link or a folder, stays and is a problem.
+- A pass that couldn't publish or prune still clears the view that readers have. A lost or foreign link gives no hour to clear.
+- A power cut may bring cleared files back, and the next pass clears them again.
 - A model that writes as another user, or over NFS, must rename its files into place. Linux can't then tell that a file is open, so one that got its full size before its values would be published as zeros.
 - Stored hours have no checksums, so damage that keeps a file's size isn't restored, and `status` doesn't see it. A wrong header in a run's last total holds up the run until that file is deleted.
 - An older run gives no tail from beyond a gap, even one that's past. If run 00 lacks only its third hour, and run 06 has two, the view ends at 08:00.
@@ -36,7 +41,7 @@ They hold for past hours too.
 - Runs may have different grids, so the shape can change at a join.
 - A run is taken up, and checked, only as far as the last hour that has a folder in the inbox, is after the cutoff, and isn't reached by a newer run.
 - A refused restore doesn't stop the run's new hours, so long as their own comparisons pass.
-- An older run's late hours still lengthen the tail, or improve the past. So each run's furthest hour stays stored while the run's folder is in the inbox.
+- An older run's late hours still lengthen the tail, or improve the past. So each run's furthest hour stays stored while the run's folder is in the inbox, or with `--clear`, while the whole inbox is missing.
 - A published hour that's damaged and can't be restored keeps its link, and is reported, until its own run or a newer one replaces it.
 - A stored hour that can't be read is reported, and kept until it can be read or someone removes it. Publishing goes on, unless the view has no link to it and no newer run has reached its time. A run's folder in the store that can't be listed stops the pass.
 - In a store with no record, an hour that has gone from both the view and the store is copied in again. If it can't be, and a later hour of its run is shown, that's reported.
