@@ -33,6 +33,8 @@ pub type Inbox { folder: io.Folder }
 
 pub fn Inbox.open(path: Path) -> Inbox { Inbox { folder: io.Folder.open_to_read(path) } }
 
+pub fn Inbox.open_to_clear(path: Path) -> Inbox { Inbox { folder: io.Folder.open_to_edit(path) } }
+
 // Newest first.
 pub fn Inbox.runs(self) -> List<Time> {
   @folder.list_names().filter_map(name => hours.parse_time(name)).sorted().reversed()
@@ -197,7 +199,7 @@ pub fn changed_total(hour: Hour) -> Holdup {
   :refused(file_name(hour, total_field), "doesn't agree with the totals and rain that are stored")
 }
 
-fn file_name(hour: Hour, field: Str) -> Text { "{hour.name()}/{field}.npy" }
+pub fn file_name(hour: Hour, field: Str) -> Text { "{hour.name()}/{field}.npy" }
 
 // Whether this grid has been read from the inbox, as that field of that hour.
 pub spec fn was_delivered(hour: Hour, field: Str, grid: Grid) -> Bool {
@@ -265,4 +267,20 @@ fn Inbox.read_if_finished(self, file: Str) -> List<u8>? {
   // A writer that has begun meanwhile either still has the file open, or has changed it.
   if @folder.is_open_for_writing(file) == true or @folder.stat(file) != before { return none }
   contents
+}
+
+// Removes the field's file if it's what was stored, and returns whether it did. Any other has to
+// stay, since `compare` would miss a rerun without it.
+pub fn Inbox.remove_if_same(self, hour: Hour, field: Str, stored: Grid) -> Bool {
+  file = file_name(hour, field)
+  if not @holds(file, stored) { return false }
+  @folder.remove(file, durable: false)
+  true
+}
+
+// Whether the file is finished, and has this grid.
+fn Inbox.holds(self, file: Str, grid: Grid) -> Bool {
+  contents = @read_if_finished(file) else return false
+  found = grids.decode(contents) catch grids.Flaw(_) { return false }
+  found == grid
 }

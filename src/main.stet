@@ -2,7 +2,7 @@
 import cli
 import io
 import ./hours { Time }
-import ./inbox { Checks, FieldName }
+import ./inbox { Checks, FieldName, Inbox }
 import ./intake { Intake }
 import ./join
 import ./notices { Notice }
@@ -30,8 +30,8 @@ claim never uses Publisher.publish except [Publisher.update]
 claim never uses rain.hourly except [Intake.copy_in]
 claim never uses runs.add except [Intake.copy_in]
 
-// Only these change the store, or in the case of the last two, lock a view or write a sum
-// elsewhere.
+// Only these change the store or the inbox, or in the case of the last two, lock a view or write a
+// sum elsewhere.
 claim never uses files except [
   files.read,
   io.Folder.sync,
@@ -45,6 +45,8 @@ claim never uses files except [
   views.flip,
   views.remove_unless_held,
   views.empty_trash,
+  Inbox.open_to_clear,
+  Inbox.remove_if_same,
   views.hold,
   sums.write,
 ]
@@ -63,6 +65,7 @@ data Options {
   keep: pruning.ViewCount = 5,           // how many of the latest views to retain
   past: join.Past = 0,                   // how many hours to keep from before the newest run
   rain_tolerance: rain.Tolerance = 0.1,  // how far rounding may make a rain total fall
+  clear: Bool,                           // remove published hours' files from the inbox
 }
 
 data StatusOptions {
@@ -110,7 +113,14 @@ RainOptions is cli.Cli {
 
 fn Options.settings(self) -> Settings {
   checks = Checks { fields: @fields, rain_tolerance: @rain_tolerance }
-  Settings { inbox: @inbox.path(), store: @store.path(), checks, keep: @keep, past: @past }
+  Settings {
+    inbox: @inbox.path(),
+    store: @store.path(),
+    checks,
+    keep: @keep,
+    past: @past,
+    clear: @clear,
+  }
 }
 
 fn run(command: Command) -> List<Notice> {

@@ -2,6 +2,7 @@
 // that it finds, so recovering from a crash is just another pass.
 import error
 import io
+import ./clearing
 import ./hours { Hour }
 import ./inbox { Checks, Inbox }
 import ./intake { Intake }
@@ -18,6 +19,7 @@ pub data Settings {
   checks: Checks,
   keep: pruning.ViewCount,
   past: join.Past,
+  clear: Bool,
 }
 
 // The system releases the lock however the process ends.
@@ -73,6 +75,12 @@ pub fn Publisher.pass(self) -> List<Notice> {
 
   var log = List<Notice>()
   @update(edit log) catch e { log.push_unique(:problem("{e}")) }
+  if @settings.clear {
+    clearing.clear_inbox(@settings.inbox, @store, edit log) catch e {
+      log.push_unique(:problem("{e}"))
+    }
+  }
+
   log
 }
 

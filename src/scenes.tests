@@ -67,6 +67,12 @@ pub fn names_in(folder: Path) -> List<Text> {
   })
 }
 
+// Every file in the inbox, such as 2027010700/001/wind.npy, in order.
+pub fn inbox_files() -> List<Text> {
+  entries = main_host().run_function(() => io.walk("in", _ => true) catch e { panic("{e}") })
+  entries.filter(entry => entry.stat.kind is not :folder).map(entry => entry.name).sorted()
+}
+
 pub fn remove_all(path: Path) {
   main_host().run_function(() => io.remove_tree(path) catch e { panic("{e}") })
 }

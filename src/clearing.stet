@@ -1,0 +1,83 @@
+// Removes from the inbox the files that readers have been given.
+import io
+import ./hours { Hour }
+import ./inbox { FieldName, Inbox }
+import ./notices { Notice }
+import ./record
+import ./runs
+import ./views
+
+// One file in the inbox.
+data Delivery { hour: Hour, field: FieldName }
+
+// It goes by what readers have, and not by the view that the pass chose, which they may not have
+// got. A file that can't be cleared doesn't hold up the others.
+pub fn clear_inbox(path: Path, store: io.Folder, edit log: List<Notice>) {
+  given = given_hours(store)
+  source = Inbox.open_to_clear(path) catch e {
+    log.push_unique(:problem(e.unquoted()))
+    return
+  }
+
+  due = uncleared(source, store, given, edit log)
+  if due.is_empty() { return }
+
+  // A process that restored an hour, or flipped the view, may have been killed before its sync.
+  runs.sync(store, Set.of(due.map(file => file.hour)).keys())
+
+  var count = 0
+  for file in due {
+    if file.clear(source, store, edit log) { count += 1 }
+  }
+
+  if count > 0 { log.push(:news("files cleared: {count}")) }
+}
+
+// The hours that are whole in the current view.
+fn given_hours(store: io.Folder) -> List<Hour> {
+  number = views.current(store) else return []
+  links = views.check_links(store, number, record.load(store))
+  whole = runs.survey(store).whole
+  links.hours.filter(hour => whole.has(hour))
+}
+
+// The files that these hours were stored from, and that the inbox still has.
+fn uncleared(
+  source: Inbox,
+  store: io.Folder,
+  given: [Hour],
+  edit log: List<Notice>,
+) -> List<Delivery> {
+  var found = List<Delivery>()
+  for hour in given {
+    for field in runs.recorded_fields(store, hour) else [] {
+      file = Delivery { hour, field }
+      is_there = source.has(hour, field) catch e {
+        log.push(file.problem("{e.reason}"))
+        continue
+      }
+
+      if is_there { found.push(file) }
+    }
+  }
+
+  found
+}
+
+// Returns whether it was removed.
+fn Delivery.clear(self, source: Inbox, store: io.Folder, edit log: List<Notice>) -> Bool {
+  stored = runs.read_field(store, @hour, @field) catch e {
+    log.push(@problem(e.unquoted()))
+    return false
+  }
+
+  grid = stored else return false
+  source.remove_if_same(@hour, @field, grid) catch e {
+    log.push(@problem("{e.reason}"))
+    false
+  }
+}
+
+fn Delivery.problem(self, cause: Str) -> Notice {
+  :problem("{inbox.file_name(@hour, @field)} can't be cleared: {cause}")
+}

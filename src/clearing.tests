@@ -1,0 +1,182 @@
+// These tests run the real main with --clear.
+import file_details
+import server/scenarios { CommandResult, main_host, run_command, write_file }
+import ./main
+import ./points { put_field, put_hours, put_totals, run_a, run_b, series, status, view_text }
+import ./samples { npy }
+import ./scenes { inbox_files, names_in, publish, remove_all, try_publish }
+
+with scenarios
+
+fn with_tool(scene: fn()) { scenarios.run(main.main, autostart: false, scene) }
+
+fn try_clear(more: Str = "") -> CommandResult { try_publish("--clear {more}") }
+
+fn cleared(count: Int, after: Str = "") -> CommandResult {
+  CommandResult { stdout: "{after}files cleared: {count}\n" }
+}
+
+fn published(number: Int, stretches: [(Int, Int, Str)]) -> Text {
+  "published {view_text(number, stretches)}"
+}
+
+fn files_of(run: Str, leads: [Int]) -> List<Text> {
+  leads.flat_map(lead => {
+    ["rain_total", "wind"].map(field => "{run}/{lead.zero_pad(3)}/{field}.npy")
+  })
+}
+
+fn set_mode(path: Path, mode: Int) {
+  main_host().run_function(() => file_details.chmod(path, mode) catch e { panic("{e}") })
+}
+
+test "published hours are cleared, and their run carries on from them" {
+  with_tool(() => {
+    put_hours(run_a, 1, 3)
+    put_hours(run_a, 5, 5)
+    put_field(run_a, 4, "wind", 1.0)
+    waiting = "waiting for 2025010700/004/rain_total.npy\n"
+    expect try_clear() == cleared(6, after: waiting + published(1, [(1, 3, run_a)]))
+    expect inbox_files() == files_of(run_a, [4, 5])[1..]
+    expect names_in("in/2025010700") == ["001", "002", "003", "004", "005"]
+    expect try_clear() == CommandResult { stdout: waiting }
+
+    put_field(run_a, 4, "rain_total", 4.0)
+    expect try_clear() == cleared(4, after: published(2, [(1, 5, run_a)]))
+    expect inbox_files().is_empty() and status().exit_code == 0
+    sum = run_command("rain --store store --from 2025010700 --to 2025010705 --out sum.npy")
+    expect sum.exit_code == 0 and scenes.values_in("sum.npy") == [5.0]
+  })
+}
+
+test "earlier passes' hours are cleared too, but only those in the current view" {
+  with_tool(() => {
+    put_hours(run_a, 1, 12)
+    publish()
+    expect inbox_files().size == 24
+
+    put_hours(run_b, 1, 3)
+    view = published(2, [(5, 6, run_a), (7, 9, run_b), (10, 12, run_a)])
+    expect try_clear("--past 2") == cleared(16, after: view)
+    expect inbox_files() == files_of(run_a, [1, 2, 3, 4, 7, 8, 9])
+  })
+}
+
+test "files that an hour wasn't stored with stay" {
+  with_tool(() => {
+    put_hours(run_a, 1, 1)
+    other = each("t2m", "rain")
+    put_field(run_a, 1, other, 1.0)
+    write_file("in/2025010700/001/notes.txt", "calm")
+    expect try_clear() == cleared(2, after: published(1, [(1, 1, run_a)]))
+    expect try_clear("--field t2m") == CommandResult {}
+    expect inbox_files() == ["2025010700/001/notes.txt", "2025010700/001/{other}.npy"]
+  })
+}
+
+test "a field that's no longer listed is cleared from the hours that were stored with it" {
+  with_tool(() => {
+    put_hours(run_a, 1, 1)
+    put_field(run_a, 1, "t2m", 3.0)
+    publish("--field t2m")
+    expect try_clear() == cleared(3) and inbox_files().is_empty()
+  })
+}
+
+test "an overtaken run carries on from its cleared hours" {
+  with_tool(() => {
+    put_hours(run_a, 1, 8)
+    publish("--clear --keep 1")
+    put_hours(run_b, 1, 3)
+    publish("--clear --keep 1")
+    put_hours(run_a, 9, 10)
+    view = published(3, [(7, 9, run_b), (10, 10, run_a)])
+    expect try_clear("--keep 1") == cleared(2, after: view)
+    expect series("rain") == [10.0, 10.0, 10.0, 1.0] and inbox_files() == files_of(run_a, [9])
+  })
+}
+
+test "a damaged hour isn't cleared until it has been restored" {
+  with_tool(() => {
+    put_hours(run_a, 1, 5)
+    publish("--clear")
+    remove_all("store/runs/2025010700/002")
+    put_field(run_a, 2, "wind", 1.0)
+    expect try_clear() == CommandResult {
+      exit_code: 1,
+      stderr: "forecast: runs/2025010700/002 is damaged, and can't be restored: "
+        + "waiting for 2025010700/002/rain_total.npy\n",
+    }
+
+    expect inbox_files() == ["2025010700/002/wind.npy"]
+
+    put_field(run_a, 2, "rain_total", 2.0)
+    expect try_clear() == cleared(2, after: "restored runs/2025010700/002\n")
+  })
+}
+
+test "a file that can't be removed is reported, holds up no other, and is tried again" {
+  with_tool(() => {
+    put_hours(run_a, 1, 3)
+    set_mode("in/2025010700/002", 0o555)
+    expect try_clear() == CommandResult {
+      ..cleared(4, after: published(1, [(1, 3, run_a)])),
+      exit_code: 1,
+      stderr: """
+        forecast: 2025010700/002/rain_total.npy can't be cleared: access is denied
+        forecast: 2025010700/002/wind.npy can't be cleared: access is denied
+
+        """,
+    }
+
+    expect inbox_files() == files_of(run_a, [2])
+
+    set_mode("in/2025010700/002", 0o755)
+    expect try_clear() == cleared(2)
+  })
+}
+
+test "a file that has already gone is no problem" {
+  with_tool(() => {
+    put_hours(run_a, 1, 2)
+    publish()
+    (gone, count) = each(("001/wind.npy", 3), ("001", 2))
+    remove_all(Path.inside("in/2025010700", gone) else panic("it's inside the run"))
+    expect try_clear() == cleared(count)
+
+    remove_all("in/2025010700")
+    expect try_clear() == CommandResult {}
+  })
+}
+
+test "clearing doesn't hide a rerun, however slowly it arrives" {
+  with_tool(() => {
+    put_totals(run_a, [1.0, 2.0])
+    publish(each("", "--clear"))
+    for lead in 1..=2 {
+      points.put_hour(run_a, lead, 5.0 * F32(lead), wind: 7.0)
+      if each(false, true) { _ = try_clear() }
+    }
+
+    points.put_hour(run_a, 3, 15.0, wind: 7.0)
+    stderr = "forecast: 2025010700/002/rain_total.npy {points.is_rerun}"
+    for _ in 0..2 { expect try_clear() == CommandResult { exit_code: 1, stderr } }
+    expect series("rain") == [1.0, 1.0] and inbox_files() == files_of(run_a, [1, 2, 3])
+
+    put_totals(run_a, [1.0, 2.0, 3.0])
+    expect try_clear() == cleared(6, after: published(2, [(1, 3, run_a)]))
+  })
+}
+
+test "a file stays if it isn't the same as its stored copy" {
+  with_tool(() => {
+    put_hours(run_a, 1, 1)
+    publish()
+    match each(0..2) {
+      0 => write_file("in/2025010700/001/wind.npy", each(npy([2.0]), npy([1.0, 1.0]), List<u8>()))
+      else => write_file("store/runs/2025010700/001/wind.npy", npy([each(2.0, F32.nan())]))
+    }
+
+    expect try_clear() == cleared(1) and inbox_files() == ["2025010700/001/wind.npy"]
+  })
+}
