@@ -30,7 +30,7 @@ pub fn clear_inbox(path: Path, store: io.Folder, edit log: List<Notice>) {
     if file.clear(source, store, edit log) { count += 1 }
   }
 
-  if count > 0 { log.push(:news("files cleared: {count}")) }
+  if count > 0 { log.push(:tally("files cleared: {count}")) }
 }
 
 // The hours that are whole in the current view.

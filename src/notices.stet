@@ -2,18 +2,19 @@
 import io
 import ./hours { Hour, time_name }
 
-// `news` is ordinary progress, and a `problem` is something that a person should look at.
-pub type Notice = news(Text) | problem(Text)
+// `news` is ordinary progress, and a `problem` is something that a person should look at. A `tally`
+// counts what one pass did, so it's new even if the last pass had the same.
+pub type Notice = news(Text) | tally(Text) | problem(Text)
 
 pub fn Notice.message(self) -> Str {
   match self {
-    :news(message) | :problem(message) => message
+    :news(message) | :tally(message) | :problem(message) => message
   }
 }
 
 pub fn Notice.print(self) {
   match self {
-    :news(message) => Console.print(message)
+    :news(message) | :tally(message) => Console.print(message)
     :problem(message) => io.print_error("forecast: {message}")
   }
 }

@@ -26,7 +26,7 @@ pub fn run(take publishing: Publisher, inbox: Path) {
 
     log.append(next_pass(edit publishing))
     for notice in log {
-      if not last_log.has(notice) { notice.print() }
+      if notice is :tally(_) or not last_log.has(notice) { notice.print() }
     }
 
     last_log = log

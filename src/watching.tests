@@ -96,3 +96,20 @@ test "a second publisher is turned away" {
     expect try_publish().stderr == "forecast: another publisher is using store\n"
   })
 }
+
+test "each pass that clears files says so, even if the last one cleared as many" {
+  scenarios.run(main.main, autostart: false, () => {
+    deliver(0, [1])
+    watcher = start_command("watch {scenes.options} --clear")
+    for lead in 2..=4 {
+      while not scenes.inbox_files().is_empty() { wait(10ms) }
+      deliver(0, [lead])
+    }
+
+    wait(1m)
+    expect read_view() == [(1, 0), (2, 0), (3, 0), (4, 0)] and scenes.inbox_files().is_empty()
+    expect watcher.stdout().count("files cleared: 2\n") == 4 and watcher.stderr() == ""
+    watcher.signal(:term)
+    expect watcher.wait_for_exit(1s) == 143
+  })
+}
