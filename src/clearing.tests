@@ -1,5 +1,6 @@
 // These tests run the real main with --clear.
 import file_details
+import io
 import server/scenarios { CommandResult, main_host, run_command, write_file }
 import ./main
 import ./points { put_field, put_hours, put_totals, run_a, run_b, series, status, view_text }
@@ -93,6 +94,27 @@ test "an overtaken run carries on from its cleared hours" {
     view = published(3, [(7, 9, run_b), (10, 10, run_a)])
     expect try_clear("--keep 1") == cleared(2, after: view)
     expect series("rain") == [10.0, 10.0, 10.0, 1.0] and inbox_files() == files_of(run_a, [9])
+  })
+}
+
+fn move(from: Path, to: Path) {
+  main_host().run_function(() => io.rename(from, to) catch e { panic("{e}") })
+}
+
+test "it carries on even after the whole inbox has been missing for a while" {
+  with_tool(() => {
+    put_hours(run_a, 1, 8)
+    publish("--clear --keep 1")
+    put_hours(run_b, 1, 3)
+    publish("--clear --keep 1")
+    move("in", "away")
+    expect try_clear("--keep 1")
+      == CommandResult { exit_code: 1, stderr: "forecast: in: no such file or folder\n" }
+
+    move("away", "in")
+    put_hours(run_a, 9, 10)
+    publish("--clear --keep 1")
+    expect series("rain") == [10.0, 10.0, 10.0, 1.0]
   })
 }
 

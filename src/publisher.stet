@@ -259,9 +259,11 @@ fn Publisher.take_deliveries(
 // The furthest hour of each run that's still in the inbox. No view may show it, but the run can yet
 // grow past the newer ones, and would carry on from there.
 fn Publisher.growing_ends(self, accepted: [Hour]) -> List<Hour> {
+  // A cleared run can't be copied in again, so it isn't given up while the inbox is out of reach.
+  keeps_all = @settings.clear and not io.exists(@settings.inbox)
   Set.of(accepted.map(hour => hour.run))
     .keys()
-    .filter(run => io.exists("{@settings.inbox}/{hours.time_name(run)}"))
+    .filter(run => keeps_all or io.exists("{@settings.inbox}/{hours.time_name(run)}"))
     .filter_map(run => intake.furthest_hour(accepted, run))
 }
 
