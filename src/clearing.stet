@@ -52,7 +52,7 @@ fn uncleared(
   for hour in given {
     for field in runs.recorded_fields(store, hour) else [] {
       file = Delivery { hour, field }
-      is_there = source.has(hour, field) catch e {
+      is_there = source.has_uncleared(hour, field) catch e {
         log.push(file.problem("{e.reason}"))
         continue
       }

@@ -1,7 +1,8 @@
 // These tests run the real main with --clear.
 import file_details
 import io
-import server/scenarios { CommandResult, main_host, run_command, write_file }
+import sim
+import server/scenarios { CommandResult, main_host, read_file_bytes, run_command, write_file }
 import ./main
 import ./points { put_field, put_hours, put_totals, run_a, run_b, series, status, view_text }
 import ./samples { npy }
@@ -200,5 +201,71 @@ test "a file stays if it isn't the same as its stored copy" {
     }
 
     expect try_clear() == cleared(1) and inbox_files() == ["2025010700/001/wind.npy"]
+  })
+}
+
+const first_total = "in/2025010700/001/rain_total.npy"
+
+// One hour has been published, and only its total is left to clear.
+fn with_one_file(scene: fn()) {
+  with_tool(() => {
+    put_hours(run_a, 1, 1)
+    publish()
+    remove_all("in/2025010700/001/wind.npy")
+    scene()
+  })
+}
+
+test "a rerun's total that arrives at any point in a pass isn't cleared" {
+  set_time_limit(300s)
+  with_one_file(() => {
+    write_file("draft", npy([5.0]))
+    scenes.during_a_pass(() => move("draft", "in/2025010700/001/rain_total.npy"), "--clear")
+    expect (read_file_bytes("draft") else read_file_bytes(first_total)) == npy([5.0])
+  })
+}
+
+test "a file that goes at any point in a pass is no problem" {
+  set_time_limit(300s)
+  with_one_file(() => {
+    operation = each(1..=400)
+    (outcome, acted) = sim.pause_at_file_operation(
+      operation,
+      1m,
+      () => try_clear(),
+      _ => remove_all("in/2025010700/001"),
+    )
+    if operation == 400 { expect acted is none }  // So no operation was left out.
+    expect outcome.stderr == "" and outcome.exit_code == 0
+  })
+}
+
+test "a file isn't cleared while it's open for writing" {
+  with_one_file(() => {
+    writer = main_host().run_function(() => {
+      io.open_to_write("in/2025010700/001/rain_total.npy") catch e { panic("{e}") }
+    })
+
+    expect try_clear() == CommandResult {} and read_file_bytes(first_total) == npy([1.0])
+
+    _ = take writer
+    expect try_clear() == cleared(1)
+  })
+}
+
+test "a file that a crash left aside is cleared, put back or replaced" {
+  with_one_file(() => {
+    (aside, delivered) = (each(1.0, 5.0), each(0.0, 1.0, 7.0))
+    write_file("in/2025010700/001/rain_total.npy.clearing", npy([F32(aside)]))
+    scenarios.remove_file(first_total)
+    if delivered > 0.0 { write_file(first_total, npy([F32(delivered)])) }
+
+    latest = if delivered > 0.0 { delivered } else { aside }
+    if latest == 1.0 {
+      expect try_clear() == cleared(1) and inbox_files().is_empty()
+    } else {
+      expect try_clear() == CommandResult {} and inbox_files().size == 1
+      expect read_file_bytes(first_total) == npy([F32(latest)])
+    }
   })
 }

@@ -273,9 +273,42 @@ fn Inbox.read_if_finished(self, file: Str) -> List<u8>? {
 // stay, since `compare` would miss a rerun without it.
 pub fn Inbox.remove_if_same(self, hour: Hour, field: Str, stored: Grid) -> Bool {
   file = file_name(hour, field)
+  @put_back(file)
   if not @holds(file, stored) { return false }
-  @folder.remove(file, durable: false)
-  true
+
+  // The model may replace it at any moment, so it's checked again under a name that's ours alone.
+  @folder.rename(file, aside(file), durable: false) catch io.Error { reason: :missing, .. } {
+    return false
+  }
+
+  {
+    if @holds(aside(file), stored) {
+      @folder.remove(aside(file), durable: false)
+      return true
+    }
+  } catch e {
+    @put_back(file)
+    fail e
+  }
+
+  @put_back(file)
+  false
+}
+
+// A file's name while it's being cleared.
+fn aside(file: Str) -> Text { "{file}.clearing" }
+
+// Whether the field has a file, or one that a crash left aside.
+pub fn Inbox.has_uncleared(self, hour: Hour, field: Str) -> Bool {
+  @has(hour, field) or @folder.exists(aside(file_name(hour, field)))
+}
+
+// Undoes setting a file aside. If the model has delivered another since, that one replaces it.
+fn Inbox.put_back(self, file: Str) {
+  if not @folder.exists(aside(file)) { return }
+  @folder.rename_new(aside(file), file) catch io.Error { reason: :exists, .. } {
+    @folder.remove(aside(file))
+  }
 }
 
 // Whether the file is finished, and has this grid.

@@ -55,9 +55,9 @@ pub fn publish(more: Str = "") {
 }
 
 // Does something in the middle of a pass, at each of its file operations in turn.
-pub fn during_a_pass(act: concurrent fn()) {
+pub fn during_a_pass(act: concurrent fn(), more: Str = "") {
   operation = each(1..=400)
-  (_, acted) = sim.pause_at_file_operation(operation, 1m, () => try_publish(), _ => act())
+  (_, acted) = sim.pause_at_file_operation(operation, 1m, () => try_publish(more), _ => act())
   if operation == 400 { expect acted is none }  // So no operation was left out.
 }
 
