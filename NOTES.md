@@ -25,7 +25,7 @@ They hold for past hours too.
 - A late run doesn't fill in times before the view's first hour, even if they're after the cutoff. A gap that has an earlier hour before it is filled.
 - A file isn't cleared while it's open for writing. One that can't be compared with its stored copy, since it's unreadable, a link or a folder, stays and is a problem.
 - A pass that couldn't publish or prune still clears the view that readers have. A lost or foreign link gives no hour to clear.
-- A file is renamed to `FIELD.npy.clearing` just before it's removed, and is put back if the model has just replaced it. A crash may leave that name, and a power cut may bring cleared files back. The next pass that clears the hour deals with both. Until then, a file with that name counts as gone.
+- A file is renamed to `FIELD.npy.clearing` just before it's removed, and is put back if the model has just replaced it. One that a crash leaves with that name counts as gone, until the next pass that clears its hour removes it or puts it back.
 - A model that writes as another user, or over NFS, must rename its files into place. Linux can't then tell that a file is open, so one that got its full size before its values would be published as zeros.
 - Stored hours have no checksums, so damage that keeps a file's size isn't restored, and `status` doesn't see it. A wrong header in a run's last total holds up the run until that file is deleted.
 - An older run gives no tail from beyond a gap, even one that's past. If run 00 lacks only its third hour, and run 06 has two, the view ends at 08:00.

@@ -269,3 +269,91 @@ test "a file that a crash left aside is cleared, put back or replaced" {
     }
   })
 }
+
+fn deny(paths: List<Text>) {
+  main_host().edit_disk(disk => { disk.denied = paths })
+}
+
+test "a pass that can't flip clears only the hours that readers already have" {
+  with_tool(() => {
+    put_hours(run_a, 1, 1)
+    publish()
+    put_hours(run_a, 2, 2)
+    deny([each("store/views/.draft", "store/.published.json", "store/.next")])
+    outcome = try_clear()
+    expect outcome.exit_code == 1 and outcome.stdout == "files cleared: 2\n"
+    expect inbox_files() == files_of(run_a, [2])
+
+    deny([])
+    expect try_clear() == cleared(2, after: published(2, [(1, 2, run_a)]))
+  })
+}
+
+test "a foreign link holds up pruning, but not clearing" {
+  with_one_file(() => {
+    scenes.plant("views/000001/latest", "../../runs/2025010700/001")
+    expect try_clear() == CommandResult {
+      ..cleared(1, after: published(2, [(1, 1, run_a)])),
+      exit_code: 1,
+      stderr: "forecast: \"store/views/000001/latest\" isn't a link that the publisher made\n",
+    }
+  })
+}
+
+test "an hour that can't be read is reported once, and isn't cleared" {
+  with_tool(() => {
+    put_hours(run_a, 1, 2)
+    publish()
+    deny(["store/runs/2025010700/001/manifest.json"])
+    stderr = "forecast: runs/2025010700/001 can't be read: access is denied\n"
+    expect try_clear() == CommandResult { ..cleared(2), exit_code: 1, stderr }
+    expect inbox_files() == files_of(run_a, [1])
+  })
+}
+
+test "nothing is cleared through a link in the inbox" {
+  with_one_file(() => {
+    move("in/2025010700/001", "in/2025010700/kept")
+    main_host().run_function(() => {
+      file_details.make_symlink("kept", "in/2025010700/001") catch e { panic("{e}") }
+    })
+
+    expect try_clear().stderr.contains("2025010700/001/rain_total.npy can't be cleared")
+    expect names_in("in/2025010700/kept") == ["rain_total.npy"]
+  })
+}
+
+test "whatever fails, an hour is in the inbox or with readers, and a restart finishes the work" {
+  set_time_limit(300s)
+  with_tool(() => {
+    scenes.deliver(0, [1])
+    _ = simulate(() => try_clear())
+    was_cleared = names_in("in/2027010700/001") != ["rain_total.npy", "wind.npy"]
+    if was_cleared {
+      main_host().power_loss()
+      expect scenes.read_view() == [(1, 0)] and status().exit_code == 0
+    }
+
+    publish("--clear")
+    expect inbox_files().is_empty()
+    main_host().power_loss()
+    expect scenes.read_view() == [(1, 0)] and status().exit_code == 0
+  })
+}
+
+test "whatever fails while an hour is restored, it's safe on the disk before it's cleared" {
+  set_time_limit(300s)
+  with_tool(() => {
+    scenes.deliver(0, [1])
+    publish()
+    remove_all("store/runs/2027010700")
+    _ = simulate(() => try_clear())
+    publish("--clear")
+    main_host().power_loss()
+    expect scenes.read_view() == [(1, 0)] and status().exit_code == 0
+
+    // The power cut may undo a removal whose sync failed, which the next pass repeats.
+    publish("--clear")
+    expect inbox_files().is_empty()
+  })
+}

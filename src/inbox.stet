@@ -283,7 +283,7 @@ pub fn Inbox.remove_if_same(self, hour: Hour, field: Str, stored: Grid) -> Bool 
 
   {
     if @holds(aside(file), stored) {
-      @folder.remove(aside(file), durable: false)
+      @folder.remove(aside(file))
       return true
     }
   } catch e {
