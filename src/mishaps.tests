@@ -31,14 +31,21 @@ type Verdict = passes(Values) | waits | refused
 
 data Model {
   inbox: Map<(Key, Field), List<F32>> = Map(),  // A file that's cut short has no values.
+  delivered: Set<(Key, Field)> = Set(),         // This includes the files that have been cleared.
+  clears: Bool = false,
   accepted: Map<Key, Values> = Map(),
   views: List<List<Key>> = [],
+}
+
+fn Model.options(self) -> Text {
+  if @clears { "--keep 2 --clear" } else { "--keep 2" }
 }
 
 fn Model.put(edit self, hour: Key, field: Field, values: List<F32>) {
   contents: List<u8> = if values.is_empty() { [] } else { npy(values) }
   write_file("in/{folder_of(hour.0, hour.1)}/{field.name}.npy", contents)
   @inbox[(hour, field)] = values
+  @delivered.add((hour, field))
 }
 
 fn Model.deliver(edit self, run: Int, lead: Int, field: Field, version: Version) {
@@ -64,9 +71,10 @@ fn rain_between(earlier: [F32], total: [F32]) -> List<F32>? {
   if rain.any(amount => amount < 0.0) { none } else { rain }
 }
 
-// Whether the hour's total is no longer the one that was accepted.
-fn Model.has_changed(self, hour: Key) -> Bool {
-  @inbox[(hour, :rain_total)] != @accepted[hour].total
+// Whether the inbox has a file for this field, and it isn't the one that was accepted.
+fn Model.has_changed(self, hour: Key, field: Field = :rain_total) -> Bool {
+  accepted = if field is :wind { @accepted[hour].wind } else { @accepted[hour].total }
+  @inbox.get((hour, field)) is some(values) and values != accepted
 }
 
 // What the inbox has for an hour, given the total before it.
@@ -83,7 +91,7 @@ fn Model.judge(self, hour: Key, before: List<F32>?) -> Verdict {
 fn Model.take_deliveries(edit self) -> Bool {
   var was_refused = false
   for run in [2, 1, 0] {
-    leads = @inbox.keys().filter(((hour, _)) => hour.0 == run).map(((hour, _)) => hour.1)
+    leads = @delivered.keys().filter(((hour, _)) => hour.0 == run).map(((hour, _)) => hour.1)
     last = leads.max() else continue
     if @accepted.keys().any(((other, lead)) => other >= run and other + lead >= run + last) {
       continue
@@ -123,9 +131,20 @@ fn Model.is_at(self, view: [Key], folder: Path, lost: (Key, Str)? = none) -> Boo
   })
 }
 
+fn Model.clear(edit self) {
+  for hour in @current() {
+    for field in Field.all {
+      if not @has_changed(hour, field) { _ = @inbox.swap_remove((hour, field)) }
+    }
+  }
+}
+
 fn Model.publish(edit self) {
   was_refused = @take_deliveries()
-  expect try_publish("--keep 2").exit_code == if was_refused { 1 } else { 0 }
+  expect try_publish(@options()).exit_code == if was_refused { 1 } else { 0 }
+  if @clears { @clear() }
+  left = @inbox.keys().map(((hour, field)) => "{folder_of(hour.0, hour.1)}/{field.name}.npy")
+  expect scenes.inbox_files() == left.sorted() + ["README"]
   expect @is_at(@current(), "store/current")
   (names, retained) = (names_in("store/views"), @views.last_items(2))
   expect names.size == retained.size
@@ -134,12 +153,12 @@ fn Model.publish(edit self) {
 
 // Readers have the old view or the new one, and a restart gives what an unbroken pass would have.
 fn Model.crash(edit self, crash: Crash) {
-  before = @current()
+  (before, options) = (@current(), @options())
   operation = 1 + Sim.below(400)  // A pass that stores two hours has about 300 file operations.
   _ = sim.pause_at_file_operation(
     operation,
     1m,
-    () => try_publish("--keep 2"),
+    () => try_publish(options),
     _ => {
       if crash is :kill { main_host().kill() } else { main_host().power_loss() }
     },
@@ -160,10 +179,13 @@ fn Model.lose_link(edit self, hour: Key, with_current: Bool) {
   @publish()
 }
 
+// A file that has been cleared is of no more use than one that's cut short.
+fn Model.values_of(self, hour: Key, field: Field) -> List<F32> { @inbox.get((hour, field)) else [] }
+
 // What an hour holds once its lost file is restored, or none if the inbox can't give that file.
 fn Model.restored(self, hour: Key, part: Part, before: [F32]) -> Values? {
   published = @accepted[hour]
-  (wind, total) = (@inbox[(hour, :wind)], @inbox[(hour, :rain_total)])
+  (wind, total) = (@values_of(hour, :wind), @values_of(hour, :rain_total))
   match part {
     :wind if is_sound(wind) and wind.size == published.wind.size => Values { ..published, wind }
     :rain_total if rain_between(before, total) == published.rain => published
@@ -181,7 +203,7 @@ fn Model.lose_file(edit self, hour: Key, part: Part) {
   published = @accepted[hour]
   earlier = List.filled_by(published.total.size, at => published.total[at] - published.rain[at])
   is_pruned = hour.1 > 1 and not @views.last_items(2).any(view => view.has(previous))
-  before = if is_pruned { @inbox[(previous, :rain_total)] } else { earlier }
+  before = if is_pruned { @values_of(previous, :rain_total) } else { earlier }
 
   file = if part is :manifest { "manifest.json" } else { "{part.name}.npy" }
   write_file("store/runs/{folder_of(hour.0, hour.1)}/{file}", "")
@@ -191,13 +213,16 @@ fn Model.lose_file(edit self, hour: Key, part: Part) {
   compared = @views.last_items(2)
     .flat_map(view => view.filter(other => other.0 == hour.0 and other.1 < hour.1))
     .max()
-  is_rerun = (part is not :wind and @inbox[(hour, :wind)] != published.wind)
-    or (part is not :rain_total and @inbox[(hour, :rain_total)] != published.total)
-    or (part is :rain_total | :rain and compared is some(nearest) and @has_changed(nearest))
+  is_rerun = (part is not :wind and @has_changed(hour, :wind))
+    or (part is not :rain_total and @has_changed(hour))
+    or (part is :rain_total | :rain
+      and compared is some(nearest)
+      and @has_changed(nearest)
+      and every lead in nearest.1 + 1..hour.1 { @inbox.has(((hour.0, lead), :rain_total)) })
   if not is_rerun and @restored(hour, part, before) is some(values) {
     @accepted[hour] = values
   } else {
-    expect try_publish("--keep 2").stderr.contains("can't be restored")
+    expect try_publish(@options()).stderr.contains("can't be restored")
     expect @is_at(@current(), "store/current", lost: (hour, part.name))
 
     // The hour is delivered again, as it was published.
@@ -215,7 +240,7 @@ fn Model.play(edit self, step: Step) {
   match step {
     :deliver_through(run, last) => for lead in 1..=last {
       for field in Field.all {
-        if not @inbox.has(((run, lead), field)) { @deliver(run, lead, field, :original) }
+        if not @delivered.has(((run, lead), field)) { @deliver(run, lead, field, :original) }
       }
     }
     :deliver_file(run, lead, field, version) => @deliver(run, lead, field, version)
@@ -235,9 +260,9 @@ fn Model.play(edit self, step: Step) {
   }
 }
 
-fn play_all(steps: [Step]) {
+fn play_all(steps: [Step], clears: Bool = false) {
   scenarios.run(main.main, autostart: false, files: [("in/README", "")], () => {
-    var model = Model {}
+    var model = Model { clears }
     for step in steps { model.play(step) }
     model.publish()
   })
@@ -249,6 +274,11 @@ test "whatever goes wrong, every file of every view is the model's" (steps: [Ste
   play_all(steps)
 }
 
+test "so is every file in the inbox, with --clear" (steps: [Step; 12]) with scenarios {
+  set_time_limit(300s)
+  play_all(steps, clears: true)
+}
+
 // Random steps seldom revise the very hour that they damage, so this tries each such pair.
 test "any file of a joined view is lost, after any change to its hour or the one before"
     with scenarios {
@@ -256,7 +286,10 @@ test "any file of a joined view is lost, after any change to its hour or the one
   (position, run, lead) = each((0, 1, 1), (1, 0, 3), (1, 0, 2), (2, 0, 4), (2, 0, 3))
   change: Step = :deliver_file(run, lead, each(Field.all), each(Version.revised, Version.cut_short))
   damage: Step = :damage(position, each(Part.wind, Part.rain_total, Part.rain))
-  play_all([:deliver_through(0, 4), :deliver_through(1, 1), :publish, change, damage])
+  play_all(
+    [:deliver_through(0, 4), :deliver_through(1, 1), :publish, change, damage],
+    clears: each(false, true),
+  )
 }
 
 test "rain is lost after the hour before it was pruned, and an earlier total has changed"

@@ -2,30 +2,46 @@
 import server/scenarios
 import ./main
 import ./points
-import ./scenes { names_in, publish, read_view }
+import ./scenes { names_in, read_view, try_publish }
 
 type Run = Int where 0 <= it <= 5
 type Lead = Int where 1 <= it <= 4
 type Past = Int where 0 <= it <= 6
 type Delivery = wind(Run, Lead) | total(Run, Lead) | hours_through(Run, Lead)
 
-data Arrived { winds: Set<(Int, Int)> = Set(), totals: Set<(Int, Int)> = Set() }
+data Arrived {
+  winds: Set<(Int, Int)> = Set(),
+  totals: Set<(Int, Int)> = Set(),
+  uncleared: Set<Text> = Set(),
+}
 
 fn Arrived.deliver(edit self, delivery: Delivery) {
   match delivery {
     :wind(run, lead) => {
       scenes.deliver_wind(run, lead)
       @winds.add((run, lead))
+      @uncleared.add("{scenes.folder_of(run, lead)}/wind.npy")
     }
     :total(run, lead) => {
       scenes.deliver_total(run, lead)
       @totals.add((run, lead))
+      @uncleared.add("{scenes.folder_of(run, lead)}/rain_total.npy")
     }
     :hours_through(run, last) => for lead in 1..=last {
       @deliver(:wind(run, lead))
       @deliver(:total(run, lead))
     }
   }
+}
+
+// Returns how many files go.
+fn Arrived.clear(edit self, view: [(Int, Int)]) -> Int {
+  before = @uncleared.size
+  for (time, run) in view {
+    @uncleared.retain(file => not file.starts_with(scenes.folder_of(run, time - run)))
+  }
+
+  before - @uncleared.size
 }
 
 fn Arrived.is_unbroken_to(self, run: Int, time: Int) -> Bool {
@@ -64,17 +80,24 @@ fn check_sum(view: [(Int, Int)]) {
   expect outcome.exit_code == 0 and scenes.values_in("sum.npy") == expected
 }
 
-// Each step is a delivery, and the --past of the pass that follows it, if one does.
-fn play(steps: [(Delivery, Past?)]) {
+// Each step is a delivery, and the --past of the pass that follows it, if one does. `clears` says
+// which steps' passes have --clear, which makes no difference to the views.
+fn play(steps: [(Delivery, Past?)], clears: [Bool; 10] = [false; 10]) {
   scenarios.run(main.main, autostart: false, files: [("in/README", "")], () => {
     var arrived = Arrived {}, history = List<List<(Int, Int)>>(), shown = Map<Int, Int>()
-    for (delivery, then_publish) in steps {
+    for index, (delivery, then_publish) in steps {
       arrived.deliver(delivery)
       past = then_publish else continue
 
-      publish("--keep 2 --past {past}")
+      option = if clears[index] { "--clear" } else { "" }
+      outcome = try_publish("--keep 2 --past {past} {option}")
+      expect outcome.stderr == "" and outcome.exit_code == 0
       expected = arrived.expected_view(past, history.last().map(view => view[0].0) else 0)
       expect read_view() == expected
+
+      count = if clears[index] { arrived.clear(expected) } else { 0 }
+      expect scenes.inbox_files() == arrived.uncleared.keys().sorted() + ["README"]
+      expect outcome.stdout.ends_with("files cleared: {count}\n") == (count > 0)
       for (time, run) in expected {
         expect run >= (shown.get(time) else run)
         shown[time] = run
@@ -105,4 +128,10 @@ test "every retained view is the one that the model gives" (steps: [(Delivery, B
 test "it's the same however --past changes" (steps: [(Delivery, Past?); 10]) with scenarios {
   set_time_limit(300s)
   play(steps)
+}
+
+test "it's the same whichever passes clear" (steps: [(Delivery, Past?); 10], clears: [Bool; 10])
+    with scenarios {
+  set_time_limit(300s)
+  play(steps, clears)
 }
