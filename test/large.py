@@ -31,6 +31,11 @@ tail = [model.npy(model.rain("2025010700", lead)) for lead in range(11, 385)]
 assert rain == new + tail
 assert len(list(Path("store/runs").glob("*/*"))) == 378
 
+# Clearing leaves only the older run's first ten hours, which aren't in the view.
+program(f"{PUBLISH} --clear")
+left = {str(file.parent) for file in Path("in").glob("*/*/*")}
+assert left == {f"in/2025010700/{lead:03}" for lead in range(1, 11)}
+
 # A new store takes the longest past from six-hourly runs, and all of it is summed.
 starts = [datetime(2025, 1, 7) - timedelta(hours=back) for back in range(750, -1, -6)]
 runs = [f"{start:%Y%m%d%H}" for start in starts]

@@ -16,6 +16,7 @@ sys.path.insert(0, str(Path(__file__).resolve().parent.parent / "demo"))
 import model
 
 COMMAND = [os.environ["PROGRAM"], *"watch --inbox in --store store -f wind --keep 1".split()]
+COMMAND += sys.argv[1:]
 finished = threading.Event()
 
 
@@ -129,6 +130,10 @@ try:
         wind.write(model.npy(late["wind"]))
     wait_for(lambda: read_view() == expected | {15: 6}, 60)
     wait_for(lambda: not first_view.exists(), 60)
+
+    folders = [f"in/20250107{run:02}/{at - run:03}" for at, run in read_view().items()]
+    left = [] if "--clear" in COMMAND else ["rain_total.npy", "wind.npy"]
+    wait_for(lambda: all(sorted(os.listdir(folder)) == left for folder in folders), 60)
 finally:
     finished.set()
     publisher.kill()
