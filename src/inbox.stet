@@ -272,6 +272,30 @@ fn Inbox.read_if_finished(self, file: Str) -> List<u8>? {
 // Removes the field's file if it's what was stored, and returns whether it did. Any other has to
 // stay, since `compare` would miss a rerun without it.
 pub fn Inbox.remove_if_same(self, hour: Hour, field: Str, stored: Grid) -> Bool {
+  // No delivery is lost: what's removed has the stored values, or the model has replaced it.
+  claim before io.Folder.remove(_, path, _) {
+    path == aside(file_name(hour, field))
+      and (was_read_as(path, stored) or any io.Folder.rename_new(_, from, _, _, _) failed e {
+        from == path and e.reason is :exists
+      })
+  }
+
+  // No other file is touched.
+  claim before io.Folder.rename(_, from, to, _, _) {
+    from == "{hour.name()}/{field}.npy" and to == aside(from)
+  }
+
+  claim before io.Folder.rename_new(_, from, to, _, _) {
+    to == "{hour.name()}/{field}.npy" and from == aside(to)
+  }
+
+  claim never uses files except [
+    files.read,
+    io.Folder.remove,
+    io.Folder.rename,
+    io.Folder.rename_new,
+  ]
+
   file = file_name(hour, field)
   @put_back(file)
   if not @holds(file, stored) { return false }
@@ -308,6 +332,12 @@ fn Inbox.put_back(self, file: Str) {
   if not @folder.exists(aside(file)) { return }
   @folder.rename_new(aside(file), file) catch io.Error { reason: :exists, .. } {
     @folder.remove(aside(file))
+  }
+}
+
+spec fn was_read_as(file: Str, grid: Grid) -> Bool {
+  any io.Folder.read(_, path, _) returned contents {
+    path == file and grids.decode(contents) succeeds and grids.decode(contents) == grid
   }
 }
 

@@ -1,6 +1,7 @@
 // The command line.
 import cli
 import io
+import ./clearing
 import ./hours { Time }
 import ./inbox { Checks, FieldName, Inbox }
 import ./intake { Intake }
@@ -29,6 +30,11 @@ claim never uses Publisher.publish except [Publisher.update]
 // The claims on copying an hour in cover all the rain that's derived, and every hour that's stored.
 claim never uses rain.hourly except [Intake.copy_in]
 claim never uses runs.add except [Intake.copy_in]
+
+// The claims on clearing cover every change to the inbox.
+claim never uses Inbox.open_to_clear except [clearing.clear_inbox]
+claim never uses Inbox.remove_if_same except [clearing.clear_inbox]
+claim never uses clearing.clear_inbox except [Publisher.pass]
 
 // Only these change the store or the inbox, or in the case of the last two, lock a view or write a
 // sum elsewhere.

@@ -73,6 +73,10 @@ pub fn Publisher.refresh(edit self) {
 pub fn Publisher.pass(self) -> List<Notice> {
   claim before pruning.expire_views(_, keep) { keep == @settings.keep }
 
+  // With --clear, it ends by clearing, whatever has failed. Without, it never clears.
+  claim (clearing.clear_inbox called) == @settings.clear
+  claim before clearing.clear_inbox(_, _, _) { Publisher.update called }
+
   var log = List<Notice>()
   @update(edit log) catch e { log.push_unique(:problem("{e}")) }
   if @settings.clear {
