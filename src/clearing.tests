@@ -85,12 +85,19 @@ test "a field that's no longer listed is cleared from the hours that were stored
   })
 }
 
-test "an overtaken run carries on from its cleared hours" {
+// Every hour has been cleared, and none of run A's is in a view.
+fn with_overtaken_run(scene: fn()) {
   with_tool(() => {
     put_hours(run_a, 1, 8)
     publish("--clear --keep 1")
     put_hours(run_b, 1, 3)
     publish("--clear --keep 1")
+    scene()
+  })
+}
+
+test "an overtaken run carries on from its cleared hours" {
+  with_overtaken_run(() => {
     put_hours(run_a, 9, 10)
     view = published(3, [(7, 9, run_b), (10, 10, run_a)])
     expect try_clear("--keep 1") == cleared(2, after: view)
@@ -103,11 +110,7 @@ fn move(from: Path, to: Path) {
 }
 
 test "it carries on even after the whole inbox has been missing for a while" {
-  with_tool(() => {
-    put_hours(run_a, 1, 8)
-    publish("--clear --keep 1")
-    put_hours(run_b, 1, 3)
-    publish("--clear --keep 1")
+  with_overtaken_run(() => {
     move("in", "away")
     expect try_clear("--keep 1")
       == CommandResult { exit_code: 1, stderr: "forecast: in: no such file or folder\n" }
@@ -135,6 +138,32 @@ test "a damaged hour isn't cleared until it has been restored" {
 
     put_field(run_a, 2, "rain_total", 2.0)
     expect try_clear() == cleared(2, after: "restored runs/2025010700/002\n")
+  })
+}
+
+test "lost rain needs the total before it too, if that has left the inbox and the store" {
+  with_overtaken_run(() => {
+    put_hours(run_a, 9, 10)
+    publish("--clear --keep 1")
+    remove_all("in/2025010700/009")
+    remove_all("store/runs/2025010700/010/rain.npy")
+    put_hours(run_a, 10, 10)
+    expect try_clear().stderr.ends_with("waiting for 2025010700/009/rain_total.npy\n")
+
+    put_field(run_a, 9, "rain_total", 9.0)
+    expect try_clear() == cleared(2, after: "restored runs/2025010700/010\n")
+  })
+}
+
+test "an overtaken run that loses its furthest hour waits for all its hours again" {
+  with_overtaken_run(() => {
+    remove_all("store/runs/2025010700/008")
+    put_hours(run_a, 9, 10)
+    expect try_clear() == CommandResult { stdout: "waiting for 2025010700/001/rain_total.npy\n" }
+
+    put_hours(run_a, 1, 8)
+    publish("--clear")
+    expect series("rain") == [10.0, 10.0, 10.0, 1.0]
   })
 }
 
