@@ -23,7 +23,7 @@ That prints:
 | `status --store FOLDER` | Describes the current view, and reports each link that's missing or foreign, and files that are missing or the wrong size |
 | `rain --store FOLDER --from TIME --to TIME --out FILE` | Writes the current view's rain between two times, as a .npy grid |
 
-`--keep N` retains the latest N views (5 by default). `--past HOURS` keeps past hours in the view, from 0 to 744 (0). `--rain-tolerance AMOUNT` is how far rounding may make a total fall (0.1). Leave it some room, since in float32 a fall from 1.1 to 1.0 is a little over 0.1. The exit code is 1 if a problem was reported, and 2 for a wrong command line. Waiting for a file isn't a problem.
+`--keep N` retains the latest N views (5 by default). `--past HOURS` keeps past hours in the view, from 0 to 744 (0). `--clear` removes published hours from the inbox. `--rain-tolerance AMOUNT` is how far rounding may make a total fall (0.1). Leave it some room, since in float32 a fall from 1.1 to 1.0 is a little over 0.1. The exit code is 1 if a problem was reported, and 2 for a wrong command line. Waiting for a file isn't a problem.
 
 ## Past hours
 A view has the times after its cutoff, which is its newest run's start less `--past`. The clock plays no part. Each time goes to the newest run that reaches it unbroken, so an overtaken run's late hours still improve the past, and a new store takes its past from the older runs in the inbox. A past time that no run reaches is left out, which isn't a problem. Otherwise a past hour is like any other.
@@ -41,6 +41,17 @@ It exits with 1, and names the earliest time at fault, if an hour of the period 
 Each field is a file, `INBOX/RUN/LEAD/FIELD.npy`, and they may come in any order. RUN is the run's start in UTC, as YYYYMMDDHH, and LEAD counts hours from 001. Every hour needs the listed fields, and `rain_total`, the rain since the run began.
 
 A file is a NumPy array of little-endian float32, with two dimensions, in C order. An hour passes if its files are complete, have the run's shape and only finite values, and its total hasn't fallen. One that's refused stops its run there until it's delivered again. Write a file under another name, and then rename it. One that's written in place waits until it's closed, but only if it's on a local disk and the publisher runs as its owner or as root. So a model that writes as another user, or over NFS, must rename.
+
+## Clearing the inbox
+With `--clear`, each pass ends by clearing every hour that's whole in the current view, whichever pass published it. That removes the hour's total, and the fields that it was stored with, and prints `files cleared: N`. A run carries on from its cleared hours. A file that can't be removed is a problem, holds up nothing else, and is tried again at the next pass. Clearing 120 hours of four 721x1440 fields took 3 s. Without the option, the inbox is only read.
+
+**A cleared hour that's later damaged can't be restored until it's delivered again,** since the store had the only copy. If it has lost its rain or its total, and the hour before it has been pruned, that hour's total is needed too. A run has to be delivered again from its first hour for a new store, or if it has no hour in the view and loses its furthest stored one. So don't clear an inbox that a second store reads.
+
+These are left for you to remove:
+- **Hours that aren't in the current view.** Those that a newer run overtook, or that fell behind the cutoff, before they were cleared will never go. Those that are waiting or refused go if they're ever shown.
+- **Other fields and other files.**
+- **Files that differ from their stored copies,** such as a rerun's. They're the only sign of it, so remove the rerun's whole folder or none of it. Each pass compares them again, which took 1 s for the run above.
+- **Every folder.** Remove a run's, with all that's left in it, once the model has finished the run and nothing of it is waiting. Until then the store keeps the run's furthest hour, to carry on from, so don't remove a folder just because it's empty.
 
 ## If the model is rerun
 A rerun for the same start is another run, and the publisher stops at it. The previous hour's stored total is compared with the one in the inbox whenever an hour's rain is derived. So is each delivered field that survives in a damaged hour, its total included, before anything of that hour is restored. If the shape or any value differs, nothing is taken for the hour, and a problem names that file and says "rerun". Published hours stay, other runs go on, and this one resumes once the two agree.
@@ -78,6 +89,8 @@ The numbers are those of the rules in NOTES.md. Each proof is about the calls th
 5. **Retained views keep their files.** A view is removed only if it isn't current, its lock could be taken, and at least `--keep` later ones are in the store. A stored hour is pruned only after every link of every view has been read, and none leads to it. Only a few listed functions may change the store at all.
 6. **Writes come in a safe order.** An hour's manifest is saved after its fields. A view gets its number only after its new hours and its links have been synced, and `current` is replaced by a rename, after the views have been synced. Pruning waits for a sync too.
 7. **A sum counts each hour once.** It reads the links of one view, which was found to be current, and then the rain of each time in the period, once and in order, from the hour that its link leads to. Each was found whole, and all have one shape. Each point is their 64-bit sum, rounded once, and is finite. Nothing but such a sum is written.
+8. **Only what readers were given is cleared.** A file is cleared only if `current` was found to lead to a view with a link to its hour, that hour was found whole, and it and `current` have been synced. It's a field that the hour's manifest lists, and was read and found to have the stored values. Nothing else in the inbox is removed, apart from a file that was set aside to be cleared and has since been delivered again. Once one file has been tried, so is every other that was found.
+9. **The inbox is changed only by clearing,** and a pass begins that exactly when its settings say to, whatever else has failed. Passing `--clear` on to those settings is only tested.
 
 ## What's only tested
 - That hours, times and view numbers read back from their names, grids from .npy files, and the record from its file. The proofs rely on those, and on telling a whole stored hour by its manifest.
@@ -89,8 +102,9 @@ The numbers are those of the rules in NOTES.md. Each proof is about the calls th
 - That a removal touches only its own path, that a view stays locked until it has gone, and that pruning removes all that it may.
 - Finding where the last view began, and that an overtaken run is checked no further than it could be shown.
 - That `rain` gives a sum whenever it should, even during flips and pruning, and what it prints. So are its refusals of a lost or foreign link and of a FILE in the store, and that FILE is whole after a crash.
+- That clearing finds and removes all that it should, and what it prints. So is that a run carries on from its cleared hours, and that a file which arrives during clearing isn't lost.
 - The options, refusing a folder that isn't a store, `status` and `watch`.
 
-Two slow models check the whole program. One has files arriving in any order, a changing `--past` and sums. The other keeps no past, and adds bad files, redeliveries, damage and crashes. Their values differ with the run, the hour and the point. The scripts in test/ run it on a real disk, beside live readers.
+Two slow models check the whole program. One has files arriving in any order, a changing `--past` and sums. The other keeps no past, and adds bad files, redeliveries, damage and crashes. Both are run with `--clear` too. Their values differ with the run, the hour and the point. The scripts in test/ run it on a real disk, beside live readers.
 
 The .npy code follows the format's description, and hasn't been tried against NumPy itself.
