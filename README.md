@@ -50,7 +50,7 @@ With `--clear`, each pass ends by clearing every hour that's whole in the curren
 These are left for you to remove:
 - **Hours that aren't in the current view.** Those that a newer run overtook, or that fell behind the cutoff, before they were cleared will never go. Those that are waiting or refused go if they're ever shown.
 - **Other fields and other files.**
-- **Files that differ from their stored copies,** such as a rerun's. They're the only sign of it, so remove the rerun's whole folder or none of it. Each pass compares them again, which took 1 s for the run above.
+- **Files that differ from their stored copies,** such as a rerun's. They're the only sign of it, so wait until the rerun has ended, and then remove its whole folder. Each pass compares them again, which took 1 s for the run above.
 - **Every folder.** Remove a run's, with all that's left in it, once the model has finished the run and nothing of it is waiting. Until then the store keeps the run's furthest hour, to carry on from, so don't remove a folder just because it's empty.
 
 ## If the model is rerun
