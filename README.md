@@ -50,7 +50,7 @@ With `--clear`, each pass ends by clearing every hour that's whole in the curren
 These are left for you to remove:
 - **Hours that aren't in the current view.** Those that a newer run overtook, or that fell behind the cutoff, before they were cleared will never go. Those that are waiting or refused go if they're ever shown.
 - **Other fields and other files.**
-- **Files that differ from their stored copies,** such as a rerun's. They're the only sign of it, so wait until the rerun has ended, and then remove its whole folder. Each pass compares them again, which took 1 s for the run above.
+- **Files that differ from their stored copies,** such as a rerun's. They're the only sign of it, so wait until the rerun has ended, and then remove its whole folder. Stop the publisher first, since a pass during the removal can publish rain from both runs (REVIEWS.md). Until then each pass compares them again, which took 1 s for the run above.
 - **Every folder.** Remove a run's, with all that's left in it, once the model has finished the run and nothing of it is waiting. Until then the store keeps the run's furthest hour, to carry on from, so don't remove a folder just because it's empty.
 
 ## If the model is rerun
@@ -81,29 +81,52 @@ Losing links, views or `current` changes nothing about which run has each time. 
 A link in the latest view that the publisher didn't make is reported, and a correct new view is published without it. Pruning of hours waits while a retained view has a misnamed or malformed link, and a foreign `current` stops the pass.
 
 ## What's proved
-The numbers are those of the rules in NOTES.md. Each proof is about the calls that a pass makes, and the answers that it gets from the disk. A run is known by its start, so they tell a rerun from the original only as the comparisons above do.
-1. **The newest run leads.** The view that a pass chooses has every hour that the pass stored, and every whole stored hour that begins its run or follows one that's shown, unless a newer run has that time or it isn't after the cutoff. That cutoff is the newest run's start less `--past`, or where the last view began if that's later. No run is shown beyond a gap in its hours unless one was in the last view, or a past is being rebuilt from stored hours alone. Unless something fails or an hour is held up, every run that's found in the inbox, and has started, reaches each time after the cutoff that it was found to have begun, or a newer one does, and a view that has changed, lost links or gained foreign ones is written with a link for each hour.
-2. **An hour is whole, and from one run.** Each hour that the latest view didn't have was found whole in the store, or has just been stored. A new hour is stored with every listed field, and a restored one with those that its manifest had. They're finite and in its total's shape, and all but its derived rain were read from that hour's own folder in the inbox or the store. A delivered file is used only if no writer was seen before or after its read, and it hadn't visibly changed. A needed field that's found to survive damage keeps its values, and unless it's the rain, the inbox was found to have the same values or no file. Apart from the comparison, the check of a new hour refuses it only for a file that's missing, unfinished or bad, for its rain, or for a field's shape.
-3. **No hour goes back.** A pass starts from the record, whichever links are left, and from the links of the view with the highest number, if that's later or there's no record. The view that it writes gives none of those times to an older run, and drops one only when a run that starts at least `--past` hours after it is shown, or that later view's links begin after it. A view's hours are enough to keep a dropped time out of the next, whatever `--past` is then. The new view gets a higher number than the record, `current` or any view has. Readers are only ever sent to that view, or else the latest, and only once it has been recorded. No older run fills in for a stored hour that can't be read.
-4. **Rain comes from one run.** It's the total that was read from its hour's file, less the one from the file of the same run's previous hour, or the total itself in the first hour. It's stored only if the previous hour's total was found to be the same in the store and the inbox, or missing from either. A comparison never refuses a file that's equal or has gone. A dip counts as zero. The subtraction is refused exactly when the grid has changed, or some point falls by more than the tolerance.
-5. **Retained views keep their files.** A view is removed only if it isn't current, its lock could be taken, and at least `--keep` later ones are in the store. A stored hour is pruned only after every link of every view has been read, and none leads to it. Only a few listed functions may change the store at all.
-6. **Writes come in a safe order.** An hour's manifest is saved after its fields. A view gets its number only after its new hours and its links have been synced, and `current` is replaced by a rename, after the views have been synced. Pruning waits for a sync too.
-7. **A sum counts each hour once.** It reads the links of one view, which was found to be current, and then the rain of each time in the period, once and in order, from the hour that its link leads to. Each was found whole, and all have one shape. Each point is their 64-bit sum, rounded once, and is finite. Nothing but such a sum is written.
-8. **Only what readers were given is cleared.** A file is cleared only if `current` was found to lead to a view with a link to its hour, that hour was found whole, and it and `current` have been synced. It's a field that the hour's manifest lists, and was read and found to have the stored values. Nothing else in the inbox is removed, apart from a file that was set aside to be cleared and has since been delivered again. Once one file has been tried, so is every other that was found.
-9. **The inbox is changed only by clearing,** and a pass begins that exactly when its settings say to, whatever else has failed. Passing `--clear` on to those settings is only tested.
+The numbers are those of the rules in NOTES.md, and each entry says which part of its rule is proved. They share three limits:
+- A proof covers what a pass does with the answers that it gets from the disk, and not what others change afterward.
+- A stored hour counts as whole if its files have the sizes in its manifest. Their values may still be damaged.
+- A run is known by its start. So a rerun that goes unseen, as described above, can still mix two runs in an hour or in its rain.
+
+1. **The newest run leads.**
+   - The view has every hour that the pass stored, and every whole stored hour that begins its run or follows one that's shown, unless a newer run has that time or it isn't after the cutoff. The cutoff is the newest run's start less `--past`, or where the last view began if that's later.
+   - If an hour is shown, so is each earlier time of its run after the cutoff, from that run or a newer one. That isn't proved if the last view already had such a gap, or the past is being rebuilt from stored hours alone.
+   - Unless something fails or an hour is held up, each run that has started is taken from the inbox as far as it could be shown, and a view that has changed, lost links or gained foreign ones is written with a link for each hour.
+2. **An hour is whole, and from one run.**
+   - An hour joins the view only if it was found whole in the store, or saving it has just reported success. That a successful save leaves it whole is only tested.
+   - A new hour has every listed field, and a restored one has those that its manifest had. They're finite, have the total's shape, and were read from that hour's own folder in the inbox or the store. The derived rain isn't proved finite, and can overflow with an enormous `--rain-tolerance`.
+   - A delivered file is used only if no writer was seen before or after it was read, and it hadn't visibly changed.
+   - A restore keeps the values of each needed field that's found to survive. It goes ahead only if the inbox has the same values for that field, or no file.
+   - Apart from the comparison for a rerun, a new hour fails its check only for a file that's missing, unfinished or bad, a total that falls, or a wrong shape.
+3. **No hour goes back.**
+   - A pass starts from the record, if it finds a sound one, whichever links are left. It also uses the links of the highest numbered view, if that's later or there's no record.
+   - The new view gives none of those times to an older run. It drops one only when a run that starts at least `--past` hours after it is shown, or that later view's links begin after it. A dropped time stays out of the next view, whatever `--past` is then.
+   - The new view gets a higher number than the record, `current` or any view has. Readers are only ever sent to that view, or else the latest, and only once it has been recorded.
+   - No older run fills in for a stored hour that was found to be unreadable.
+4. **Rain comes from one run.**
+   - It's the hour's total less the same run's previous total, or the total itself in the first hour. A dip counts as zero.
+   - The subtraction is refused exactly when the grid's shape has changed, or some point falls by more than the tolerance.
+   - The rain is stored only if the previous total was the same in the store and the inbox, or one of them had lost it. A file that's equal or has gone is never taken for a rerun.
+5. **Retained views keep their files.** A view is removed only if it isn't current, no reader had locked it, and at least `--keep` later ones are in the store. A stored hour is pruned only after every link of every view has been read, and none leads to it.
+6. **Writes come in a safe order.** An hour's manifest is never saved before its fields. A view gets its number only after its new hours and its links have been synced, and `current` is replaced by a rename, after the views have been synced. Pruning waits for a sync too.
+7. **A sum counts each hour once.** `rain` reads the links of one view, which was found to be current, and then the rain of each time in the period, once and in order. Each hour was found whole, and all have one shape. Each point is their 64-bit sum, rounded once, and is finite. Nothing but such a sum is written.
+8. **Only what readers were given is cleared.**
+   - A file is cleared only if the current view had a link to its hour, that hour was found whole, and both the hour and `current` have been synced.
+   - It's a field that the hour's manifest lists, and was read and found to have the stored values.
+   - Clearing removes nothing else, apart from a `FIELD.npy.clearing` whose field has since been delivered again. A file that can't be cleared doesn't stop the others from being tried.
+9. **Nothing is cleared unless clearing is on.** If it's on, every pass tries to clear, whatever else has failed. That a pass's other writes go to the store, and not the inbox, is only tested. `rain` does write to the inbox if its FILE is there.
 
 ## What's only tested
 - That hours, times and view numbers read back from their names, grids from .npy files, and the record from its file. The proofs rely on those, and on telling a whole stored hour by its manifest.
 - That the order of writes really does survive a crash, and that a restart finishes the work. The tests try a kill, a power cut and a failing disk at each file operation of a pass, some with a reader holding a view.
-- Finding damage, which restorations succeed, and refusing a total that doesn't agree with the stored rain.
+- Finding damaged or unreadable hours, which restorations succeed, and refusing a total that doesn't agree with the stored rain.
 - Seeing a rerun that arrives during a pass, or behind hours that the store has lost, or in a field that's no longer listed.
-- Telling that the record is damaged, and reporting foreign links.
+- Telling that the record is damaged, when a pass may do without one that can't be read, and reporting foreign links.
 - Finding the runs and hours in the inbox and the store, and that a finished file isn't kept waiting.
 - That a removal touches only its own path, that a view stays locked until it has gone, and that pruning removes all that it may.
 - Finding where the last view began, and that an overtaken run is checked no further than it could be shown.
 - That `rain` gives a sum whenever it should, even during flips and pruning, and what it prints. So are its refusals of a lost or foreign link and of a FILE in the store, and that FILE is whole after a crash.
 - That clearing finds and removes all that it should, and what it prints. So is that a run carries on from its cleared hours, and that a file which arrives during clearing isn't lost.
-- The options, refusing a folder that isn't a store, `status` and `watch`.
+- That the options are read and passed on as given, including `--field`, `--rain-tolerance` and `--clear`.
+- Refusing a folder that isn't a store, `status` and `watch`.
 
 Two slow models check the whole program. One has files arriving in any order, a changing `--past` and sums. The other keeps no past, and adds bad files, redeliveries, damage and crashes. Both are run with `--clear` too. Their values differ with the run, the hour and the point. The scripts in test/ run it on a real disk, beside live readers.
 
