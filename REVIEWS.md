@@ -38,3 +38,37 @@ README.md or NOTES.md gives or implies each of these but the last. All were seen
 - **Losing the record, the views and B's first stored hour sends 07 to 09 back to A.** The pass and `status` exit 0.
 - **Odd totals give false rain.** A fill value of 9.97e36 is published as rain, and totals of 1, 0.95 and 1 sum to 1.05.
 - **A store's `runs/` is accepted as a second store's inbox,** and `--clear` then deletes the files of the first store's current view.
+
+## 2027-01-08, a second review, of 77e5d82
+The code hasn't changed, so the four bugs above are still open. The runs and the passes are as above.
+
+### Tried, and found right
+- About 10,000 faults put into the built program by `strace`: a kill, EIO, EACCES or lasting ENOSPC, call by call, in a pass that restores, publishes, prunes and clears. Readers never got a wrong value, and the next pass finished the work. At worst a harmless `.manifest.json` stayed.
+- Three `publish --clear --keep 1` loops racing over 300 hours, beside 6,500 calls each of `status` and of `rain` to one FILE.
+- `watch` through 900 runs (6 MB), with a store or inbox that's a repointed link, a late inbox, a deleted store, a full log, a writer that never pauses, and signals.
+- Odd names, some not UTF-8, in each folder of the inbox and the store. 3,000 mangled .npy files, versions 2 and 3, and a field that's written through a mapping.
+- The edges of the options, leap days, the years 0 and 9999, and a run of 6,500 hours.
+
+### Bugs, worst first
+1. **If the inbox is reached through a link, and is away for one pass, `--clear` deletes the hour that a run needs to carry on.**
+   - Input: the ticket's case 5, with `--inbox in`, where `in` is a link to `real`. With `--clear --keep 1`, publish A's hours 1 to 8, and then B's 1 to 3. Rename `real`, run a pass, and rename it back. Deliver A's hours 9 and 10.
+   - Right: view 3 has 10 from A, as it does if `in` is a plain folder that's renamed. NOTES.md says that each run's furthest hour stays "while the whole inbox is missing".
+   - Got: the pass reports `in: no such file or folder`, and deletes A's eighth hour, which has no other copy. Later passes print `waiting for 2025010700/001/rain_total.npy` and exit 0, as does `status`, and 10 isn't published. `watch` does the same.
+2. **A run that has lost its totals makes a pass take a minute and a half and 2 GB, and new runs wait for it.**
+   - Input: with wind, t2m and msl at 721x1440, and without `--clear`, publish A's hours 1 to 120. Delete `STORE/runs/2025010700/*/rain_total.npy` and `INBOX/2025010700/001`. Deliver B's first hour.
+   - Right: the damage is reported, and B is published, in seconds. With that inbox folder left in place, the pass restores all 120 hours in 7 s and 68 MB.
+   - Got: 91 s and 1.9 GB, to restore nothing. With 30 hours it takes 6 s and 0.5 GB, and with 60, 21 s and 1 GB. At those two sizes a second pass was tried, and took nearly as long.
+3. **An unchanged total isn't restored after `--rain-tolerance` has been raised for one pass.**
+   - Input: A's totals are 1, 0.5 and 3, so the second is refused. Let it through with one pass of `--rain-tolerance 1`, and go back to the default. Delete the stored `rain_total.npy` of the first hour.
+   - Right: it's restored. That hour passes under either tolerance, and README.md refuses only a total "that the model has changed meanwhile".
+   - Got: exit 1, saying that the file `doesn't agree with the totals and rain that are stored`, though they were derived from it. `rain` refuses the hour. Raising the tolerance again restores it, but nothing suggests that.
+
+### Gaps for the owner to decide
+All were seen.
+- **A writer that's killed has its unfinished field published for good.** The model gives A's first wind its full size and maps it, and the pass rightly waits. The model is killed, and the next pass publishes a wind of 0 and clears it. The right wind is then delivered, and is ignored. Every pass and `status` exit 0. README.md requires renaming only of another user, or over NFS.
+- **Removing overtaken hours, as README.md invites, can cost a run its tail.** With `--clear`, A's hours 1 to 6 and B's 1 to 3 are published. A's 7 to 9 arrive, and their files are removed by hand, since they "will never go". When 10 to 12 arrive, A waits for its seventh hour, with exit 0. README.md says to wait for the run's end only of its folders.
+- **Two neighboring hours that are lost whole let a known rerun in.** A's hours 1 to 5 are published, the rerun's 1 to 6 are reported, and the stored `001` and `002` are deleted. The pass that reports the rerun again also prints `restored` for its first hour, so 01 has a rain of 5 and not 1. With the originals back in the inbox, that stays, and the second hour is refused because the original is now taken for the rerun.
+- **Correcting a wrong hour that was accepted doesn't free its run.** With totals of 1, 500 and 3, the second is published and the third is blamed. Delivering the right 2 is called a rerun. So is correcting a first hour whose grid was transposed. Deleting the stored hour freed the first of these, but README.md doesn't say so.
+- **One file that can't be deleted stops the pruning of all later hours.** With an immutable file in A's first stored hour, ten more runs left 66 stored hours, of which 6 were in a view. One in an expired view keeps every later view too. The pass names the folder and exits 1, but the store grows until someone acts.
+- **A manifest's run isn't checked.** A's ninth stored hour is copied over B's cleared third, as in a mistaken repair by hand. B's fourth then gets a rain of 31, its 40 less A's 9. The pass and `status` exit 0, though that manifest names A.
+- **A stray file or lock can stop every run.** An empty file `views/20250107` or `runs/2025010700/120` does, and the pass names it. A reader's `flock --shared` on the store, in place of a view, does too, and is reported as `another publisher`.
