@@ -205,3 +205,59 @@ test "a rerun that arrives at any point in a pass restores nothing" {
     }
   })
 }
+
+fn put_rerun(last: Int) {
+  for lead in 1..=last { put_hour(run_a, lead, 5.0 * F32(lead), wind: 7.0) }
+}
+
+fn reported_at(lead: Int) -> CommandResult {
+  stderr = "forecast: 2025010700/{lead.zero_pad(3)}/rain_total.npy {is_rerun}"
+  CommandResult { exit_code: 1, stderr }
+}
+
+test "a reported total holds up the next hour until the original is delivered, and no longer" {
+  scenarios.run(main.main, autostart: false, () => {
+    option = each("--clear", "")
+    put_totals(run_a, [1.0, 2.0, 3.0])
+    publish(option)
+    put_rerun(5)
+    expect try_publish(option) == reported_at(3)
+
+    for lead in ["001", "002", "003"] { remove_all("in/2025010700/{lead}") }
+    for _ in 0..2 {
+      expect try_publish(option) == reported_at(3) and is_current(1)
+    }
+
+    remove_all("in/2025010700")
+    expect try_publish(option) == CommandResult {}
+    put_hour(run_a, 4, 20.0)
+    expect try_publish(option) == reported_at(3)
+
+    remove_all("in/2025010700")
+    put_hour(run_a, 3, 3.0)
+    stdout: Text = if option == "" { "" } else { "files cleared: 2\n" }
+    expect try_publish(option) == CommandResult { stdout }
+
+    remove_all("in/2025010700/003")
+    put_hour(run_a, 4, 4.0)
+    publish(option)
+    expect is_current(2) and series("rain") == [1.0, 1.0, 1.0, 1.0]
+  })
+}
+
+test "a reported field holds up a restore after it has left the inbox" {
+  with_t2m(() => {
+    put_first_hour(wind: 7.0, t2m: 4.0)
+    scenarios.remove_file("{first_hour}/wind.npy")
+    stderr = "{not_restored}2025010700/001/t2m.npy {is_rerun}"
+    expect try_publish("-f t2m") == CommandResult { exit_code: 1, stderr }
+
+    remove_all("in/2025010700/001/t2m.npy")
+    expect try_publish("-f t2m") == CommandResult { exit_code: 1, stderr }
+    expect scenarios.read_file_bytes("{first_hour}/wind.npy") is none
+
+    put_first_hour(wind: 1.0, t2m: 3.0)
+    publish("-f t2m")
+    expect series("wind") == [1.0]
+  })
+}
