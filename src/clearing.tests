@@ -6,7 +6,7 @@ import server/scenarios { CommandResult, main_host, read_file_bytes, run_command
 import ./main
 import ./points { put_field, put_hours, put_totals, run_a, run_b, series, status, view_text }
 import ./samples { npy }
-import ./scenes { inbox_files, names_in, publish, remove_all, try_publish }
+import ./scenes { inbox_files, move, names_in, publish, remove_all, try_publish }
 
 with scenarios
 
@@ -103,10 +103,6 @@ test "an overtaken run carries on from its cleared hours" {
     expect try_clear("--keep 1") == cleared(2, after: view)
     expect series("rain") == [10.0, 10.0, 10.0, 1.0] and inbox_files() == files_of(run_a, [9])
   })
-}
-
-fn move(from: Path, to: Path) {
-  main_host().run_function(() => io.rename(from, to) catch e { panic("{e}") })
 }
 
 test "it carries on even after the whole inbox has been missing for a while" {

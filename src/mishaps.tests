@@ -3,6 +3,7 @@
 import sim
 import server/scenarios { main_host, run_command, write_file }
 import ./main
+import ./points
 import ./samples { npy }
 import ./scenes { folder_of, name_of, names_in, remove_all, try_publish, values_in }
 
@@ -19,6 +20,7 @@ type Step =
   | deliver_through(Run, Lead)
   | deliver_file(Run, Lead, Field, Version)
   | revise_hour(Run, Lead)
+  | withdraw_reported
   | publish
   | crash(Crash)
   | damage(Position, Part)
@@ -32,6 +34,7 @@ type Verdict = passes(Values) | waits | refused
 data Model {
   inbox: Map<(Key, Field), List<F32>> = Map(),  // A file that's cut short has no values.
   delivered: Set<(Key, Field)> = Set(),         // This includes the files that have been cleared.
+  reported: Set<(Key, Field)> = Set(),          // These are known to be a rerun's.
   clears: Bool = false,
   accepted: Map<Key, Values> = Map(),
   views: List<List<Key>> = [],
@@ -43,7 +46,7 @@ fn Model.options(self) -> Text {
 
 fn Model.put(edit self, hour: Key, field: Field, values: List<F32>) {
   contents: List<u8> = if values.is_empty() { [] } else { npy(values) }
-  write_file("in/{folder_of(hour.0, hour.1)}/{field.name}.npy", contents)
+  write_file("in/{file_name(hour, field)}", contents)
   @inbox[(hour, field)] = values
   @delivered.add((hour, field))
 }
@@ -71,10 +74,22 @@ fn rain_between(earlier: [F32], total: [F32]) -> List<F32>? {
   if rain.any(amount => amount < 0.0) { none } else { rain }
 }
 
-// Whether the inbox has a file for this field, and it isn't the one that was accepted.
+// Whether this field's file isn't the one that was accepted, or has gone since it was reported.
 fn Model.has_changed(self, hour: Key, field: Field = :rain_total) -> Bool {
   accepted = if field is :wind { @accepted[hour].wind } else { @accepted[hour].total }
-  @inbox.get((hour, field)) is some(values) and values != accepted
+  values = @inbox.get((hour, field)) else return @reported.has((hour, field))
+  values != accepted
+}
+
+fn file_name(hour: Key, field: Field) -> Text { "{folder_of(hour.0, hour.1)}/{field.name}.npy" }
+
+fn Model.run_pass(edit self) -> scenarios.CommandResult {
+  outcome = try_publish(@options())
+  named = points.reported_reruns(outcome)
+  still = @reported.keys().filter(((hour, field)) => @has_changed(hour, field))
+  newly = @inbox.keys().filter(((hour, field)) => named.has(file_name(hour, field)))
+  @reported = Set.of(still + newly)
+  outcome
 }
 
 // What the inbox has for an hour, given the total before it.
@@ -141,9 +156,9 @@ fn Model.clear(edit self) {
 
 fn Model.publish(edit self) {
   was_refused = @take_deliveries()
-  expect try_publish(@options()).exit_code == if was_refused { 1 } else { 0 }
+  expect @run_pass().exit_code == if was_refused { 1 } else { 0 }
   if @clears { @clear() }
-  left = @inbox.keys().map(((hour, field)) => "{folder_of(hour.0, hour.1)}/{field.name}.npy")
+  left = @inbox.keys().map(((hour, field)) => file_name(hour, field))
   expect scenes.inbox_files() == left.sorted() + ["README"]
   expect @is_at(@current(), "store/current")
   (names, retained) = (names_in("store/views"), @views.last_items(2))
@@ -222,7 +237,7 @@ fn Model.lose_file(edit self, hour: Key, part: Part) {
   if not is_rerun and @restored(hour, part, before) is some(values) {
     @accepted[hour] = values
   } else {
-    expect try_publish(@options()).stderr.contains("can't be restored")
+    expect @run_pass().stderr.contains("can't be restored")
     expect @is_at(@current(), "store/current", lost: (hour, part.name))
 
     // The hour is delivered again, as it was published.
@@ -245,6 +260,14 @@ fn Model.play(edit self, step: Step) {
     }
     :deliver_file(run, lead, field, version) => @deliver(run, lead, field, version)
     :revise_hour(run, lead) => for field in Field.all { @deliver(run, lead, field, :revised) }
+    :withdraw_reported => {
+      @publish()
+      for (hour, field) in @reported {
+        if @inbox.swap_remove((hour, field)) is not none {
+          scenarios.remove_file("in/{file_name(hour, field)}")
+        }
+      }
+    }
     :publish => @publish()
     :crash(crash) => @crash(crash)
     :damage(position, part) => {
@@ -303,4 +326,18 @@ test "rain is lost after the hour before it was pruned, and an earlier total has
     :revise_hour(0, each(1..=3)),
     :damage(2, :rain),
   ])
+}
+
+test "a reported total is withdrawn, and then any file of its hour is lost" with scenarios {
+  play_all(
+    [
+      :deliver_through(0, 2),
+      :publish,
+      :revise_hour(0, 2),
+      :deliver_through(0, 3),
+      :withdraw_reported,
+      :damage(1, each(Part.all)),
+    ],
+    clears: each(false, true),
+  )
 }

@@ -58,3 +58,11 @@ pub fn series(field: Str) -> List<F32> {
 pub fn status() -> CommandResult { run_command("status --store store") }
 
 pub fn is_current(view: Int) -> Bool { status().stdout.starts_with("view {view}\n") }
+
+// The files that a pass has reported as a rerun's, such as 2025010700/001/wind.npy.
+pub fn reported_reruns(outcome: CommandResult) -> List<Text> {
+  outcome.stderr.lines().filter_map(line => {
+    before = try line.strip_suffix(is_rerun.trim())
+    copy (try before.words().last())
+  })
+}

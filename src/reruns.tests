@@ -261,3 +261,119 @@ test "a reported field holds up a restore after it has left the inbox" {
     expect series("wind") == [1.0]
   })
 }
+
+type Lead = Int where 1 <= it <= 3
+type Loss = wind | rain_total | rain | total_and_rain | whole_hour
+
+fn lose(lead: Lead, loss: Loss) {
+  hour: Path = "store/runs/2025010700/{lead.zero_pad(3)}"
+  match loss {
+    :whole_hour => remove_all(hour)
+    :total_and_rain => for field in ["rain_total", "rain"] { remove_all("{hour}/{field}.npy") }
+    else => remove_all("{hour}/{loss.name}.npy")
+  }
+}
+
+fn stored_files() -> List<List<Text>> {
+  ["001", "002", "003", "004"].map(lead => scenes.names_in("store/runs/2025010700/{lead}"))
+}
+
+fn check_removals(losses: [(Lead, Loss)], removed: [Lead]) {
+  scenarios.run(main.main, autostart: false, () => {
+    put_totals(run_a, [1.0, 2.0, 3.0])
+    publish()
+    for (lead, loss) in losses { lose(lead, loss) }
+    put_rerun(4)
+    reported = points.reported_reruns(try_publish())
+    stored = stored_files()
+
+    for file in reported {
+      remove_all(Path.inside("in", file) else panic("it's in the inbox"))
+    }
+
+    for lead in removed { remove_all("in/2025010700/{lead.zero_pad(3)}") }
+    _ = try_publish()
+    expect stored_files() == stored
+  })
+}
+
+test "whatever the store has lost, removing a reported rerun's files lets nothing in" (
+  losses: [(Lead, Loss)?; 3],
+  removed: [Lead?; 2],
+) {
+  set_time_limit(300s)
+  check_removals(losses.filter_map(loss => loss), removed.filter_map(lead => lead))
+}
+
+test "nor does removing the hours between the reported file and a new hour" {
+  check_removals([(2, :whole_hour), (3, :whole_hour)], [2])
+}
+
+test "whatever fails, a rerun that was reported is remembered" {
+  set_time_limit(300s)
+  with_two_hours(() => {
+    put_rerun(3)
+    outcome = simulate(() => try_publish())
+    if not outcome.stderr.contains(is_rerun) { expect try_publish() == reported_at(2) }
+
+    main_host().power_loss()
+    remove_all("in/2025010700/002")
+    expect_third_hour_refused()
+  })
+}
+
+test "a reported file isn't forgotten for one that's bad, unfinished or different again" {
+  with_two_hours(() => {
+    put_rerun(3)
+    expect_third_hour_refused()
+
+    contents = each(List<u8>(), npy([11.0]), npy([2.0]))
+    write_file("in/2025010700/002/rain_total.npy", contents)
+    writer: io.File? = if contents == npy([2.0]) {
+      open_to_write("in/2025010700/002/rain_total.npy")
+    } else {
+      none
+    }
+
+    _ = try_publish("--clear")
+    _ = take writer
+    remove_all("in/2025010700/002")
+    expect_third_hour_refused()
+  })
+}
+
+test "a reported file is forgotten once its stored copy has gone" {
+  with_t2m(() => {
+    put_first_hour(wind: 1.0, t2m: 4.0)
+    scenarios.remove_file("{first_hour}/wind.npy")
+    expect try_publish().stderr.ends_with(is_rerun)
+
+    scenarios.remove_file("{first_hour}/t2m.npy")
+    publish()
+    remove_all("in/2025010700/001/t2m.npy")
+    scenarios.remove_file("{first_hour}/wind.npy")
+    publish()
+  })
+}
+
+test "an original that arrives at any point in a pass isn't cleared before it has freed its run" {
+  set_time_limit(300s)
+  scenarios.run(main.main, autostart: false, () => {
+    put_totals(run_a, [1.0])
+    publish("--clear")
+    put_rerun(2)
+    expect try_publish() == reported_at(1)
+
+    for other in ["001/wind.npy", "002"] {
+      remove_all(Path.inside("in/2025010700", other) else panic("it's inside the run"))
+    }
+
+    write_file("draft", npy([1.0]))
+    during_a_pass(() => scenes.move("draft", "in/2025010700/001/rain_total.npy"), "--clear")
+    if scenarios.read_file_bytes("draft") is not none { return }
+
+    put_hour(run_a, 2, 2.0)
+    publish("--clear")
+    expect series("rain") == [1.0, 1.0] and scenes.inbox_files().is_empty()
+  })
+}

@@ -77,6 +77,10 @@ pub fn remove_all(path: Path) {
   main_host().run_function(() => io.remove_tree(path) catch e { panic("{e}") })
 }
 
+pub fn move(from: Path, to: Path) {
+  main_host().run_function(() => io.rename(from, to) catch e { panic("{e}") })
+}
+
 // Puts a link in the store, in place of whatever is there.
 pub fn plant(link: Str, target: Str) {
   scenarios.main_host().run_function(() => {
