@@ -1,7 +1,7 @@
 # Notes
 
 ## Open questions
-- **Should `--clear` remove a file that has been delivered again with other values?** It doesn't, though its hour is whole in the view. Such a file is the only sign of a rerun, so removing it would let the next pass subtract the original's total from the rerun's, against rule 4. Readers were never given its values, either. It stays without a word, and the hour's unchanged files are cleared.
+None.
 
 ## Rules that must always hold
 1. I get the new run as far as it's unbroken, and older runs beyond that. A past time too goes to the newest run that reaches it unbroken.
@@ -13,6 +13,7 @@
 7. A sum of rain counts each hour of its period exactly once, all from one view, or I get no sum.
 8. An hour is cleared from the inbox only after readers have been given it whole.
 9. Without `--clear`, nothing in the inbox is changed.
+10. Removing a reported rerun's file from the inbox never lets in an hour that it held up.
 
 They hold for past hours too.
 
@@ -23,6 +24,7 @@ They hold for past hours too.
 - If the record and every view are lost, an overtaken run's stored hours are shown even beyond a missing one, which is copied in again or reported. After `--past` has been raised, that may be an hour that was only pruned.
 - NaN is refused, so a masked field needs a fill value. `rain_total` can't have one: -9999 is refused, and 9.97e36 gives that much rain in the first hour and none after.
 - A late run doesn't fill in times before the view's first hour, even if they're after the cutoff. A gap that has an earlier hour before it is filled.
+- A file that differs from its stored copy isn't cleared. It stays without a word, and its hour's unchanged files are cleared.
 - A file isn't cleared while it's open for writing. One that can't be compared with its stored copy, since it's unreadable, a link or a folder, stays and is a problem.
 - A pass that couldn't publish or prune still clears the view that readers have. A lost or foreign link gives no hour to clear.
 - A file is renamed to `FIELD.npy.clearing` just before it's removed, and is put back if the model has just replaced it. One that a crash leaves with that name counts as gone, until the next pass that clears its hour removes it or puts it back.
@@ -35,7 +37,7 @@ They hold for past hours too.
 - Once an hour is accepted, delivering it again changes nothing, unless it has lost files. Then the inbox gives the lost ones, provided that it agrees with those that survive. Even a lost manifest waits for that.
 - A change of `--field` applies to new hours, and to any that has lost its manifest.
 - A delivered total is refused if it would be stored beside totals or rain that it doesn't agree with, in its own hour or the next. An hour that has lost its total, but not its rain, holds up the next one until it's restored.
-- If the store has lost the total before an hour, the inbox's stands in, provided that its own hour's comparison shows no rerun.
+- If the store has lost the total before an hour, the inbox's stands in, provided that its own hour's comparison shows no rerun. That goes back to the nearest stored total, but stops at one that the inbox lacks too, unless a rerun is noted there or earlier.
 - If nothing that's stored could show that a total has changed, as when the run's only hour is lost whole, the inbox is believed.
 - Other names in the inbox are ignored, as are fields that weren't listed. Links in the inbox aren't followed.
 - Runs may have different grids, so the shape can change at a join.

@@ -50,13 +50,18 @@ With `--clear`, each pass ends by clearing every hour that's whole in the curren
 These are left for you to remove:
 - **Hours that aren't in the current view.** Those that a newer run overtook, or that fell behind the cutoff, before they were cleared will never go. Those that are waiting or refused go if they're ever shown.
 - **Other fields and other files.**
-- **Files that differ from their stored copies,** such as a rerun's. They're the only sign of it, so wait until the rerun has ended, and then remove its whole folder. Stop the publisher first, since a pass during the removal can publish rain from both runs (REVIEWS.md). Until then each pass compares them again, which took 1 s for the run above.
+- **Files that differ from their stored copies,** such as a rerun's. Until a pass has reported it, they're the only sign of it, so wait until the rerun has ended, and then remove its whole folder. Until then each pass compares them again, which took 1 s for the run above.
 - **Every folder.** Remove a run's, with all that's left in it, once the model has finished the run and nothing of it is waiting. Until then the store keeps the run's furthest hour, to carry on from, so don't remove a folder just because it's empty.
 
 ## If the model is rerun
 A rerun for the same start is another run, and the publisher stops at it. The previous hour's stored total is compared with the one in the inbox whenever an hour's rain is derived. So is each delivered field that survives in a damaged hour, its total included, before anything of that hour is restored. If the shape or any value differs, nothing is taken for the hour, and a problem names that file and says "rerun". Published hours stay, other runs go on, and this one resumes once the two agree.
 
-A file that has gone from the inbox is no obstacle, and one that's unfinished or bad holds the hour up. **A rerun goes unseen while the compared files are gone, equal or not yet replaced.**
+A file that's found to differ is noted in `STORE/reruns`, and still counts as differing after it has left the inbox, even after a restart. That ends when a pass finds it delivered with the stored values, or its stored copy is lost, damaged or pruned. Any other file that has gone from the inbox is no obstacle, and one that's unfinished or bad holds the hour up.
+
+These limits remain:
+- **A rerun goes unseen while the compared files are gone, equal or not yet replaced,** unless one of them was noted. Files are compared only for a new hour or a restore, so a rerun that no pass reported can be removed without a trace.
+- Only the first file that's found to differ is noted, and not the rest of its rerun. So remove the rest before you deliver that file's original.
+- A store that has lost `reruns` has forgotten them, and one from an earlier version has none. If a note can't be saved, as on a full disk, the problem says so, and the file has to stay in the inbox.
 
 ## What readers see
 

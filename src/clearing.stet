@@ -4,6 +4,7 @@ import ./hours { Hour }
 import ./inbox { FieldName, Inbox }
 import ./notices { Notice }
 import ./record
+import ./reruns
 import ./runs
 import ./views
 
@@ -114,7 +115,11 @@ fn uncleared(
 
 // Returns whether it was removed.
 fn Delivery.clear(self, source: Inbox, store: io.Folder, edit log: List<Notice>) -> Bool {
-  stored = runs.read_field(store, @hour, @field) catch e {
+  stored = {
+    // An original that has only just arrived stays until the next pass has seen it end the rerun.
+    if reruns.is_noted(store, @hour, @field) { return false }
+    runs.read_field(store, @hour, @field)
+  } catch e {
     log.push(@problem(e.unquoted()))
     return false
   }

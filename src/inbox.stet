@@ -56,16 +56,19 @@ pub fn Inbox.has(self, hour: Hour, field: Str) -> Bool {
   @folder.stat(file_name(hour, field)) is not none
 }
 
-// Fails unless the field's file is what was stored, or has gone.
-pub fn Inbox.compare(self, hour: Hour, field: Str, stored: Grid) {
-  claim if succeeds { was_unchanged(hour, field, stored) }
-  claim every Inbox.has returned is_there { is_there or succeeds }
-  claim every Inbox.read_field returned found { (found == stored) == succeeds }
+pub type Comparison = same | different | gone
 
-  if @has(hour, field) and @read_field(hour, field) != stored {
-    reason = "differs from its stored copy, so it may be from a rerun"
-    fail Holdup.refused(file_name(hour, field), reason)
+// Fails if the field's file is unfinished or bad.
+pub fn Inbox.compare(self, hour: Hour, field: Str, stored: Grid) -> Comparison {
+  claim if succeeds and result is :same { was_same(hour, field, stored) }
+  claim if succeeds and result is :gone { was_gone(hour, field) }
+  claim every Inbox.has returned is_there { is_there or (succeeds and result is :gone) }
+  claim every Inbox.read_field returned found {
+    succeeds and if found == stored { result is :same } else { result is :different }
   }
+
+  if not @has(hour, field) { return :gone }
+  if @read_field(hour, field) == stored { :same } else { :different }
 }
 
 pub spec fn keeps_all(fields: Map<Text, Grid>, surviving: Map<Text, Grid>) -> Bool {
@@ -208,12 +211,15 @@ pub spec fn was_delivered(hour: Hour, field: Str, grid: Grid) -> Bool {
   }
 }
 
-// Whether the inbox has been found to have this same grid as that field of that hour, or no file.
-pub spec fn was_unchanged(hour: Hour, field: Str, grid: Grid) -> Bool {
-  (any io.Folder.stat(_, path) returned none { path == "{hour.name()}/{field}.npy" })
-    or any Inbox.read_field(_, source, name) returned found {
-      source == hour and name == field and found == grid
-    }
+// Whether the inbox has been found to have this same grid as that field of that hour.
+pub spec fn was_same(hour: Hour, field: Str, grid: Grid) -> Bool {
+  any Inbox.read_field(_, source, name) returned found {
+    source == hour and name == field and found == grid
+  }
+}
+
+pub spec fn was_gone(hour: Hour, field: Str) -> Bool {
+  any io.Folder.stat(_, path) returned none { path == "{hour.name()}/{field}.npy" }
 }
 
 // Whether the file has been looked at, and no writer was found to have it open.

@@ -6,6 +6,7 @@ import ./inbox { CheckedHour, Checks, Holdup, Inbox, rain_field, total_field }
 import ./join { Window }
 import ./notices { Notice }
 import ./rain
+import ./reruns
 import ./runs
 
 pub data Intake { source: Inbox, store: read io.Folder, checks: Checks, window: Window }
@@ -121,7 +122,7 @@ spec fn was_total_compared(hour: Hour) -> Bool {
   any runs.read_field(_, source, field) returned stored {
     source == hour
       and field == total_field
-      and if stored is some(grid) { inbox.was_unchanged(hour, total_field, grid) }
+      and if stored is some(grid) { reruns.was_unchanged(hour, total_field, grid) }
   }
 }
 
@@ -163,7 +164,7 @@ fn Intake.copy_in(self, hour: Hour, was_published: Bool) {
     every field, grid in checked.fields {
       field == rain_field
         or inbox.was_delivered(hour, field, grid)
-        or inbox.was_unchanged(hour, field, grid)
+        or reruns.was_unchanged(hour, field, grid)
     }
   }
 
@@ -194,7 +195,7 @@ fn Intake.copy_in(self, hour: Hour, was_published: Bool) {
   @refuse_rerun(hour, surviving)
   prove every field, grid in checked.fields {
     if field != rain_field and surviving.get(field) is some(kept) and identical(kept, grid) {
-      inbox.was_unchanged(hour, field, kept)
+      reruns.was_unchanged(hour, field, kept)
     }
   }
 
@@ -237,7 +238,7 @@ fn Intake.read_hour(self, hour: Hour, checks: Checks, surviving: Map<Text, Grid>
 fn Intake.refuse_rerun(self, hour: Hour, surviving: Map<Text, Grid>) {
   claim if succeeds {
     every field, grid in surviving {
-      field == rain_field or inbox.was_unchanged(hour, field, grid)
+      field == rain_field or reruns.was_unchanged(hour, field, grid)
     }
   }
 
@@ -248,20 +249,21 @@ fn Intake.refuse_rerun(self, hour: Hour, surviving: Map<Text, Grid>) {
   claim every Intake.surviving_fields(_, earlier) returned _ { earlier.valid < hour.valid }
 
   for field, grid in surviving {
-    if field != rain_field { @source.compare(hour, field, grid) }
+    if field != rain_field { reruns.check(@store, @source, hour, field, grid) }
   }
 
   if needs_rain(surviving) and hour.previous() is some(previous) { @compare_total(previous) }
 }
 
 // If the store has lost this total, the inbox's stands in, so its own hour mustn't show a rerun.
+// Removing that stand-in doesn't hide a rerun that was noted behind it.
 fn Intake.compare_total(self, hour: Hour) {
   claim if succeeds { was_total_compared(hour) }
   claim every Intake.surviving_fields(_, source) returned _ { source.valid <= hour.valid }
 
   if runs.read_field(@store, hour, total_field) is some(stored) {
-    @source.compare(hour, total_field, stored)
-  } else if @source.has(hour, total_field) {
+    reruns.check(@store, @source, hour, total_field, stored)
+  } else if @source.has(hour, total_field) or reruns.is_noted_up_to(@store, hour) {
     @refuse_rerun(hour, @surviving_fields(hour))
   }
 }

@@ -10,6 +10,7 @@ import ./notices { Notice }
 import ./pruning
 import ./publisher { Publisher, Settings }
 import ./rain
+import ./reruns
 import ./runs
 import ./status
 import ./sums { Period }
@@ -44,6 +45,8 @@ claim never uses files except [
   Publisher.open,
   publisher.prepare,
   record.save,
+  reruns.save_note,
+  reruns.forget_settled,
   runs.add,
   runs.remove,
   runs.remove_empty_runs,

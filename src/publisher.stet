@@ -10,6 +10,7 @@ import ./join { View, Window }
 import ./notices { Notice }
 import ./pruning
 import ./record { Record }
+import ./reruns
 import ./runs
 import ./views { Latest }
 
@@ -251,6 +252,8 @@ fn Publisher.take_deliveries(
     window,
   }
 
+  // This comes first, since a restore may replace a stored copy that has gone.
+  reruns.forget_settled(@store, work.source, edit log)
   for hour in damaged { _ = work.restore(hour, edit log) }
   work.extend_runs(edit accepted, edit log)
 

@@ -202,7 +202,7 @@ test "a field of another shape doesn't join those that survive" {
     }
 
     expect try_publish().stderr.ends_with("001/rain_total.npy {points.is_rerun}")
-    remove_all("in/2027010700/001/rain_total.npy")
+    write_file("in/2027010700/001/rain_total.npy", npy([1.0]))
     expect try_publish().stderr.ends_with("001/wind.npy has another shape than rain_total\n")
     expect series("rain_total") == [1.0, 2.0, 3.0]
   })

@@ -165,9 +165,10 @@ test "whichever file is lost, a change to any field that survives keeps it from 
     expect try_publish(fields).stderr == "{not_restored}2025010700/001/{changed}.npy {is_rerun}"
     expect scenes.names_in("store/runs/2025010700/001") == kept
 
-    // A file that has gone is no obstacle, though lost rain needs its total.
     scenarios.remove_file("in/2025010700/001/{changed}.npy")
-    if lost == "rain.npy" { put_field(run_a, 1, "rain_total", 1.0) }
+    expect try_publish(fields).stderr == "{not_restored}2025010700/001/{changed}.npy {is_rerun}"
+
+    put_first_hour(wind: 1.0, t2m: 3.0)
     publish("-f t2m")
     expect ["wind", "t2m", "rain_total", "rain"].flat_map(series) == [1.0, 3.0, 1.0, 1.0]
   })
