@@ -118,6 +118,35 @@ test "it carries on even after the whole inbox has been missing for a while" {
   })
 }
 
+fn link_inbox_to_real() {
+  main_host().run_function(() => file_details.make_symlink("real", "in") catch e { panic("{e}") })
+}
+
+fn make_folder(path: Path) {
+  main_host().run_function(() => io.make_folders(path) catch e { panic("{e}") })
+}
+
+fn expect_run_to_carry_on() {
+  put_hours(run_a, 9, 10)
+  view = published(3, [(7, 9, run_b), (10, 10, run_a)])
+  expect try_clear("--keep 1") == cleared(2, after: view)
+  expect series("rain") == [10.0, 10.0, 10.0, 1.0]
+}
+
+test "it carries on after a linked inbox's folder has been away, or empty" {
+  with_overtaken_run(() => {
+    move("in", "away")
+    link_inbox_to_real()
+    is_empty = each(false, true)
+    if is_empty { make_folder("real") }
+    expect try_clear("--keep 1").exit_code == if is_empty { 0 } else { 1 }
+
+    remove_all("in")
+    move("away", "in")
+    expect_run_to_carry_on()
+  })
+}
+
 test "a damaged hour isn't cleared until it has been restored" {
   with_tool(() => {
     put_hours(run_a, 1, 5)
