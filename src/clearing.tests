@@ -147,6 +147,57 @@ test "it carries on after a linked inbox's folder has been away, or empty" {
   })
 }
 
+test "it carries on whatever has stood in the inbox's place" {
+  with_overtaken_run(() => {
+    move("in", "away")
+    match each(0..7) {
+      0 => link_inbox_to_real()
+      1 => make_folder("in")
+      2 => make_folder("in/lost+found")
+      3 => write_file("in/NOT_MOUNTED", "")
+      4 => write_file("in/2025010706", "")
+      5 => write_file("in", "")
+      else => {
+        make_folder("in/2025010706")
+        deny(["in"])
+      }
+    }
+
+    _ = try_clear("--keep 1")
+    deny([])
+    remove_all("in")
+    move("away", "in")
+    expect_run_to_carry_on()
+  })
+}
+
+test "a furthest hour stays at whichever point in a pass the inbox goes away or comes back" {
+  set_time_limit(300s)
+  with_tool(() => {
+    for run in [run_a, run_b] {
+      put_hours(run, 1, 1)
+      publish("--clear --keep 1")
+    }
+
+    if each(true, false) {
+      scenes.during_a_pass(() => move("in", "away"), "--clear")
+    } else {
+      move("in", "away")
+      scenes.during_a_pass(() => move("away", "in"), "--clear")
+    }
+
+    expect names_in("store/runs/2025010700") == ["001"]
+  })
+}
+
+test "a furthest hour goes with its run's folder, once the inbox has another run's" {
+  with_overtaken_run(() => {
+    remove_all("in/2025010700")
+    publish("--clear --keep 1")
+    expect names_in("store/runs") == [run_b]
+  })
+}
+
 test "a damaged hour isn't cleared until it has been restored" {
   with_tool(() => {
     put_hours(run_a, 1, 5)
