@@ -53,6 +53,8 @@ These are left for you to remove:
 - **Files that differ from their stored copies,** such as a rerun's. Until a pass has reported it, they're the only sign of it, so wait until the rerun has ended, and then remove its whole folder. Until then each pass compares them again, which took 1 s for the run above.
 - **Every folder.** Remove a run's, with all that's left in it, once the model has finished the run and nothing of it is waiting. Until then the store keeps the run's furthest hour, to carry on from, so don't remove a folder just because it's empty.
 
+Every run's furthest hour also stays while the inbox can't be reached, or has no run's folder at all. But once the model has put a run into an empty mount point, that passes for the inbox.
+
 ## If the model is rerun
 A rerun for the same start is another run, and the publisher stops at it. The previous hour's stored total is compared with the one in the inbox whenever an hour's rain is derived. So is each delivered field that survives in a damaged hour, its total included, before anything of that hour is restored. If the shape or any value differs, nothing is taken for the hour, and a problem names that file and says "rerun". Published hours stay, other runs go on, and this one resumes once the two agree.
 

@@ -40,6 +40,15 @@ pub fn Inbox.runs(self) -> List<Time> {
   @folder.list_names().filter_map(name => hours.parse_time(name)).sorted().reversed()
 }
 
+// An inbox is away if it can't be reached, or has no run's folder, as an empty mount point hasn't.
+// One listing gives both answers, since the inbox may go or come back at any moment.
+pub fn runs_unless_away(path: Path) -> List<Time>? {
+  entries = io.Folder.open_to_read(path).list() catch _ { return none }
+  found = entries.filter(entry => hours.parse_time(entry.name) is not none)
+  if not found.any(entry => entry.stat.kind is :folder) { return none }
+  found.filter_map(entry => hours.parse_time(entry.name))
+}
+
 // The hours that have begun to arrive, whatever is missing before them.
 pub fn Inbox.begun_hours(self, run: Time) -> List<Hour> {
   run_name = hours.time_name(run)

@@ -3,7 +3,7 @@
 import error
 import io
 import ./clearing
-import ./hours { Hour }
+import ./hours { Hour, Time }
 import ./inbox { Checks, Inbox }
 import ./intake { Intake }
 import ./join { View, Window }
@@ -266,12 +266,20 @@ fn Publisher.take_deliveries(
 // The furthest hour of each run that's still in the inbox. No view may show it, but the run can yet
 // grow past the newer ones, and would carry on from there.
 fn Publisher.growing_ends(self, accepted: [Hour]) -> List<Hour> {
-  // A cleared run can't be copied in again, so it isn't given up while the inbox is out of reach.
-  keeps_all = @settings.clear and not io.exists(@settings.inbox)
-  Set.of(accepted.map(hour => hour.run))
-    .keys()
-    .filter(run => keeps_all or io.exists("{@settings.inbox}/{hours.time_name(run)}"))
-    .filter_map(run => intake.furthest_hour(accepted, run))
+  stored_runs = Set.of(accepted.map(hour => hour.run)).keys()
+  growing = @runs_in_inbox(stored_runs) else stored_runs
+  growing.filter_map(run => intake.furthest_hour(accepted, run))
+}
+
+// Those of these runs that the inbox still has. A cleared run can't be copied in again, so with
+// --clear this is none, and not empty, while the inbox is away.
+fn Publisher.runs_in_inbox(self, stored_runs: [Time]) -> List<Time>? {
+  if not @settings.clear {
+    return stored_runs.filter(run => io.exists("{@settings.inbox}/{hours.time_name(run)}"))
+  }
+
+  listed = try inbox.runs_unless_away(@settings.inbox)
+  stored_runs.filter(run => listed.has(run))
 }
 
 fn Publisher.publish(self, latest: Latest, next: View, edit log: List<Notice>) {
