@@ -37,6 +37,9 @@ claim never uses Inbox.open_to_clear except [clearing.clear_inbox]
 claim never uses Inbox.remove_if_same except [clearing.clear_inbox]
 claim never uses clearing.clear_inbox except [Publisher.pass]
 
+// No file of over 1 GiB is ever taken into memory.
+claim before io.Folder.read(_, _, max_bytes) { max_bytes == 1 << 30 }
+
 // Only these change the store or the inbox, or in the case of the last two, lock a view or write a
 // sum elsewhere.
 claim never uses files except [

@@ -1,5 +1,6 @@
 #!/usr/bin/env python3
 """Gives the built program files of over 1 GiB, which are holes and so take no room."""
+import json
 import os
 import resource
 import shutil
@@ -67,6 +68,37 @@ try:
 finally:
     watcher.kill()
     watcher.wait()
+
+# Each file that the program reads is made one byte too long, in turn.
+JUST_OVER = 2**30 + 1
+RAIN = "rain --store store --from 2025010700 --to 2025010702 --out sum.npy"
+for file in sorted(HOUR.iterdir()):
+    contents = file.read_bytes()
+    os.truncate(file, JUST_OVER)
+    check("status --store store", 1, view, "forecast: runs/2025010700/001 is damaged\n")
+    check(RAIN, 1, err="forecast: the hour for 2025010701 is damaged\n")
+    check(f"publish {OPTIONS}", out=restored)
+    assert file.read_bytes() == contents
+
+os.truncate("store/published.json", JUST_OVER)
+check("status --store store", out=view)
+check(RAIN, out=f"rain from {view}")
+check(f"publish {OPTIONS}")
+assert os.path.getsize("store/published.json") < 1000
+
+# It's damaged even if the manifest gives that size.
+manifest = json.loads((HOUR / "manifest.json").read_text())
+manifest["files"]["wind.npy"] = JUST_OVER
+(HOUR / "manifest.json").write_text(json.dumps(manifest))
+os.truncate(HOUR / "wind.npy", JUST_OVER)
+check(f"publish {OPTIONS}", out=restored)
+
+# Like any bad file, it isn't cleared, and it holds up an hour that it's compared for.
+os.truncate("in/2025010700/002/rain_total.npy", JUST_OVER)
+check(f"publish {OPTIONS} --clear", out="files cleared: 3\n")
+model.deliver("in", "2025010700", 3)
+refusal = "forecast: 2025010700/002/rain_total.npy is over the limit of 1 GiB\n"
+check(f"publish {OPTIONS}", 1, err=refusal)
 
 peak_kb = resource.getrusage(resource.RUSAGE_CHILDREN).ru_maxrss
 assert peak_kb < 100_000, f"a command took {peak_kb} KB"
