@@ -42,6 +42,8 @@ Each field is a file, `INBOX/RUN/LEAD/FIELD.npy`, and they may come in any order
 
 A file is a NumPy array of little-endian float32, with two dimensions, in C order. An hour passes if its files are complete, have the run's shape and only finite values, and its total hasn't fallen. One that's refused stops its run there until it's delivered again. Write a file under another name, and then rename it. One that's written in place waits until it's closed, but only if it's on a local disk and the publisher runs as its owner or as root. So a model that writes as another user, or over NFS, must rename.
 
+**A file may have at most 1 GiB.** A larger one isn't read. In the inbox it's bad, and in the store it's damaged, even if it's a manifest or the record. A stored copy has a header of 128 bytes, as NumPy writes, so a grid has to fit with that.
+
 ## Clearing the inbox
 With `--clear`, each pass ends by clearing every hour that's whole in the current view, whichever pass published it. That removes the hour's total, and the fields that it was stored with, and prints `files cleared: N`. A run carries on from its cleared hours. A file that can't be removed is a problem, holds up nothing else, and is tried again at the next pass. Clearing 120 hours of four 721x1440 fields took 3 s. Without the option, the inbox is only read.
 

@@ -1,6 +1,7 @@
 // A field's values, and the NumPy .npy files that hold them.
 import cursor
 import scan
+import ./bounded
 
 pub data Shape { rows: Int, columns: Int } where rows > 0 and columns > 0
 
@@ -13,10 +14,14 @@ pub table Flaw | message: Str {
   cut_short    | "is cut short"
   too_long     | "is longer than its header says"
   not_finite   | "has a value that's NaN or infinite"
+  too_large    | "is over the limit of 1 GiB"
 }
 
 const magic: [u8; 6] = [0x93, 'N', 'U', 'M', 'P', 'Y']
 const digits = ascii_set("0123456789")
+
+// Where `encode` puts the values. The format asks for a multiple of 64, and this fits any shape.
+const values_offset = 128
 
 pub fn decode(file: [u8]) -> Grid {
   claim if succeeds {
@@ -28,6 +33,9 @@ pub fn decode(file: [u8]) -> Grid {
   points = i128(shape.rows) * shape.columns
   if points > body.size / 4 { fail Flaw.cut_short }
   if points * 4 < body.size { fail Flaw.too_long }
+
+  // A file with a shorter header may be within the limit when its stored copy wouldn't be.
+  if values_offset + body.size > bounded.max_bytes { fail Flaw.too_large }
 
   values = List.filled_by(body.size / 4, index => {
     F32.from_bits(body.le32(index * 4) else panic("the value is inside the body"))
@@ -66,9 +74,8 @@ fn parse_header(header: [u8]) -> Shape? {
 
 pub fn encode(grid: Grid) -> List<u8> {
   shape = "({grid.shape.rows}, {grid.shape.columns})"
-
-  // The format puts the values at a multiple of 64 bytes, and 128 has room for any shape.
-  header = "\{'descr': '<f4', 'fortran_order': False, 'shape': {shape}, }".pad_end(117) + "\n"
+  dictionary = "\{'descr': '<f4', 'fortran_order': False, 'shape': {shape}, }"
+  header = dictionary.pad_end(values_offset - 11) + "\n"  // Ten bytes come before it.
   var file = List<u8>()
   file.extend(magic)
   file.put_be16(0x0100)

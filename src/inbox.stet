@@ -1,5 +1,6 @@
 // The folder that the model fills, as RUN/LEAD/FIELD.npy, and the checks on each hour in it.
 import io
+import ./bounded
 import ./grids { Grid }
 import ./hours { Hour, Time }
 import ./rain
@@ -266,6 +267,7 @@ fn Inbox.read_field(self, hour: Hour, field: Str) -> Grid {
 
   file = file_name(hour, field)
   contents = @read_if_finished(file) catch e {
+    if e.reason is :too_large { fail Holdup.refused(file, grids.Flaw.too_large.message) }
     fail Holdup.refused(file, "can't be read: {e.reason}")
   }
 
@@ -277,7 +279,12 @@ fn Inbox.read_field(self, hour: Hour, field: Str) -> Grid {
 fn Inbox.read_if_finished(self, file: Str) -> List<u8>? {
   before = try @folder.stat(file)
   if @folder.is_open_for_writing(file) == true { return none }
-  contents = @folder.read(file) catch io.Error { reason: :missing | :changed, .. } { return none }
+  contents = @folder.read(file, bounded.max_bytes) catch io.Error {
+    reason: :missing | :changed,
+    ..,
+  } {
+    return none
+  }
 
   // A writer that has begun meanwhile either still has the file open, or has changed it.
   if @folder.is_open_for_writing(file) == true or @folder.stat(file) != before { return none }
@@ -358,7 +365,8 @@ spec fn was_read_as(file: Str, grid: Grid) -> Bool {
 
 // Whether the file is finished, and has this grid.
 fn Inbox.holds(self, file: Str, grid: Grid) -> Bool {
-  contents = @read_if_finished(file) else return false
-  found = grids.decode(contents) catch grids.Flaw(_) { return false }
+  contents = @read_if_finished(file) catch io.Error { reason: :too_large, .. } { return false }
+  finished = contents else return false
+  found = grids.decode(finished) catch grids.Flaw(_) { return false }
   found == grid
 }

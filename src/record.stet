@@ -2,6 +2,7 @@
 import crc
 import io
 import json { Json }
+import ./bounded
 import ./hours
 import ./join { View }
 
@@ -35,7 +36,7 @@ fn decode(contents: [u8]) -> Record? {
 // Returns none if the record is missing or damaged.
 pub fn load(store: io.Folder) -> Record? {
   if store.stat(file)?.kind != :file { return none }
-  decode(store.read(file))
+  decode(try bounded.read_stored(store, file))
 }
 
 // The rename makes it durable, and replaces even a record that can't be read or written.

@@ -2,6 +2,7 @@
 // that nothing the model does in its inbox can change what readers see.
 import io
 import json { Json }
+import ./bounded
 import ./grids { Grid }
 import ./hours { Hour, Time }
 import ./inbox { CheckedHour, FieldName }
@@ -95,7 +96,7 @@ fn run_names(store: io.Folder) -> List<Text> {
 pub fn is_whole(store: io.Folder, hour: Hour) -> Bool {
   manifest = read_manifest(store, hour, manifest_name) else return false
   sizes = Map.of(store.list(path_of(hour)), entry => (entry.name, entry.stat.size))
-  manifest.files.all((name, size) => sizes.get(name) == size)
+  manifest.files.all((name, size) => sizes.get(name) == size and size <= bounded.max_bytes)
 }
 
 // An hour that has a manifest was whole once, so readers may have seen it.
@@ -122,7 +123,7 @@ fn last_manifest(store: io.Folder, hour: Hour) -> Manifest? {
 
 fn read_manifest(store: io.Folder, hour: Hour, name: Str) -> Manifest? {
   path = "{path_of(hour)}/{name}"
-  saved = store.read(path) catch io.Error { reason: :missing, .. } { return none }
+  saved = try bounded.read_stored(store, path)
   json.decode<Manifest>(saved) catch json.Error(_) { return none }
 }
 
@@ -136,7 +137,7 @@ pub fn read_field(store: io.Folder, hour: Hour, field: Str) -> Grid? {
   }
 
   path = "{path_of(hour)}/{field}.npy"
-  contents = store.read(path) catch io.Error { reason: :missing, .. } { return none }
+  contents = try bounded.read_stored(store, path)
   if last_manifest(store, hour) is some(manifest) {
     if manifest.files.get("{field}.npy") != contents.size { return none }
   }
