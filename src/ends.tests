@@ -2,6 +2,7 @@
 import server/scenarios { CommandResult, write_file }
 import ./main
 import ./points { put_hours, run_a, run_b, series, status, view_text }
+import ./samples
 import ./scenes { names_in, publish, remove_all, try_publish }
 
 with scenarios
@@ -62,5 +63,115 @@ test "a furthest hour that holds up a later one is a problem, until it's deliver
     put_hours(run_a, 11, 12)
     publish(clearing)
     expect_tail()
+  })
+}
+
+const every_file = ["manifest.json", "rain.npy", "rain_total.npy", "wind.npy"]
+
+// Damages each set of the twelfth hour's files in turn, and returns it.
+fn damage_some_files() -> List<Text> {
+  is_cut = each(false, true)
+  var damaged = List<Text>()
+  for file in every_file {
+    if each(true, false) { continue }
+    if is_cut { write_file("store/runs/2025010700/012/{file}", "") } else { lose(12, file) }
+    damaged.push(file)
+  }
+
+  damaged
+}
+
+fn contents_of_end() -> List<List<u8>?> {
+  every_file.map(file => scenarios.read_file_bytes("store/runs/2025010700/012/{file}"))
+}
+
+test "whatever a furthest hour has lost, it keeps the rest, and comes back as it was" {
+  set_time_limit(300s)
+  with_overtaken_end(() => {
+    whole = contents_of_end()
+    damaged = damage_some_files()
+    if each(false, true) { remove_all("in/2025010700") }
+    publish(clearing)
+    for index, contents in contents_of_end() {
+      expect damaged.has(every_file[index]) or contents == whole[index]
+    }
+
+    put_hours(run_a, 11, 12)
+    publish(clearing)
+    expect contents_of_end() == whole
+  })
+}
+
+test "whatever it has lost, the next hour is published, or a problem names it" {
+  set_time_limit(300s)
+  with_overtaken_end(() => {
+    damaged = damage_some_files()
+    put_hours(run_a, 13, 13)
+    if damaged.has("rain_total.npy") {
+      for _ in 0..2 {
+        expect try_publish(clearing).stderr.starts_with(not_restored)
+      }
+
+      put_hours(run_a, 11, 12)
+    }
+
+    publish(clearing)
+    expect_tail()
+    expect files_at(12).is_empty()
+  })
+}
+
+test "whichever file it has lost, it isn't restored from a rerun" {
+  with_overtaken_end(() => {
+    lose(12, each(every_file))
+    kept = contents_of_end()
+    for lead in 11..=13 { points.put_hour(run_a, lead, 5.0 * F32(lead), wind: 7.0) }
+    first_problem = try_publish(clearing).stderr.lines()[0] + "\n"
+    expect first_problem.starts_with(not_restored) and first_problem.ends_with(points.is_rerun)
+    expect contents_of_end() == kept and points.is_current(2)
+  })
+}
+
+test "it isn't blamed for a later hour that's unfinished, or that couldn't be shown" {
+  with_overtaken_end(() => {
+    lose(12, "wind.npy")
+    points.put_field(run_a, 13, "rain_total", 13.0)
+    expect try_publish(clearing)
+      == CommandResult { stdout: "waiting for 2025010700/013/wind.npy\n" }
+
+    lose(12, "rain_total.npy")
+    put_hours(run_b, 7, 7)
+    publish(clearing)
+  })
+}
+
+test "what a crash left of the next hour doesn't cost a run the one that it carries on from" {
+  with_overtaken_end(() => {
+    is_overtaken = each(false, true)
+    if is_overtaken { put_hours(run_b, 7, 7) }
+    if each(false, true) { lose(12, "wind.npy") }
+    publish(clearing)
+    write_file("store/runs/2025010700/013/rain_total.npy", samples.npy([13.0]))
+    publish(clearing)
+
+    put_hours(run_a, 13, 14)
+    publish(clearing)
+    expect rain_between(12, 14) == [if is_overtaken { 11.0 } else { 2.0 }]
+  })
+}
+
+test "a furthest hour that was damaged as the views were lost is shown only once it's restored" {
+  scenarios.run(main.main, autostart: false, () => {
+    put_hours(run_a, 1, 12)
+    publish(clearing)
+    for lost in ["views", "published.json"] { remove_all("store/{lost}") }
+    lose(12, "wind.npy")
+    put_hours(run_a, 13, 13)
+    expect try_publish(clearing).stderr == "{not_restored}waiting for 2025010700/012/wind.npy\n"
+    expect series("wind").size == 11
+
+    points.put_field(run_a, 12, "wind", 1.0)
+    publish(clearing)
+    expect rain_between(0, 13) == [13.0]
   })
 }
