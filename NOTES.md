@@ -44,7 +44,9 @@ They hold for past hours too.
 - Runs may have different grids, so the shape can change at a join.
 - A run is taken up, and checked, only as far as the last hour that has a folder in the inbox, is after the cutoff, and isn't reached by a newer run.
 - A refused restore doesn't stop the run's new hours, so long as their own comparisons pass.
-- An older run's late hours still lengthen the tail, or improve the past. So each run's furthest hour stays stored while the run's folder is in the inbox, or with `--clear`, while the inbox can't be reached or has no run's folder at all.
+- An older run's late hours still lengthen the tail, or improve the past. So each run's furthest hour stays stored while the run has an hour in the view or a folder in the inbox, or with `--clear`, while the inbox can't be reached or has no run's folder at all.
+- A stored hour that has no manifest, and isn't in the view, is taken for what a crash left, and is replaced. But if it's its run's furthest, and a newer run has its time, it counts as damaged, so a changed delivery is taken for a rerun.
+- While a run's furthest hour is damaged and kept, so are its stored hours back to the nearest whole one.
 - A published hour that's damaged and can't be restored keeps its link, and is reported, until its own run or a newer one replaces it.
 - A stored hour that can't be read is reported, and kept until it can be read or someone removes it. Publishing goes on, unless the view has no link to it and no newer run has reached its time. A run's folder in the store that can't be listed stops the pass.
 - In a store with no record, an hour that has gone from both the view and the store is copied in again. If it can't be, and a later hour of its run is shown, that's reported.

@@ -47,7 +47,7 @@ A file is a NumPy array of little-endian float32, with two dimensions, in C orde
 ## Clearing the inbox
 With `--clear`, each pass ends by clearing every hour that's whole in the current view, whichever pass published it. That removes the hour's total, and the fields that it was stored with, and prints `files cleared: N`. A run carries on from its cleared hours. A file that can't be removed is a problem, holds up nothing else, and is tried again at the next pass. Clearing 120 hours of four 721x1440 fields took 3 s. Without the option, the inbox is only read.
 
-**A cleared hour that's later damaged can't be restored until it's delivered again,** since the store had the only copy. If it has lost its rain or its total, and the hour before it has been pruned, that hour's total is needed too. A run has to be delivered again from its first hour for a new store, or if it has no hour in the view and loses its furthest stored one. So don't clear an inbox that a second store reads.
+**A cleared hour that's later damaged can't be restored until it's delivered again,** since the store had the only copy. If it has lost its rain or its total, and the hour before it has been pruned, that hour's total is needed too. A run has to be delivered again from its first hour for a new store, so don't clear an inbox that a second store reads. It also has to be delivered again, from just after the last whole hour that the store has left of it, if its furthest stored hour loses its whole folder, or is damaged while the run has no hour in the view. Until then it only waits, which isn't a problem.
 
 These are left for you to remove:
 - **Hours that aren't in the current view.** Those that a newer run overtook, or that fell behind the cutoff, before they were cleared will never go. Those that are waiting or refused go if they're ever shown.
@@ -81,6 +81,8 @@ A view can expire just before it's locked, so a careful reader then checks that 
 
 ## After a crash
 Just start it again. Every pass rebuilds the join from the stored hours, the links and `STORE/published.json`, which records the latest view's number and hours. If an hour of the latest view has a file that's missing or the wrong size, that file is copied in again from its own run, and the others stay as they are. A total that the model has changed meanwhile is refused if it doesn't agree with the totals and rain that are stored.
+
+While a run has any hour in the view, its furthest stored hour keeps its sound files, and is restored in the same way, even if a newer run has overtaken it. The run can carry on from an overtaken hour's total alone. One that can't be restored is a problem, which names it, only while it holds up a later hour that has begun to arrive and could be shown.
 
 ## If links are lost
 Losing links, views or `current` changes nothing about which run has each time. The next pass publishes the latest view's links again, under a higher number than any before. A lost `current` alone needs no new view. An hour that can't be restored gets its link all the same, and is reported until it's restored or replaced. But if a crash left a view unrecorded, and that then loses its earliest links, the past is shortened to match.

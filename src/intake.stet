@@ -1,5 +1,6 @@
 // Brings each run's hours from the inbox into the store, in order and without a gap.
 import io
+import ./ends
 import ./grids { Grid }
 import ./hours { Hour, Time, time_name }
 import ./inbox { CheckedHour, Checks, Holdup, Inbox, rain_field, total_field }
@@ -9,7 +10,13 @@ import ./rain
 import ./reruns
 import ./runs
 
-pub data Intake { source: Inbox, store: read io.Folder, checks: Checks, window: Window }
+pub data Intake {
+  source: Inbox,
+  store: read io.Folder,
+  checks: Checks,
+  window: Window,
+  damaged_ends: List<Hour>,
+}
 
 // Whether the accepted hours have gained just those that were copied in, and no gap.
 pub spec fn has_grown(was: [Hour], now: [Hour], window: Window) -> Bool {
@@ -45,6 +52,10 @@ pub fn Intake.extend_runs(self, edit accepted: List<Hour>, edit log: List<Notice
       continue
     }
 
+    if @damaged_ends.first_where(hour => hour.run == run) is some(end) {
+      @restore_end(end, edit accepted, edit log)
+    }
+
     if obstacle_to(() => @extend_run(run, edit accepted)) is some(obstacle) { log.push(obstacle) }
   }
 }
@@ -61,6 +72,32 @@ pub fn Intake.restore(self, hour: Hour, edit log: List<Notice>) -> Bool {
   true
 }
 
+// Readers don't have this hour, so its damage is a problem only if it holds up a later one.
+fn Intake.restore_end(self, end: Hour, edit accepted: List<Hour>, edit log: List<Notice>) {
+  claim has_grown(old accepted, accepted, @window)
+
+  is_next = end.previous() is some(previous) and accepted.has(previous)
+  if not is_next and not accepted.has(end) { return }  // It's behind a gap.
+
+  var outcome = List<Notice>()
+  is_restored = @restore(end, edit outcome)
+  if is_restored { accepted.push_unique(end) }
+  if is_restored or @holds_up_run(end, accepted) { log.append(outcome) }
+}
+
+// Whether the run has begun a later hour that could be shown, but can't get past this damaged one.
+fn Intake.holds_up_run(self, end: Hour, accepted: [Hour]) -> Bool {
+  begun = @source.begun_hours(end.run) catch _ { return false }  // The run's turn reports that.
+  if not @window.wanted(begun, accepted).any(hour => hour.valid > end.valid) { return false }
+
+  obstacle = obstacle_to(() => {
+    _ = @total_at(end)
+    @compare_total(end)
+  })
+
+  obstacle is not none or not accepted.has(end)
+}
+
 // Does the work, and says what stopped it, if anything did.
 fn obstacle_to(work: fn() fails Holdup | io.Error) -> Notice? {
   work() catch failure {
@@ -72,12 +109,6 @@ fn obstacle_to(work: fn() fails Holdup | io.Error) -> Notice? {
   }
 
   none
-}
-
-// An hour is accepted only after the one before it. So a run's furthest accepted hour shows how
-// far it's unbroken, even when the earlier ones are gone.
-pub fn furthest_hour(accepted: [Hour], run: Time) -> Hour? {
-  accepted.filter(hour => hour.run == run).max_by(hour => hour.valid)
 }
 
 fn Intake.extend_run(self, run: Time, edit accepted: List<Hour>) {
@@ -97,7 +128,7 @@ fn Intake.extend_run(self, run: Time, edit accepted: List<Hour>) {
 
   wanted = @window.wanted(@source.begun_hours(run), accepted)
   last = wanted.max_by(hour => hour.valid) else return
-  var reach = furthest_hour(accepted, run)?.valid else run
+  var reach = ends.furthest_hour(accepted, run)?.valid else run
   while reach < last.valid {
     invariant reach == run
       or any reached in accepted { reached.run == run and reached.valid == reach }
@@ -297,15 +328,16 @@ fn Intake.check_next_hour(self, total: rain.Total) {
   if stored_rain is some(kept) and kept != next_rain { fail inbox.changed_total(total.hour) }
 }
 
+fn Intake.total_before(self, hour: Hour) -> rain.Total? { @total_at(try hour.previous()) }
+
 // The stored total is preferred, since it's the one that readers were given.
-fn Intake.total_before(self, hour: Hour) -> rain.Total? {
-  previous = try hour.previous()
-  if runs.read_total(@store, previous) is some(stored) { return stored }
+fn Intake.total_at(self, hour: Hour) -> rain.Total {
+  if runs.read_total(@store, hour) is some(stored) { return stored }
 
   // Only restoring that hour shows whether the inbox still has the total that its rain came from.
-  if runs.read_field(@store, previous, rain_field) is not none {
-    fail Holdup.refused(runs.path_of(previous), "has lost the total that the next hour needs")
+  if runs.read_field(@store, hour, rain_field) is not none {
+    fail Holdup.refused(runs.path_of(hour), "has lost the total that the next hour needs")
   }
 
-  @source.read_total(previous)
+  @source.read_total(hour)
 }

@@ -70,7 +70,14 @@ pub fn View.can_do_without(self, hour: Hour) -> Bool {
   @covers(hour) or hour.valid <= @cutoff
 }
 
+// Whether readers get this hour's time from a newer run.
+pub fn View.overtakes(self, hour: Hour) -> Bool {
+  @by_time.get(hour.valid) is some(shown) and shown.run > hour.run
+}
+
 pub fn View.shows(self, hour: Hour) -> Bool { @by_time.get(hour.valid) == hour }
+
+pub fn View.has_run(self, run: Time) -> Bool { @by_time.any((_, hour) => hour.run == run) }
 
 pub fn View.in_order(self) -> List<Hour> {
   claim every hour in result { @by_time.get(hour.valid) == hour }

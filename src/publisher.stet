@@ -3,6 +3,7 @@
 import error
 import io
 import ./clearing
+import ./ends
 import ./hours { Hour, Time }
 import ./inbox { Checks, Inbox }
 import ./intake { Intake }
@@ -201,9 +202,15 @@ fn Publisher.update(self, edit log: List<Notice>) {
   unbroken_in = if is_rebuilding { shown.window(0) } else { window }
   join.accept_unbroken(edit accepted, stored.whole, unbroken_in)
 
+  // A damaged end that's overtaken would never be shown, so its run can carry on from what's left.
+  so_far = window.view_of(accepted)
+  damaged_ends = ends.damaged(stored, so_far)
+  restorable = damaged_ends.filter(end => so_far.has_run(end.run))
+  join.accept_unbroken(edit accepted, restorable.filter(end => so_far.overtakes(end)), unbroken_in)
+
   // Each step goes on even if the last one failed. What's stored can be published while the inbox
   // is out of reach, and a full disk needs pruning most.
-  @take_deliveries(window, damaged, edit accepted, edit log) catch e {
+  @take_deliveries(window, damaged, restorable, edit accepted, edit log) catch e {
     log.push(:problem(e.unquoted()))
   }
 
@@ -218,7 +225,9 @@ fn Publisher.update(self, edit log: List<Notice>) {
 
   stranded = stored.whole.filter(hour => not accepted.has(hour))
   pruning.expire_views(@store, @settings.keep)
-  pruning.prune_hours(@store, next.in_order() + stranded + unreadable + @growing_ends(accepted))
+  growing_ends = @growing_runs(accepted + damaged_ends, next)
+    .flat_map(run => ends.needed_by(run, accepted, stored, damaged_ends))
+  pruning.prune_hours(@store, next.in_order() + stranded + unreadable + growing_ends)
 }
 
 // A record that can't be read may yet be whole, so it's given up only if no link seems to be lost.
@@ -234,6 +243,7 @@ fn Publisher.take_deliveries(
   self,
   window: Window,
   damaged: [Hour],
+  damaged_ends: [Hour],
   edit accepted: List<Hour>,
   edit log: List<Notice>,
 ) {
@@ -250,6 +260,7 @@ fn Publisher.take_deliveries(
     store: @store,
     checks: @settings.checks,
     window,
+    damaged_ends,
   }
 
   // This comes first, since a restore may replace a stored copy that has gone.
@@ -263,12 +274,11 @@ fn Publisher.take_deliveries(
   }
 }
 
-// The furthest hour of each run that's still in the inbox. No view may show it, but the run can yet
-// grow past the newer ones, and would carry on from there.
-fn Publisher.growing_ends(self, accepted: [Hour]) -> List<Hour> {
-  stored_runs = Set.of(accepted.map(hour => hour.run)).keys()
-  growing = @runs_in_inbox(stored_runs) else stored_runs
-  growing.filter_map(run => intake.furthest_hour(accepted, run))
+// The runs of these hours that may yet carry on, since they're in the view or the inbox.
+fn Publisher.growing_runs(self, stored: [Hour], view: View) -> List<Time> {
+  stored_runs = Set.of(stored.map(hour => hour.run)).keys()
+  in_inbox = @runs_in_inbox(stored_runs) else return stored_runs
+  stored_runs.filter(run => in_inbox.has(run) or view.has_run(run))
 }
 
 // Those of these runs that the inbox still has. A cleared run can't be copied in again, so with

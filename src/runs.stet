@@ -65,8 +65,12 @@ pub fn list(store: io.Folder) -> List<Hour> {
   })
 }
 
-// An hour that can't be read isn't known to be whole, or to be damaged.
-pub data Survey { whole: List<Hour> = [], unreadable: Map<Hour, io.Error> = Map() }
+pub data Survey {
+  whole: List<Hour> = [],
+  damaged: List<Hour> = [],                 // these have a manifest, so they were whole once
+  without_manifest: List<Hour> = [],        // these have lost it, or were cut off by a crash
+  unreadable: Map<Hour, io.Error> = Map(),  // these aren't known to be whole, or to be damaged
+}
 
 pub fn survey(store: io.Folder) -> Survey {
   claim if succeeds {
@@ -75,12 +79,17 @@ pub fn survey(store: io.Folder) -> Survey {
 
   var found = Survey {}
   for hour in list(store) {
-    has_every_file = is_whole(store, hour) catch e {
+    {
+      if is_whole(store, hour) {
+        found.whole.push(hour)
+      } else if has_manifest(store, hour) {
+        found.damaged.push(hour)
+      } else {
+        found.without_manifest.push(hour)
+      }
+    } catch e {
       found.unreadable[hour] = e
-      continue
     }
-
-    if has_every_file { found.whole.push(hour) }
   }
 
   found
