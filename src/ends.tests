@@ -177,3 +177,24 @@ test "a furthest hour that was damaged as the views were lost is shown only once
     expect rain_between(0, 13) == [13.0]
   })
 }
+
+// Run A's seventh to ninth hours have left the view, and are still stored.
+fn with_overtaken_hours(options: Str, scene: fn()) {
+  scenarios.run(main.main, autostart: false, () => {
+    put_hours(run_a, 1, 10)
+    publish(options)
+    put_hours(run_b, 1, 3)
+    publish(options)
+    scene()
+  })
+}
+
+test "an hour is restored though the overtaken one before it has lost its total too" {
+  with_overtaken_hours("", () => {
+    for lead in [9, 10] { lose(lead, "rain_total.npy") }
+    put_hours(run_a, 11, 12)
+    publish()
+    expect status() == CommandResult { stdout: view_text(3, [(7, 9, run_b), (10, 12, run_a)]) }
+    expect rain_between(6, 12) == [33.0]
+  })
+}
