@@ -198,3 +198,57 @@ test "an hour is restored though the overtaken one before it has lost its total 
     expect rain_between(6, 12) == [33.0]
   })
 }
+
+// Any of the four files may be lost, in each hour from the fifth to the tenth.
+test "whatever is lost in and out of the view, an unchanged inbox restores the view" (
+  losses: [Bool; 24],
+) {
+  set_time_limit(300s)
+  with_overtaken_hours("--past 2", () => {
+    for index, is_lost in losses {
+      if is_lost { lose(5 + index / 4, every_file[index % 4]) }
+    }
+
+    put_hours(run_a, 11, 11)
+    publish("--past 2")
+    expect status().exit_code == 0 and series("rain") == [1.0, 1.0, 10.0, 10.0, 10.0, 1.0, 1.0]
+    expect series("rain_total") == [5.0, 6.0, 10.0, 20.0, 30.0, 10.0, 11.0]
+  })
+}
+
+test "an hour that still has its rain needs no more than if the overtaken ones had been pruned" {
+  with_overtaken_hours("--clear --past 2", () => {
+    for lead in 6..=10 { lose(lead, "rain_total.npy") }
+    lose(9, "wind.npy")
+    for lead in [6, 9, 10] { points.put_field(run_a, lead, "rain_total", F32(lead)) }
+    publish("--past 2")
+    expect series("rain_total") == [5.0, 6.0, 10.0, 20.0, 30.0, 10.0]
+  })
+}
+
+test "lost rain isn't derived from an overtaken hour's total that has changed" {
+  with_overtaken_hours("--clear", () => {
+    first_lost = each(7..=9)
+    first_delivered = each(first_lost..=9)
+    for lead in first_lost..=9 { lose(lead, "rain_total.npy") }
+    for lead in first_delivered..=9 { points.put_field(run_a, lead, "rain_total", F32(lead) + 0.5) }
+    lose(10, "rain.npy")
+    put_hours(run_a, 10, 10)
+    expect try_publish().exit_code == 1 and not files_at(10).has("rain.npy")
+
+    put_hours(run_a, first_lost, 9)
+    publish()
+    expect rain_between(9, 10) == [1.0]
+  })
+}
+
+test "totals that have changed together are shown by an overtaken hour's rain" {
+  with_overtaken_hours("", () => {
+    for lead in [9, 10] {
+      lose(lead, "rain_total.npy")
+      points.put_field(run_a, lead, "rain_total", F32(lead) + 0.5)
+    }
+
+    expect try_publish().exit_code == 1 and not files_at(10).has("rain_total.npy")
+  })
+}
