@@ -37,7 +37,8 @@ They hold for past hours too.
 - A run that starts later than the machine's clock is held back, and reported, until that time.
 - Once an hour is accepted, delivering it again changes nothing, unless it has lost files. Then the inbox gives the lost ones, provided that it agrees with those that survive. Even a lost manifest waits for that.
 - A change of `--field` applies to new hours, and to any that has lost its manifest.
-- A delivered total is refused if it would be stored beside totals or rain that it doesn't agree with, in its own hour or the next. An hour that has lost its total, but not its rain, holds up the next one until it's restored.
+- A delivered total is refused if it would be stored beside totals or rain that it doesn't agree with, in its own hour or the next. An hour that has lost its total, but not its rain, holds up the next one until it's restored, unless it has left the view and the next is itself being restored.
+- In that restore, the inbox's total stands in, and has to agree with the rain of the hours that have left the view. If checking their rain takes a total that the inbox lacks, it's waited for only when the restored hour has lost its own rain. The same goes for such an hour just after the restored one.
 - If the store has lost the total before an hour, the inbox's stands in, provided that its own hour's comparison shows no rerun. That goes back to the nearest stored total, but stops at one that the inbox lacks too, unless a rerun is noted there or earlier.
 - If nothing that's stored could show that a total has changed, as when the run's only hour is lost whole, the inbox is believed.
 - Other names in the inbox are ignored, as are fields that weren't listed. Links in the inbox aren't followed.

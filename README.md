@@ -80,7 +80,7 @@ So `STORE/current/2025010707/rain.npy` is the rain in the hour up to 07:00. `cur
 A view can expire just before it's locked, so a careful reader then checks that `views/NUMBER` is still there.
 
 ## After a crash
-Just start it again. Every pass rebuilds the join from the stored hours, the links and `STORE/published.json`, which records the latest view's number and hours. If an hour of the latest view has a file that's missing or the wrong size, that file is copied in again from its own run, and the others stay as they are. A total that the model has changed meanwhile is refused if it doesn't agree with the totals and rain that are stored.
+Just start it again. Every pass rebuilds the join from the stored hours, the links and `STORE/published.json`, which records the latest view's number and hours. If an hour of the latest view has a file that's missing or the wrong size, that file is copied in again from its own run, and the others stay as they are. A total that the model has changed meanwhile is refused if it doesn't agree with the totals and rain that are stored. An hour that has left the view isn't restored, but what it has lost holds up no restore if the inbox has the totals, unchanged. One that can't be read still does, since it might show a rerun.
 
 While a run has any hour in the view, its furthest stored hour keeps its sound files, and is restored in the same way, even if a newer run has overtaken it. The run can carry on from an overtaken hour's total alone. One that can't be restored is a problem, which names it, only while it holds up a later hour that has begun to arrive and could be shown.
 

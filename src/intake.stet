@@ -4,7 +4,7 @@ import ./ends
 import ./grids { Grid }
 import ./hours { Hour, Time, time_name }
 import ./inbox { CheckedHour, Checks, Holdup, Inbox, rain_field, total_field }
-import ./join { Window }
+import ./join { View, Window }
 import ./notices { Notice }
 import ./rain
 import ./reruns
@@ -15,6 +15,7 @@ pub data Intake {
   store: read io.Folder,
   checks: Checks,
   window: Window,
+  view: View,  // what readers would get before any delivery
   damaged_ends: List<Hour>,
 }
 
@@ -217,7 +218,7 @@ fn Intake.copy_in(self, hour: Hour, was_published: Bool) {
   was_stored = was_published or had_fields is not none
   checks = Checks { ..@checks, fields: had_fields else @checks.fields }
   surviving = if was_stored { @surviving_fields(hour) } else { Map() }
-  checked = @read_hour(hour, checks, only_listed(surviving, checks)) catch holdup {
+  checked = @read_hour(hour, checks, only_listed(surviving, checks), was_stored) catch holdup {
     @refuse_rerun(hour, surviving)  // A rerun may be the cause, so it's reported first.
     fail holdup
   }
@@ -245,7 +246,13 @@ fn needs_rain(surviving: Map<Text, Grid>) -> Bool {
   not (surviving.has(total_field) and surviving.has(rain_field))
 }
 
-fn Intake.read_hour(self, hour: Hour, checks: Checks, surviving: Map<Text, Grid>) -> CheckedHour {
+fn Intake.read_hour(
+  self,
+  hour: Hour,
+  checks: Checks,
+  surviving: Map<Text, Grid>,
+  was_stored: Bool,
+) -> CheckedHour {
   claim if succeeds {
     result.hour == hour and inbox.keeps_all(result.fields, surviving)
   }
@@ -260,8 +267,9 @@ fn Intake.read_hour(self, hour: Hour, checks: Checks, surviving: Map<Text, Grid>
 
   if not needs_rain(surviving) { return @source.complete_hour(hour, surviving, checks) }
 
-  checked = @source.check_hour(hour, @total_before(hour), checks, surviving)
-  if not surviving.has(total_field) { @check_next_hour(checked.total()) }
+  has_rain = surviving.has(rain_field)
+  checked = @source.check_hour(hour, @total_before(hour, was_stored, has_rain), checks, surviving)
+  if not surviving.has(total_field) { @check_next_hour(checked.total(), has_rain) }
   checked
 }
 
@@ -314,21 +322,61 @@ fn Intake.surviving_fields(self, hour: Hour) -> Map<Text, Grid> {
 }
 
 // If the next hour is stored already, its rain came from the total that this one had then.
-fn Intake.check_next_hour(self, total: rain.Total) {
+// If this one `has_rain` left, that checks its total too, so there's less need to wait for the
+// next.
+fn Intake.check_next_hour(self, total: rain.Total, has_rain: Bool) {
   next = total.hour.next() else return
   stored_total = runs.read_total(@store, next)
   stored_rain = runs.read_field(@store, next, rain_field)
   if stored_total is none and stored_rain is none { return }
+  if stored_total is none and has_rain and @is_gone_for_good(next) { return }
 
   next_total = stored_total else @source.read_total(next)
-  next_rain = rain.hourly(next_total, total, @checks.rain_tolerance) catch _ {
-    fail inbox.changed_total(total.hour)
-  }
-
-  if stored_rain is some(kept) and kept != next_rain { fail inbox.changed_total(total.hour) }
+  @check_rain(next_total, total, stored_rain, total.hour)
 }
 
-fn Intake.total_before(self, hour: Hour) -> rain.Total? { @total_at(try hour.previous()) }
+// Whether the inbox lacks the total of an hour that has left the view, and so won't be restored.
+fn Intake.is_gone_for_good(self, hour: Hour) -> Bool {
+  not @view.shows(hour) and not @source.has(hour, total_field)
+}
+
+// Refuses the suspect's total unless one total can follow the other, and gives any stored rain.
+fn Intake.check_rain(self, total: rain.Total, before: rain.Total?, stored: Grid?, suspect: Hour) {
+  amounts = rain.hourly(total, before, @checks.rain_tolerance) catch _ {
+    fail inbox.changed_total(suspect)
+  }
+
+  if stored is some(kept) and kept != amounts { fail inbox.changed_total(suspect) }
+}
+
+// An hour that has left the view isn't restored, so a restore doesn't wait for it.
+fn Intake.total_before(self, hour: Hour, was_stored: Bool, has_rain: Bool) -> rain.Total? {
+  previous = try hour.previous()
+  if not was_stored or @view.shows(previous) { return @total_at(previous) }
+  if runs.read_total(@store, previous) is some(stored) { return stored }
+
+  stand_in = @source.read_total(previous)
+  @check_earlier_hours(stand_in, has_rain)
+  stand_in
+}
+
+// Checks a total from the inbox against its own hour's stored rain. If the total before it has to
+// come from the inbox too, that's checked in turn. As above, the restored hour's own rain makes up
+// for a total that's gone.
+fn Intake.check_earlier_hours(self, stand_in: rain.Total, has_rain: Bool) {
+  var total = stand_in
+  while runs.read_field(@store, total.hour, rain_field) is some(stored_rain) {
+    previous = total.hour.previous() else return @check_rain(total, none, stored_rain, total.hour)
+    if runs.read_total(@store, previous) is some(stored) {
+      return @check_rain(total, stored, stored_rain, total.hour)
+    }
+
+    if has_rain and @is_gone_for_good(previous) { return }
+    before = @source.read_total(previous)
+    @check_rain(total, before, stored_rain, total.hour)
+    total = before
+  }
+}
 
 // The stored total is preferred, since it's the one that readers were given.
 fn Intake.total_at(self, hour: Hour) -> rain.Total {

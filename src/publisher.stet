@@ -260,6 +260,7 @@ fn Publisher.take_deliveries(
     store: @store,
     checks: @settings.checks,
     window,
+    view: window.view_of(accepted),
     damaged_ends,
   }
 
