@@ -8,6 +8,10 @@ pub data Shape { rows: Int, columns: Int } where rows > 0 and columns > 0
 pub data Grid { shape: Shape, values: List<F32> }
   where i128(shape.rows) * shape.columns == values.size
 
+pub spec fn Grid.is_finite(self) -> Bool {
+  every value in @values { value.is_finite() }
+}
+
 pub table Flaw | message: Str {
   not_npy      | "isn't a .npy file"
   unsupported  | "isn't a 2-D grid of little-endian float32 in C order"

@@ -191,6 +191,11 @@ fn Intake.copy_in(self, hour: Hour, was_published: Bool) {
       }
   }
 
+  // Every value is finite, the rain's included.
+  claim before runs.add(_, checked) {
+    every _, grid in checked.fields { grid.is_finite() }
+  }
+
   // They're all of one delivery: none but the rain differs from a file that's in the inbox.
   claim before runs.add(_, checked) {
     every field, grid in checked.fields {

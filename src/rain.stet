@@ -31,7 +31,7 @@ pub fn hourly(total: Total, before: Total?, tolerance: Tolerance) -> Grid {
   }
 
   claim if succeeds {
-    every amount in result.values { amount >= 0.0 }
+    every amount in result.values { amount.is_finite() and amount >= 0.0 }
   }
 
   // It's refused exactly when the grid has changed, or some point falls by more than the tolerance.
