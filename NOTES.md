@@ -15,6 +15,7 @@ None.
 9. Without `--clear`, nothing in the inbox is changed.
 10. Removing a reported rerun's file from the inbox never lets in an hour that it held up.
 11. With `--clear`, a pass that finds the inbox away never costs a run the hour that it carries on from.
+12. Every hour's rain is finite when it's published.
 
 They hold for past hours too.
 

@@ -40,7 +40,7 @@ It exits with 1, and names the earliest time at fault, if an hour of the period 
 ## What the model delivers
 Each field is a file, `INBOX/RUN/LEAD/FIELD.npy`, and they may come in any order. RUN is the run's start in UTC, as YYYYMMDDHH, and LEAD counts hours from 001. Every hour needs the listed fields, and `rain_total`, the rain since the run began.
 
-A file is a NumPy array of little-endian float32, with two dimensions, in C order. An hour passes if its files are complete, have the run's shape and only finite values, and its total hasn't fallen. One that's refused stops its run there until it's delivered again. Write a file under another name, and then rename it. One that's written in place waits until it's closed, but only if it's on a local disk and the publisher runs as its owner or as root. So a model that writes as another user, or over NFS, must rename.
+A file is a NumPy array of little-endian float32, with two dimensions, in C order. An hour passes if its files are complete, have the run's shape and only finite values, its total hasn't fallen, and its rain is finite. One that's refused stops its run there until it's delivered again. Write a file under another name, and then rename it. One that's written in place waits until it's closed, but only if it's on a local disk and the publisher runs as its owner or as root. So a model that writes as another user, or over NFS, must rename.
 
 **A file may have at most 1 GiB.** A larger one isn't read. In the inbox it's bad, and in the store it's damaged, even if it's a manifest or the record. A stored copy has a header of 128 bytes, as NumPy writes, so a grid has to fit with that.
 
@@ -103,7 +103,7 @@ The numbers are those of the rules in NOTES.md, and each entry says which part o
    - Unless something fails or an hour is held up, each run that has started is taken from the inbox as far as it could be shown, and a view that has changed, lost links or gained foreign ones is written with a link for each hour.
 2. **An hour is whole, and from one run.**
    - An hour joins the view only if it was found whole in the store, or saving it has just reported success. That a successful save leaves it whole is only tested.
-   - A new hour has every listed field, and a restored one has those that its manifest had. They're finite, have the total's shape, and were read from that hour's own folder in the inbox or the store. The derived rain isn't proved finite, and can overflow with an enormous `--rain-tolerance`.
+   - A new hour has every listed field, and a restored one has those that its manifest had. They're finite, have the total's shape, and were read from that hour's own folder in the inbox or the store.
    - A delivered file is used only if no writer was seen before or after it was read, and it hadn't visibly changed.
    - A restore keeps the values of each needed field that's found to survive. It goes ahead only if the inbox has the same values for that field, or no file.
    - Apart from the comparison for a rerun, a new hour fails its check only for a file that's missing, unfinished or bad, a total that falls, or a wrong shape.
@@ -114,7 +114,7 @@ The numbers are those of the rules in NOTES.md, and each entry says which part o
    - No older run fills in for a stored hour that was found to be unreadable.
 4. **Rain comes from one run.**
    - It's the hour's total less the same run's previous total, or the total itself in the first hour. A dip counts as zero.
-   - The subtraction is refused exactly when the grid's shape has changed, or some point falls by more than the tolerance.
+   - The subtraction is refused exactly when the grid's shape has changed, or some point falls by more than the tolerance or gains an amount that isn't finite.
    - The rain is stored only if the previous total was the same in the store and the inbox, or one of them had lost it. A file that's equal or has gone is never taken for a rerun.
 5. **Retained views keep their files.** A view is removed only if it isn't current, no reader had locked it, and at least `--keep` later ones are in the store. A stored hour is pruned only after every link of every view has been read, and none leads to it.
 6. **Writes come in a safe order.** An hour's manifest is never saved before its fields. A view gets its number only after its new hours and its links have been synced, and `current` is replaced by a rename, after the views have been synced. Pruning waits for a sync too.

@@ -11,6 +11,7 @@ pub type Tolerance = F32 where it.is_finite() and it >= 0.0, "must be a number t
 pub table Flaw | message: Str {
   other_shape  | "has another shape than the hour before"
   falls        | "falls by more than the rain tolerance"
+  not_finite   | "gives rain that's too large for float32"
 }
 
 spec fn gain_at(point: Int, total: Total, before: Total?) -> F32 {
@@ -34,10 +35,14 @@ pub fn hourly(total: Total, before: Total?, tolerance: Tolerance) -> Grid {
     every amount in result.values { amount.is_finite() and amount >= 0.0 }
   }
 
-  // It's refused exactly when the grid has changed, or some point falls by more than the tolerance.
+  // It's refused exactly when the grid has changed, or some point falls by more than the tolerance
+  // or gains an amount that isn't finite.
   claim fails
     == ((before is some(earlier) and earlier.grid.shape != total.grid.shape)
-      or any point in 0..total.grid.values.size { gain_at(point, total, before) < -tolerance })
+      or any point in 0..total.grid.values.size {
+        gain = gain_at(point, total, before)
+        gain < -tolerance or not gain.is_finite()
+      })
 
   // Each point gets what its total has gained, or nothing if it dipped.
   claim if succeeds {
@@ -53,6 +58,7 @@ pub fn hourly(total: Total, before: Total?, tolerance: Tolerance) -> Grid {
   for point, so_far in total.grid.values {
     amount = if before is some(earlier) { so_far - earlier.grid.values[point] } else { so_far }
     if amount < -tolerance { fail Flaw.falls }
+    if not amount.is_finite() { fail Flaw.not_finite }
     amounts.push(if amount > 0.0 { amount } else { 0.0 })
   }
 
