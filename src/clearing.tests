@@ -6,7 +6,7 @@ import server/scenarios { CommandResult, main_host, read_file_bytes, run_command
 import ./main
 import ./points { put_field, put_hours, put_totals, run_a, run_b, series, status, view_text }
 import ./samples { npy }
-import ./scenes { inbox_files, move, names_in, publish, remove_all, try_publish }
+import ./scenes { inbox_files, make_folder, move, names_in, publish, remove_all, try_publish }
 
 with scenarios
 
@@ -120,10 +120,6 @@ test "it carries on even after the whole inbox has been missing for a while" {
 
 fn link_inbox_to_real() {
   main_host().run_function(() => file_details.make_symlink("real", "in") catch e { panic("{e}") })
-}
-
-fn make_folder(path: Path) {
-  main_host().run_function(() => io.make_folders(path) catch e { panic("{e}") })
 }
 
 fn expect_run_to_carry_on() {

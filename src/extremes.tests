@@ -1,8 +1,8 @@
 // These tests run the real main on the largest amounts and numbers.
 import server/scenarios { CommandResult }
 import ./main
-import ./points { put_totals, run_a, series, view_text }
-import ./scenes { try_publish }
+import ./points { is_current, put_hours, put_totals, run_a, run_b, series, view_text }
+import ./scenes { make_folder, publish, remove_all, try_publish }
 
 with scenarios
 
@@ -20,5 +20,23 @@ test "an hour whose rain isn't finite is refused" {
     }
 
     expect series("rain") == [0.0]
+  })
+}
+
+const no_higher = "forecast: no view can follow \"store/views/9223372036854775807\", "
+  + "which has the highest number\n"
+
+test "a view that has the highest number is a problem until it's removed" {
+  with_tool(() => {
+    put_totals(run_a, [-3e38, 3e38])
+    _ = try_publish(tolerant)
+    make_folder("store/views/9223372036854775807")
+    put_hours(run_b, 1, 1)
+    expect try_publish(tolerant) == CommandResult { exit_code: 1, stderr: no_higher }
+    expect is_current(1)
+
+    remove_all("store/views/9223372036854775807")
+    stdout = "published {view_text(2, [(7, 7, run_b)])}"
+    expect try_publish(tolerant) == CommandResult { stdout }
   })
 }

@@ -81,6 +81,10 @@ pub fn move(from: Path, to: Path) {
   main_host().run_function(() => io.rename(from, to) catch e { panic("{e}") })
 }
 
+pub fn make_folder(path: Path) {
+  main_host().run_function(() => io.make_folders(path) catch e { panic("{e}") })
+}
+
 // Puts a link in the store, in place of whatever is there.
 pub fn plant(link: Str, target: Str) {
   scenarios.main_host().run_function(() => {
