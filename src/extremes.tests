@@ -40,3 +40,26 @@ test "a view that has the highest number is a problem until it's removed" {
     expect try_publish(tolerant) == CommandResult { stdout }
   })
 }
+
+test "the highest number is used, and is reported whichever of its traces is left" {
+  with_tool(() => {
+    put_hours(run_a, 1, 1)
+    publish()
+    make_folder("store/views/9223372036854775806")
+    publish()
+    expect is_current(Int.max_value())
+
+    traces = ["views", "current", "published.json"]
+    kept = each(traces)
+    for name in traces {
+      if name != kept { remove_all("store/{name}") }
+    }
+
+    put_hours(run_a, 2, 2)
+    expect try_publish() == CommandResult { exit_code: 1, stderr: no_higher }
+
+    remove_all("store/{kept}")
+    publish()
+    expect is_current(1) and series("rain") == [1.0, 1.0]
+  })
+}
