@@ -53,6 +53,7 @@ They hold for past hours too.
 - A stored hour that can't be read is reported, and kept until it can be read or someone removes it. Publishing goes on, unless the view has no link to it and no newer run has reached its time. A run's folder in the store that can't be listed stops the pass.
 - In a store with no record, an hour that has gone from both the view and the store is copied in again. If it can't be, and a later hour of its run is shown, that's reported.
 - A record that's missing or damaged is written again without a word. One that can't be read is reported. It's replaced if `current` leads to the last view and that has no gap, and otherwise stops the pass until it can be read or is deleted.
+- No view can follow one that's numbered 9223372036854775807. A pass that needs to add one reports it, until that number has gone from views/, `current` and the record.
 - Readers aren't sent to a view until it has been recorded, so a record that can't be saved holds up the flip.
 - A link in a view is foreign if its name or target isn't of the publisher's form, and so is anything else with a time's name. Each pass reports it, and prunes no hour, until it's removed or its view expires. Other files in a view are ignored.
 - A link of the right form is foreign too if the record lacks it, which is only known while its view is the latest. After that, pruning goes on, and keeps the hour that it leads to.

@@ -23,7 +23,7 @@ test "an hour whose rain isn't finite is refused" {
   })
 }
 
-const no_higher = "forecast: no view can follow \"store/views/9223372036854775807\", "
+const no_higher = "forecast: no view can follow store/views/9223372036854775807, "
   + "which has the highest number\n"
 
 test "a view that has the highest number is a problem until it's removed" {

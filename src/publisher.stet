@@ -361,7 +361,7 @@ fn Publisher.add_view(self, latest: Latest, next: View) -> Int {
 
   // The record or `current` may name a lost view, and readers mustn't see its number used again.
   highest = max(views.numbers(@store).last() else 0, views.current(@store) else 0)
-  number = max(highest, latest.number else 0) + 1
+  number = views.number_after(@store, max(highest, latest.number else 0))
   views.add(@store, number, next)
   number
 }

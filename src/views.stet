@@ -43,6 +43,12 @@ pub fn numbers(store: io.Folder) -> List<Int> {
   Set.of(store.list_names(folder).filter_map(name => number_of(name))).keys().sorted()
 }
 
+pub fn number_after(store: io.Folder, highest: Int) -> Int {
+  if highest.checked_add(1) is some(next) { return next }
+  view = store.name_of(path_of(highest))
+  fail error.other("no view can follow {view}, which has the highest number")
+}
+
 // The last view that was made, which is empty and has no number if there's none.
 pub data Latest {
   number: Int?,
