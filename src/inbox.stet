@@ -29,6 +29,11 @@ pub type Holdup = awaited(file: Text) | refused(file: Text, reason: Text)
 
 // Every field of one hour of one run, with its rain. Only this module makes one.
 pub type CheckedHour { pub readonly hour: Hour, pub readonly fields: Map<Text, Grid> }
+  claim are_finite(@fields)
+
+pub spec fn are_finite(fields: Map<Text, Grid>) -> Bool {
+  every _, grid in fields { grid.is_finite() }
+}
 
 pub type Inbox { folder: io.Folder }
 
@@ -96,7 +101,7 @@ pub fn Inbox.check_hour(
   checks: Checks,
   surviving: Map<Text, Grid> = Map(),
 ) -> CheckedHour {
-  proved require before?.hour == hour.previous()
+  proved require before?.hour == hour.previous(), are_finite(surviving)
 
   // The hour has every field, and none is read from another hour or another run.
   claim before Inbox.read_field(_, source, _) { source == hour }
@@ -166,6 +171,7 @@ pub fn Inbox.complete_hour(
   checks: Checks,
 ) -> CheckedHour {
   require known.has(total_field), known.has(rain_field)
+  proved require are_finite(known)
 
   // What's known stays as it is, and each other field is read from the hour's own folder.
   claim if succeeds {

@@ -145,6 +145,11 @@ spec fn was_read(hour: Hour, field: Str, grid: Grid) -> Bool {
   inbox.was_delivered(hour, field, grid) or runs.was_found(hour, field, grid)
 }
 
+spec fn were_read(total: rain.Total, before: rain.Total?) -> Bool {
+  was_read(total.hour, total_field, total.grid)
+    and if before is some(earlier) { was_read(earlier.hour, total_field, earlier.grid) }
+}
+
 spec fn was_derived(hour: Hour, grid: Grid) -> Bool {
   any rain.hourly(total, _, _) returned amounts { total.hour == hour and identical(amounts, grid) }
 }
@@ -163,10 +168,7 @@ spec fn was_total_compared(hour: Hour) -> Bool {
 fn Intake.copy_in(self, hour: Hour, was_published: Bool) {
   // A total's label is the hour whose file it was read from. `hourly` requires the labels to be one
   // run's, and an hour apart.
-  claim before rain.hourly(total, before, _) {
-    was_read(total.hour, total_field, total.grid)
-      and if before is some(earlier) { was_read(earlier.hour, total_field, earlier.grid) }
-  }
+  claim before rain.hourly(total, before, _) { were_read(total, before) }
 
   // Rain is stored only if the store and the inbox weren't found to differ on the total before it.
   claim before runs.add(_, _) {
@@ -189,11 +191,6 @@ fn Intake.copy_in(self, hour: Hour, was_published: Bool) {
           checked.fields.get(field) is some(grid) and grid.shape == total.shape
         }
       }
-  }
-
-  // Every value is finite, the rain's included.
-  claim before runs.add(_, checked) {
-    every _, grid in checked.fields { grid.is_finite() }
   }
 
   // They're all of one delivery: none but the rain differs from a file that's in the inbox.
@@ -228,6 +225,23 @@ fn Intake.copy_in(self, hour: Hour, was_published: Bool) {
     fail holdup
   }
 
+  prove every field, grid in checked.fields {
+    (surviving.get(field) is some(kept) and identical(kept, grid))
+      or (checks.needs(field) and inbox.was_delivered(hour, field, grid))
+      or (field == rain_field and was_derived(hour, grid))
+  }
+
+  prove every field, grid in checked.fields {
+    if surviving.get(field) is some(kept) and identical(kept, grid) {
+      runs.was_found(hour, field, grid)
+    }
+  }
+
+  prove every field, _ in checked.fields { checks.needs(field) }
+  prove every field, grid in surviving {
+    if checked.fields.get(field) is some(kept) { identical(kept, grid) or grid == kept }
+  }
+
   // This comes after the reads, so that it sees a rerun that began during them.
   @refuse_rerun(hour, surviving)
   prove every field, grid in checked.fields {
@@ -258,6 +272,9 @@ fn Intake.read_hour(
   surviving: Map<Text, Grid>,
   was_stored: Bool,
 ) -> CheckedHour {
+  proved require inbox.are_finite(surviving)
+
+  claim before rain.hourly(total, before, _) { were_read(total, before) }
   claim if succeeds {
     result.hour == hour and inbox.keeps_all(result.fields, surviving)
   }
@@ -268,6 +285,14 @@ fn Intake.read_hour(
         or (checks.needs(field) and inbox.was_delivered(hour, field, grid))
         or (field == rain_field and was_derived(hour, grid))
     }
+  }
+
+  claim if succeeds {
+    result.fields.has(rain_field)
+      and result.fields.get(total_field) is some(total)
+      and every field in checks.fields {
+        result.fields.get(field) is some(grid) and grid.shape == total.shape
+      }
   }
 
   if not needs_rain(surviving) { return @source.complete_hour(hour, surviving, checks) }
@@ -317,6 +342,8 @@ fn Intake.surviving_fields(self, hour: Hour) -> Map<Text, Grid> {
     every field, grid in result { runs.was_found(hour, field, grid) }
   }
 
+  claim if succeeds { inbox.are_finite(result) }
+
   var surviving = Map<Text, Grid>()
   names: List<Text> = [total_field, rain_field]
   for field in names + runs.delivered_fields(@store, hour) {
@@ -327,8 +354,7 @@ fn Intake.surviving_fields(self, hour: Hour) -> Map<Text, Grid> {
 }
 
 // If the next hour is stored already, its rain came from the total that this one had then.
-// If this one `has_rain` left, that checks its total too, so there's less need to wait for the
-// next.
+// If this one `has_rain` left, that checks its total too, and makes up for a total that's gone.
 fn Intake.check_next_hour(self, total: rain.Total, has_rain: Bool) {
   next = total.hour.next() else return
   stored_total = runs.read_total(@store, next)
@@ -347,6 +373,8 @@ fn Intake.is_gone_for_good(self, hour: Hour) -> Bool {
 
 // Refuses the suspect's total unless one total can follow the other, and gives any stored rain.
 fn Intake.check_rain(self, total: rain.Total, before: rain.Total?, stored: Grid?, suspect: Hour) {
+  proved require before?.hour == total.hour.previous()
+
   amounts = rain.hourly(total, before, @checks.rain_tolerance) catch _ {
     fail inbox.changed_total(suspect)
   }
@@ -371,6 +399,8 @@ fn Intake.total_before(self, hour: Hour, was_stored: Bool, has_rain: Bool) -> ra
 fn Intake.check_earlier_hours(self, stand_in: rain.Total, has_rain: Bool) {
   var total = stand_in
   while runs.read_field(@store, total.hour, rain_field) is some(stored_rain) {
+    invariant identical(total, stand_in) or inbox.was_delivered(total.hour, total_field, total.grid)
+
     previous = total.hour.previous() else return @check_rain(total, none, stored_rain, total.hour)
     if runs.read_total(@store, previous) is some(stored) {
       return @check_rain(total, stored, stored_rain, total.hour)

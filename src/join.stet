@@ -75,6 +75,13 @@ pub fn View.overtakes(self, hour: Hour) -> Bool {
   @by_time.get(hour.valid) is some(shown) and shown.run > hour.run
 }
 
+// A view that leaves readers no worse off shows no hour that had been overtaken.
+pub proof fn stays_overtaken(view: View, next: View) {
+  require every _, hour in view.by_time { next.is_up_to(hour.run, hour.valid) }
+
+  claim every _, hour in next.by_time { not view.overtakes(hour) }
+}
+
 pub fn View.shows(self, hour: Hour) -> Bool { @by_time.get(hour.valid) == hour }
 
 pub fn View.has_run(self, run: Time) -> Bool { @by_time.any((_, hour) => hour.run == run) }

@@ -207,6 +207,9 @@ fn Publisher.update(self, edit log: List<Notice>) {
   damaged_ends = ends.damaged(stored, so_far)
   restorable = damaged_ends.filter(end => so_far.has_run(end.run))
   join.accept_unbroken(edit accepted, restorable.filter(end => so_far.overtakes(end)), unbroken_in)
+  prove every hour in accepted {
+    shown.shows(hour) or stored.whole.has(hour) or so_far.overtakes(hour)
+  }
 
   // Each step goes on even if the last one failed. What's stored can be published while the inbox
   // is out of reach, and a full disk needs pruning most.
@@ -217,6 +220,10 @@ fn Publisher.update(self, edit log: List<Notice>) {
   join.accept_unbroken(edit accepted, stored.whole, unbroken_in)  // A delivery may close a gap.
   next = shown.advance(accepted, @settings.past)
   prove every _, hour in next.by_time { accepted.has(hour) }
+  prove every _, hour in so_far.by_time { accepted.has(hour) }
+  prove every hour in accepted { next.is_up_to(hour.run, hour.valid) }
+  prove every Intake.copy_in(_, hour, _) returned _ { accepted.has(hour) }
+  proof join.stays_overtaken(so_far, next)
   if not unreadable.all(hour => next.can_do_without(hour)) {
     fail error.other("nothing is published, since the view may need an hour that can't be read")
   }

@@ -33,16 +33,20 @@ pub fn is_noted_up_to(store: io.Folder, hour: Hour) -> Bool {
   notes(store).any(note => note.hour.run == hour.run and note.hour.valid <= hour.valid)
 }
 
-// Whether the inbox has been found to have this same grid as that field of that hour, or to have no
-// file, when none was noted.
+// Whether this grid has passed `check`, as that field of that hour.
 pub spec fn was_unchanged(hour: Hour, field: Str, grid: Grid) -> Bool {
-  inbox.was_same(hour, field, grid)
-    or (inbox.was_gone(hour, field) and is_noted(hour: hour, field: field) returned false)
+  any check(_, _, asked, name, stored) returned _ {
+    asked == hour and name == field and identical(stored, grid)
+  }
 }
 
 // Fails unless the field's file is what was stored, or has gone without being noted.
 pub fn check(store: io.Folder, source: Inbox, hour: Hour, field: Str, stored: Grid) {
-  claim if succeeds { was_unchanged(hour, field, stored) }
+  claim if succeeds {
+    inbox.was_same(hour, field, stored)
+      or (inbox.was_gone(hour, field) and is_noted(hour: hour, field: field) returned false)
+  }
+
   claim if Inbox.compare returned :same or is_noted returned false { succeeds }
   claim after Inbox.compare returned :different { save_note(hour: hour, field: field) called }
 
