@@ -272,7 +272,7 @@ fn Publisher.take_deliveries(
   }
 
   // This comes first, since a restore may replace a stored copy that has gone.
-  reruns.forget_settled(@store, work.source, edit log)
+  reruns.forget_settled(@store, work.source, edit log) catch e { log.push(:problem(e.unquoted())) }
   for hour in damaged { _ = work.restore(hour, edit log) }
   work.extend_runs(edit accepted, edit log)
 

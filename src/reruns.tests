@@ -378,3 +378,17 @@ test "an original that arrives at any point in a pass isn't cleared before it ha
     expect series("rain") == [1.0, 1.0] and scenes.inbox_files().is_empty()
   })
 }
+
+test "notes that can't be read or saved are reported, and don't stop another run" {
+  with_two_hours(() => {
+    scenes.make_folder("store/reruns")
+    main_host().edit_disk(disk => { disk.denied = ["store/reruns"] })
+    put_rerun(3)
+    unlisted = "forecast: store/reruns: access is denied\n"
+    expect try_publish().stderr
+      == "{unlisted}{reported_at(2).stderr.trim()}, and can't be noted: access is denied\n"
+
+    put_totals(run_b, [4.0, 8.0])
+    expect try_publish().stderr == unlisted and series("rain") == [4.0, 4.0]
+  })
+}
