@@ -53,7 +53,7 @@ These are left for you to remove:
 - **Hours that aren't in the current view.** Those that a newer run overtook, or that fell behind the cutoff, before they were cleared will never go. Those that are waiting or refused go if they're ever shown.
 - **Other fields and other files.**
 - **Files that differ from their stored copies,** such as a rerun's. Until a pass has reported it, they're the only sign of it, so wait until the rerun has ended, and then remove its whole folder. Until then each pass compares them again, which took 1 s for the run above.
-- **Every folder.** Remove a run's, with all that's left in it, once the model has finished the run and nothing of it is waiting. Until then the store keeps the run's furthest hour, to carry on from, so don't remove a folder just because it's empty.
+- **Every folder.** Remove a run's, with all that's left in it, once the model has finished the run and nothing of it is waiting. Until then, and while the run has an hour in the view, the store keeps its furthest hour, to carry on from, so don't remove a folder just because it's empty.
 
 Every run's furthest hour also stays while the inbox can't be reached, or has no run's folder at all. But once the model has put a run into an empty mount point, that passes for the inbox.
 
@@ -105,7 +105,7 @@ The numbers are those of the rules in NOTES.md, and each entry says which part o
    - An hour joins the view only if it was found whole in the store, or saving it has just reported success. That a successful save leaves it whole is only tested.
    - A new hour has every listed field, and a restored one has those that its manifest had. They're finite, have the total's shape, and were read from that hour's own folder in the inbox or the store.
    - A delivered file is used only if no writer was seen before or after it was read, and it hadn't visibly changed.
-   - A restore keeps the values of each needed field that's found to survive. It goes ahead only if the inbox has the same values for that field, or no file.
+   - A restore keeps the values of each needed field that's found to survive. It goes ahead only if the inbox has the same values for that field, or has no file and none is noted.
    - Apart from the comparison for a rerun, a new hour fails its check only for a file that's missing, unfinished or bad, a total that falls, or a wrong shape.
 3. **No hour goes back.**
    - A pass starts from the record, if it finds a sound one, whichever links are left. It also uses the links of the highest numbered view, if that's later or there's no record.
@@ -115,7 +115,7 @@ The numbers are those of the rules in NOTES.md, and each entry says which part o
 4. **Rain comes from one run.**
    - It's the hour's total less the same run's previous total, or the total itself in the first hour. A dip counts as zero.
    - The subtraction is refused exactly when the grid's shape has changed, or some point falls by more than the tolerance or gains an amount that isn't finite.
-   - The rain is stored only if the previous total was the same in the store and the inbox, or one of them had lost it. A file that's equal or has gone is never taken for a rerun.
+   - The rain is stored only if the previous total was the same in the store and the inbox, or the store had lost it, or it had left the inbox and wasn't noted. A file that's equal, or has gone and isn't noted, is never taken for a rerun.
 5. **Retained views keep their files.** A view is removed only if it isn't current, no reader had locked it, and at least `--keep` later ones are in the store. A stored hour is pruned only after every link of every view has been read, and none leads to it.
 6. **Writes come in a safe order.** An hour's manifest is never saved before its fields. A view gets its number only after its new hours and its links have been synced, and `current` is replaced by a rename, after the views have been synced. Pruning waits for a sync too.
 7. **A sum counts each hour once.** `rain` reads the links of one view, which was found to be current, and then the rain of each time in the period, once and in order. Each hour was found whole, and all have one shape. Each point is their 64-bit sum, rounded once, and is finite. Nothing but such a sum is written.
@@ -124,12 +124,20 @@ The numbers are those of the rules in NOTES.md, and each entry says which part o
    - It's a field that the hour's manifest lists, and was read and found to have the stored values.
    - Clearing removes nothing else, apart from a `FIELD.npy.clearing` whose field has since been delivered again. A file that can't be cleared doesn't stop the others from being tried.
 9. **Nothing is cleared unless clearing is on.** If it's on, every pass tries to clear, whatever else has failed. That a pass's other writes go to the store, and not the inbox, is only tested. `rain` does write to the inbox if its FILE is there.
+10. **A noted rerun stays noted.** A pass tries to note each file that it finds to differ, for a new hour or a restore. It removes a note only after finding that file with the stored values, or no sound stored copy. That a note is found again, even after a crash, is only tested.
+11. That a run keeps the hour that it carries on from is only tested.
+12. **Rain is finite** in every hour that a pass stores or restores. An hour that an earlier version stored isn't checked again.
+
+Every read of a file in the inbox or the store is also proved to have the limit of 1 GiB.
 
 ## What's only tested
 - That hours, times and view numbers read back from their names, grids from .npy files, and the record from its file. The proofs rely on those, and on telling a whole stored hour by its manifest.
 - That the order of writes really does survive a crash, and that a restart finishes the work. The tests try a kill, a power cut and a failing disk at each file operation of a pass, some with a reader holding a view.
 - Finding damaged or unreadable hours, which restorations succeed, and refusing a total that doesn't agree with the stored rain.
 - Seeing a rerun that arrives during a pass, or behind hours that the store has lost, or in a field that's no longer listed.
+- That a file of over 1 GiB counts as bad or damaged, and takes no memory, and that the highest view number is reported.
+- Keeping a run's furthest hour, telling that the inbox is away, and when that hour's damage is a problem.
+- That a note is forgotten as soon as it should be.
 - Telling that the record is damaged, when a pass may do without one that can't be read, and reporting foreign links.
 - Finding the runs and hours in the inbox and the store, and that a finished file isn't kept waiting.
 - That a removal touches only its own path, that a view stays locked until it has gone, and that pruning removes all that it may.
@@ -139,6 +147,6 @@ The numbers are those of the rules in NOTES.md, and each entry says which part o
 - That the options are read and passed on as given, including `--field`, `--rain-tolerance` and `--clear`.
 - Refusing a folder that isn't a store, `status` and `watch`.
 
-Two slow models check the whole program. One has files arriving in any order, a changing `--past` and sums. The other keeps no past, and adds bad files, redeliveries, damage and crashes. Both are run with `--clear` too. Their values differ with the run, the hour and the point. The scripts in test/ run it on a real disk, beside live readers.
+Two slow models check the whole program. One has files arriving in any order, a changing `--past` and sums. The other keeps no past, and adds bad files, redeliveries, withdrawn reruns, damage and crashes. Both are run with `--clear` too. Their values differ with the run, the hour and the point. The scripts in test/ run it on a real disk, beside live readers.
 
 The .npy code follows the format's description, and hasn't been tried against NumPy itself.

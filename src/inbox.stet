@@ -298,7 +298,7 @@ fn Inbox.read_if_finished(self, file: Str) -> List<u8>? {
 }
 
 // Removes the field's file if it's what was stored, and returns whether it did. Any other has to
-// stay, since `compare` would miss a rerun without it.
+// stay, since it may be the only sign of a rerun.
 pub fn Inbox.remove_if_same(self, hour: Hour, field: Str, stored: Grid) -> Bool {
   // No delivery is lost: what's removed has the stored values, or the model has replaced it.
   claim before io.Folder.remove(_, path, _) {
