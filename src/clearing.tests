@@ -1,16 +1,14 @@
 // These tests run the real main with --clear.
-import file_details
-import io
 import sim
-import server/scenarios { CommandResult, main_host, read_file_bytes, run_command, write_file }
-import ./main
-import ./points { put_field, put_hours, put_totals, run_a, run_b, series, status, view_text }
+import server/scenarios { CommandResult, main_host, read_file_bytes, write_file }
+import ./points { put_field, put_hours, put_totals, run_a, run_b, series, view_text }
 import ./samples { npy }
-import ./scenes { inbox_files, make_folder, move, names_in, publish, remove_all, try_publish }
+import ./scenes {
+  deny, inbox_files, make_folder, make_link, move, names_in, publish, remove_all, set_mode, status,
+  try_publish, with_tool,
+}
 
 with scenarios
-
-fn with_tool(scene: fn()) { scenarios.run(main.main, autostart: false, scene) }
 
 fn try_clear(more: Str = "") -> CommandResult { try_publish("--clear {more}") }
 
@@ -28,10 +26,6 @@ fn files_of(run: Str, leads: [Int]) -> List<Text> {
   })
 }
 
-fn set_mode(path: Path, mode: Int) {
-  main_host().run_function(() => file_details.chmod(path, mode) catch e { panic("{e}") })
-}
-
 test "published hours are cleared, and their run carries on from them" {
   with_tool(() => {
     put_hours(run_a, 1, 3)
@@ -46,8 +40,7 @@ test "published hours are cleared, and their run carries on from them" {
     put_field(run_a, 4, "rain_total", 4.0)
     expect try_clear() == cleared(4, after: published(2, [(1, 5, run_a)]))
     expect inbox_files().is_empty() and status().exit_code == 0
-    sum = run_command("rain --store store --from 2025010700 --to 2025010705 --out sum.npy")
-    expect sum.exit_code == 0 and scenes.values_in("sum.npy") == [5.0]
+    expect points.rain_between(0, 5) == [5.0]
   })
 }
 
@@ -118,10 +111,6 @@ test "it carries on even after the whole inbox has been missing for a while" {
   })
 }
 
-fn link_inbox_to_real() {
-  main_host().run_function(() => file_details.make_symlink("real", "in") catch e { panic("{e}") })
-}
-
 fn expect_run_to_carry_on() {
   put_hours(run_a, 9, 10)
   view = published(3, [(7, 9, run_b), (10, 10, run_a)])
@@ -132,7 +121,7 @@ fn expect_run_to_carry_on() {
 test "it carries on after a linked inbox's folder has been away, or empty" {
   with_overtaken_run(() => {
     move("in", "away")
-    link_inbox_to_real()
+    make_link("in", "real")
     is_empty = each(false, true)
     if is_empty { make_folder("real") }
     expect try_clear("--keep 1").exit_code == if is_empty { 0 } else { 1 }
@@ -147,7 +136,7 @@ test "it carries on whatever has stood in the inbox's place" {
   with_overtaken_run(() => {
     move("in", "away")
     match each(0..7) {
-      0 => link_inbox_to_real()
+      0 => make_link("in", "real")
       1 => make_folder("in")
       2 => make_folder("in/lost+found")
       3 => write_file("in/NOT_MOUNTED", "")
@@ -176,10 +165,10 @@ test "a furthest hour stays at whichever point in a pass the inbox goes away or 
     }
 
     if each(true, false) {
-      scenes.during_a_pass(() => move("in", "away"), "--clear")
+      _ = scenes.during_a_pass(() => move("in", "away"), "--clear")
     } else {
       move("in", "away")
-      scenes.during_a_pass(() => move("away", "in"), "--clear")
+      _ = scenes.during_a_pass(() => move("away", "in"), "--clear")
     }
 
     expect names_in("store/runs/2025010700") == ["001"]
@@ -321,7 +310,7 @@ test "a rerun's total that arrives at any point in a pass isn't cleared" {
   set_time_limit(300s)
   with_one_file(() => {
     write_file("draft", npy([5.0]))
-    scenes.during_a_pass(() => move("draft", "in/2025010700/001/rain_total.npy"), "--clear")
+    _ = scenes.during_a_pass(() => move("draft", "in/2025010700/001/rain_total.npy"), "--clear")
     expect (read_file_bytes("draft") else read_file_bytes(first_total)) == npy([5.0])
   })
 }
@@ -329,24 +318,14 @@ test "a rerun's total that arrives at any point in a pass isn't cleared" {
 test "a file that goes at any point in a pass is no problem" {
   set_time_limit(300s)
   with_one_file(() => {
-    operation = each(1..=400)
-    (outcome, acted) = sim.pause_at_file_operation(
-      operation,
-      1m,
-      () => try_clear(),
-      _ => remove_all("in/2025010700/001"),
-    )
-    if operation == 400 { expect acted is none }  // So no operation was left out.
+    (outcome, _) = scenes.during_a_pass(() => remove_all("in/2025010700/001"), "--clear")
     expect outcome.stderr == "" and outcome.exit_code == 0
   })
 }
 
 test "a file isn't cleared while it's open for writing" {
   with_one_file(() => {
-    writer = main_host().run_function(() => {
-      io.open_to_write("in/2025010700/001/rain_total.npy") catch e { panic("{e}") }
-    })
-
+    writer = scenes.open_to_write("in/2025010700/001/rain_total.npy")
     expect try_clear() == CommandResult {} and read_file_bytes(first_total) == npy([1.0])
 
     _ = take writer
@@ -369,10 +348,6 @@ test "a file that a crash left aside is cleared, put back or replaced" {
       expect read_file_bytes(first_total) == npy([F32(latest)])
     }
   })
-}
-
-fn deny(paths: List<Text>) {
-  main_host().edit_disk(disk => { disk.denied = paths })
 }
 
 test "a pass that can't flip clears only the hours that readers already have" {
@@ -415,10 +390,7 @@ test "an hour that can't be read is reported once, and isn't cleared" {
 test "nothing is cleared through a link in the inbox" {
   with_one_file(() => {
     move("in/2025010700/001", "in/2025010700/kept")
-    main_host().run_function(() => {
-      file_details.make_symlink("kept", "in/2025010700/001") catch e { panic("{e}") }
-    })
-
+    make_link("in/2025010700/001", "kept")
     expect try_clear().stderr.contains("2025010700/001/rain_total.npy can't be cleared")
     expect names_in("in/2025010700/kept") == ["rain_total.npy"]
   })

@@ -1,9 +1,8 @@
 // These tests run the real main on a store whose damaged hours have left the view.
 import server/scenarios { CommandResult, write_file }
-import ./main
-import ./points { put_hours, run_a, run_b, series, status, view_text }
+import ./points { put_hours, rain_between, run_a, run_b, series, view_text }
 import ./samples
-import ./scenes { names_in, publish, remove_all, try_publish }
+import ./scenes { names_in, publish, remove_all, status, try_publish, with_tool }
 
 with scenarios
 
@@ -11,7 +10,7 @@ const clearing = "--clear --past 6 --keep 1"
 
 // Every hour has been cleared. The store has run A's first six, which are shown, and its twelfth.
 fn with_overtaken_end(scene: fn()) {
-  scenarios.run(main.main, autostart: false, () => {
+  with_tool(() => {
     put_hours(run_a, 1, 12)
     publish(clearing)
     put_hours(run_b, 1, 6)
@@ -25,12 +24,6 @@ fn lose(lead: Int, file: Str) {
 }
 
 fn files_at(lead: Int) -> List<Text> { names_in("store/runs/2025010700/{lead.zero_pad(3)}") }
-
-fn rain_between(from: Int, to: Int) -> List<F32> {
-  period = "--from {points.at(from)} --to {points.at(to)}"
-  expect scenarios.run_command("rain --store store {period} --out sum.npy").exit_code == 0
-  scenes.values_in("sum.npy")
-}
 
 fn expect_tail() {
   stdout = view_text(3, [(1, 6, run_a), (7, 12, run_b), (13, 13, run_a)])
@@ -163,7 +156,7 @@ test "what a crash left of the next hour doesn't cost a run the one that it carr
 }
 
 test "a furthest hour that was damaged as the views were lost is shown only once it's restored" {
-  scenarios.run(main.main, autostart: false, () => {
+  with_tool(() => {
     put_hours(run_a, 1, 12)
     publish(clearing)
     for lost in ["views", "published.json"] { remove_all("store/{lost}") }
@@ -180,7 +173,7 @@ test "a furthest hour that was damaged as the views were lost is shown only once
 
 // Run A's seventh to ninth hours have left the view, and are still stored.
 fn with_overtaken_hours(options: Str, scene: fn()) {
-  scenarios.run(main.main, autostart: false, () => {
+  with_tool(() => {
     put_hours(run_a, 1, 10)
     publish(options)
     put_hours(run_b, 1, 3)

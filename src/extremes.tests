@@ -1,12 +1,9 @@
 // These tests run the real main on the largest amounts and numbers.
 import server/scenarios { CommandResult }
-import ./main
 import ./points { is_current, put_hours, put_totals, run_a, run_b, series, view_text }
-import ./scenes { make_folder, publish, remove_all, try_publish }
+import ./scenes { make_folder, publish, remove_all, try_publish, with_tool }
 
 with scenarios
-
-fn with_tool(scene: fn()) { scenarios.run(main.main, autostart: false, scene) }
 
 const tolerant = "--rain-tolerance 3.3e38"
 

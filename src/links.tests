@@ -1,15 +1,15 @@
 // These tests run the real main on a store whose links have been lost or changed.
-import io
 import server/scenarios { CommandResult, write_file }
-import ./main
-import ./points { is_current, put_totals, run_a, run_b, series, status }
-import ./scenes { names_in, plant, publish, remove_all, targets_in, try_publish }
+import ./points { is_current, put_totals, run_a, run_b, series }
+import ./scenes {
+  move, names_in, plant, publish, remove_all, status, targets_in, try_publish, with_tool,
+}
 
 with scenarios
 
 // View 1 has twelve hours of run A, and view 2 has three of run B before A's last three.
 fn with_two_views(scene: fn()) {
-  scenarios.run(main.main, autostart: false, () => {
+  with_tool(() => {
     put_totals(run_a, List.filled_by(12, index => F32(index + 1)))
     publish()
     put_totals(run_b, [2.0, 4.0, 6.0])
@@ -142,7 +142,7 @@ test "whatever is lost, each time keeps its run, and lost links get a new number
 
 test "whatever fails, readers get whole hours, and no later loss takes back what they got" {
   set_time_limit(300s)
-  scenarios.run(main.main, autostart: false, () => {
+  with_tool(() => {
     scenes.deliver(0, [1, 2])
     publish()
     scenes.deliver(1, [1])
@@ -160,21 +160,17 @@ test "whatever fails, readers get whole hours, and no later loss takes back what
 
 test "a view that's lost at any point in a pass doesn't send readers to the one before" {
   set_time_limit(300s)
-  scenarios.run(main.main, autostart: false, () => {
+  with_tool(() => {
     for run in [0, 1] {
       scenes.deliver(run, [1])
       publish()
     }
 
-    scenes.during_a_pass(() => remove_all("store/views/000002"))
+    _ = scenes.during_a_pass(() => remove_all("store/views/000002"))
     expect not is_current(1)
     publish()
     expect scenes.read_view() == [(2, 1)]
   })
-}
-
-fn rename(from: Path, to: Path) {
-  scenarios.main_host().run_function(() => io.rename(from, to) catch e { panic("{e}") })
 }
 
 fn not_made(link: Str) -> Text {
@@ -182,12 +178,12 @@ fn not_made(link: Str) -> Text {
 }
 
 test "a misnamed link is reported, and publishing goes on without it" {
-  scenarios.run(main.main, autostart: false, () => {
+  with_tool(() => {
     put_totals(run_a, [1.0, 2.0])
     publish()
     has_record = each(true, false)
     if not has_record { remove_all("store/published.json") }
-    rename("store/views/000001/2025010702", "store/views/000001/2025010703")
+    move("store/views/000001/2025010702", "store/views/000001/2025010703")
     expect status().stderr.starts_with(not_made("views/000001/2025010703"))
     expect status().stderr.contains("has lost its hour for 2025010702") == has_record
     expect try_publish() == CommandResult {
@@ -243,7 +239,7 @@ test "whatever is planted in the latest view is reported, and left out of the ne
 
 test "no hour is pruned while a retained view has a misnamed link" {
   with_two_views(() => {
-    rename("store/views/000002/2025010712", "store/views/000002/2025010713")
+    move("store/views/000002/2025010712", "store/views/000002/2025010713")
     for _ in 0..2 {
       expect try_publish("--keep 2").stderr == not_made("views/000002/2025010713")
     }

@@ -2,11 +2,11 @@
 import sim
 import server/scenarios { CommandResult, check_concurrent, run_command, write_file }
 import ./samples { npy }
-import ./scenes { deliver, names_in, publish, read_view, remove_all, try_publish }
+import ./scenes {
+  deliver, names_in, publish, read_view, remove_all, status, try_publish, with_tool,
+}
 
 with scenarios
-
-fn with_tool(scene: fn()) { scenarios.run(main, autostart: false, scene) }
 
 test "readers move onto a new run as far as it's unbroken" {
   with_tool(() => {
@@ -260,15 +260,12 @@ test "a reader keeps a view that it locks at any point in the pass that would re
     }
 
     remove_all("in/2027010700")
-    operation = each(1..=200)
-    (_, hold) = sim.pause_at_file_operation(
-      operation,
-      1m,
-      () => try_publish("--keep 1"),
-      _ => scenarios.main_host().run_function(() => hold_first_view() catch e { panic("{e}") }),
+    (_, hold) = scenes.during_a_pass(
+      () => scenarios.main_host().run_function(() => hold_first_view() catch e { panic("{e}") }),
+      "--keep 1",
+      operations: 200,
     )
 
-    if operation == 200 { expect hold is none }  // So no operation was left out.
     expected: List<(Int, Int)> = if hold is some(some(_)) { [(1, 0)] } else { [] }
     expect read_view("store/views/000001") == expected
   })
@@ -278,16 +275,16 @@ test "status describes the current view, and any damage to it" {
   with_tool(() => {
     deliver(0, [2])
     publish()
-    expect run_command("status --store store")
+    expect status()
       == CommandResult { exit_code: 1, stderr: "forecast: nothing has been published yet\n" }
 
     deliver(0, [1])
     publish()
     stdout = "view 1\n  2027010701 to 2027010702 from run 2027010700\n"
-    expect run_command("status --store store") == CommandResult { stdout }
+    expect status() == CommandResult { stdout }
 
     remove_all("store/runs/2027010700/002/wind.npy")
-    expect run_command("status --store store") == CommandResult {
+    expect status() == CommandResult {
       exit_code: 1,
       stdout,
       stderr: "forecast: runs/2027010700/002 is damaged\n",
@@ -302,7 +299,7 @@ test "status reports the links that a view has lost" {
     has_record = each(true, false)
     if not has_record { remove_all("store/published.json") }
     remove_all("store/views/000001/2027010702")
-    expect run_command("status --store store") == CommandResult {
+    expect status() == CommandResult {
       exit_code: 1,
       stdout: """
         view 1
@@ -314,7 +311,7 @@ test "status reports the links that a view has lost" {
     }
 
     remove_all("store/views/000001/2027010701")
-    expect run_command("status --store store").stderr == """
+    expect status().stderr == """
       forecast: view 1 has lost its hour for 2027010701
       forecast: view 1 has lost its hour for 2027010702
 
@@ -329,8 +326,7 @@ test "status reports the links that a view has lost" {
       }
     }
 
-    expect run_command("status --store store")
-      == CommandResult { exit_code: 1, stdout: "view 1\n", stderr }
+    expect status() == CommandResult { exit_code: 1, stdout: "view 1\n", stderr }
   })
 }
 

@@ -1,11 +1,11 @@
 // Compares the real main with a slow model of SPEC.md and NOTES.md, among bad files, redeliveries,
 // damage and crashes. The model keeps every value, so it knows exactly what each file has to hold.
 import sim
-import server/scenarios { main_host, run_command, write_file }
+import server/scenarios { main_host, write_file }
 import ./main
 import ./points
 import ./samples { npy }
-import ./scenes { folder_of, name_of, names_in, remove_all, try_publish, values_in }
+import ./scenes { folder_of, name_of, names_in, remove_all, status, try_publish, values_in }
 
 type Run = Int where 0 <= it <= 2
 type Lead = Int where 1 <= it <= 4
@@ -222,7 +222,7 @@ fn Model.lose_file(edit self, hour: Key, part: Part) {
 
   file = if part is :manifest { "manifest.json" } else { "{part.name}.npy" }
   write_file("store/runs/{folder_of(hour.0, hour.1)}/{file}", "")
-  expect run_command("status --store store").exit_code == 1
+  expect status().exit_code == 1
 
   // The total that's compared is the nearest one before this hour that hasn't been pruned.
   compared = @views.last_items(2)
@@ -248,7 +248,7 @@ fn Model.lose_file(edit self, hour: Key, part: Part) {
   }
 
   @publish()
-  expect run_command("status --store store").exit_code == 0
+  expect status().exit_code == 0
 }
 
 fn Model.play(edit self, step: Step) {

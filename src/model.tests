@@ -1,8 +1,7 @@
 // Compares the real main with a slow model of SPEC.md, as files arrive in any order.
 import server/scenarios
 import ./main
-import ./points
-import ./scenes { names_in, read_view, try_publish }
+import ./scenes { names_in, read_view, status, try_publish }
 
 type Run = Int where 0 <= it <= 5
 type Lead = Int where 1 <= it <= 4
@@ -65,8 +64,7 @@ fn Arrived.expected_view(self, past: Int, earliest: Int) -> List<(Int, Int)> {
 // The whole view's rain adds up, unless it has a gap.
 fn check_sum(view: [(Int, Int)]) {
   (from, to) = (view[0].0 - 1, view[view.size - 1].0)
-  period = "--from {scenes.name_of(from)} --to {scenes.name_of(to)}"
-  outcome = scenarios.run_command("rain --store store {period} --out sum.npy")
+  outcome = scenes.try_rain(scenes.name_of(from), scenes.name_of(to))
   if view.size < to - from {
     expect outcome.exit_code == 1
     return
@@ -105,7 +103,7 @@ fn play(steps: [(Delivery, Past?)], clears: [Bool; 10] = [false; 10]) {
 
       if not expected.is_empty() {
         history.push_unique(expected)
-        expect points.status().exit_code == 0
+        expect status().exit_code == 0
         check_sum(expected)
       }
 

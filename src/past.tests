@@ -1,14 +1,9 @@
 // These tests run the real main with --past.
 import server/scenarios { CommandResult }
-import ./main
-import ./points {
-  publish_two_views, put_hours, run_a, run_b, run_c, run_d, series, status, view_text,
-}
-import ./scenes { names_in, publish, remove_all, try_publish }
+import ./points { publish_two_views, put_hours, run_a, run_b, run_c, run_d, series, view_text }
+import ./scenes { deny, names_in, publish, remove_all, status, try_publish, with_tool }
 
 with scenarios
-
-fn with_tool(scene: fn()) { scenarios.run(main.main, autostart: false, scene) }
 
 fn expect_view(number: Int, stretches: [(Int, Int, Str)]) {
   expect status() == CommandResult { stdout: view_text(number, stretches) }
@@ -220,10 +215,10 @@ test "a rebuilt view doesn't give up a past hour that can't be read" {
     publish_two_views()
     for lost in ["views", "published.json"] { remove_all("store/{lost}") }
     manifest = "store/runs/2025010700/{each("001", "006")}/manifest.json"
-    scenarios.main_host().edit_disk(disk => { disk.denied = [manifest] })
+    deny([manifest])
     expect try_publish("--past 6").exit_code == 1 and names_in("store/views").is_empty()
 
-    scenarios.main_host().edit_disk(disk => { disk.denied = [] })
+    deny([])
     publish("--past 6")
     expect_view(3, [(1, 6, run_a), (7, 9, run_b), (10, 12, run_a)])
   })

@@ -1,5 +1,5 @@
 // Plays the model and the readers with grids of one point, for the tests that give exact amounts.
-import server/scenarios { CommandResult, run_command, write_file }
+import server/scenarios { CommandResult, write_file }
 import ./samples { npy }
 import ./scenes
 
@@ -55,9 +55,12 @@ pub fn series(field: Str) -> List<F32> {
     .flat_map(name => scenes.values_in("store/current/{name}/{field}.npy"))
 }
 
-pub fn status() -> CommandResult { run_command("status --store store") }
+pub fn rain_between(from: Int, to: Int) -> List<F32> {
+  expect scenes.try_rain(at(from), at(to)).exit_code == 0
+  scenes.values_in("sum.npy")
+}
 
-pub fn is_current(view: Int) -> Bool { status().stdout.starts_with("view {view}\n") }
+pub fn is_current(view: Int) -> Bool { scenes.status().stdout.starts_with("view {view}\n") }
 
 // The files that a pass has reported as a rerun's, such as 2025010700/001/wind.npy.
 pub fn reported_reruns(outcome: CommandResult) -> List<Text> {

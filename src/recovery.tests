@@ -1,16 +1,16 @@
 // These tests run the real main on what's left after a crash or a loss of files.
-import file_details
 import server/scenarios { CommandResult, main_host, write_file }
-import ./main
 import ./points { series }
 import ./samples { npy }
-import ./scenes { deliver, names_in, publish, read_view, remove_all, try_publish }
+import ./scenes {
+  deliver, deny, names_in, publish, read_view, remove_all, status, try_publish, with_tool,
+}
 
 with scenarios
 
 // Run 1 has replaced two hours of run 0, which are still stored.
 fn with_joined_runs(scene: fn()) {
-  scenarios.run(main.main, autostart: false, () => {
+  with_tool(() => {
     deliver(0, [1, 2, 3, 4])
     publish()
     deliver(1, [1, 2])
@@ -127,7 +127,7 @@ test "an hour behind a lost one is kept, but not shown until the gap is filled" 
 
 // Totals of 1, 2 and 3 have been published, and the model has since changed the second to 2.9.
 fn with_changed_total(scene: fn()) {
-  scenarios.run(main.main, autostart: false, () => {
+  with_tool(() => {
     for lead in 1..=3 { deliver_point(lead, F32(lead)) }
     publish()
     deliver_point(2, 2.9)
@@ -320,7 +320,7 @@ const first_hour = "store/runs/2027010700/001"
 
 // One hour has been published with cloud as well as wind.
 fn with_cloud(scene: fn()) {
-  scenarios.run(main.main, autostart: false, () => {
+  with_tool(() => {
     deliver(0, [1])
     write_file("in/2027010700/001/cloud.npy", npy([0.5, 0.25, 1.0]))
     publish("-f cloud")
@@ -374,13 +374,9 @@ test "whatever fails while an hour is restored, it isn't forgotten which fields 
   })
 }
 
-fn make_unreadable(paths: List<Text>) {
-  main_host().edit_disk(disk => { disk.denied = paths })
-}
-
 test "a stored hour that can't be read doesn't stop a newer run" {
   with_joined_runs(() => {
-    make_unreadable(["{first_hour}/manifest.json"])
+    deny(["{first_hour}/manifest.json"])
     deliver(2, [1])
     expect try_publish().exit_code == 1
     expect read_view() == [(3, 2), (4, 0)]
@@ -391,12 +387,12 @@ test "whichever hour can't be read, it's reported and kept, and a newer run repl
   with_joined_runs(() => {
     (run, lead) = each((0, 1), (0, 2), (0, 3), (0, 4), (1, 1), (1, 2))
     hour = "runs/{scenes.folder_of(run, lead)}"
-    make_unreadable(["store/{hour}/manifest.json"])
+    deny(["store/{hour}/manifest.json"])
     deliver(2, [1, 2])
     expect try_publish("--keep 1").stderr == "forecast: {hour} can't be read: access is denied\n"
     expect read_view() == [(3, 2), (4, 2)] and names_in("store/views") == ["000003"]
 
-    make_unreadable([])
+    deny([])
     expect scenarios.read_file_bytes("store/{hour}/wind.npy") == npy(scenes.wind_of(run, lead))
   })
 }
@@ -415,7 +411,7 @@ test "a file in the place of a stored run or hour doesn't stop a newer run" {
 test "an older run doesn't fill in for an hour that can't be read" {
   with_joined_runs(() => {
     remove_all(each("store/views", "store/views/000002"))
-    make_unreadable(["store/runs/{scenes.folder_of(1, each(1, 2))}/manifest.json"])
+    deny(["store/runs/{scenes.folder_of(1, each(1, 2))}/manifest.json"])
     if each(true, false) {
       expect try_publish().exit_code == 1 and read_view() == joined
     } else {
@@ -423,7 +419,7 @@ test "an older run doesn't fill in for an hour that can't be read" {
       expect try_publish().exit_code == 1 and read_view().is_empty()
     }
 
-    make_unreadable([])
+    deny([])
     publish()
     expect read_view() == joined
   })
@@ -434,10 +430,10 @@ const unreadable_record = "forecast: \"store/published.json\": access is denied\
 test "a record that can't be read stops the pass if links have been lost" {
   with_joined_runs(() => {
     remove_all(each("store/views", "store/views/000002", "store/views/000002/2027010702"))
-    make_unreadable(["store/published.json"])
+    deny(["store/published.json"])
     expect try_publish() == CommandResult { exit_code: 1, stderr: unreadable_record }
 
-    make_unreadable([])
+    deny([])
     publish()
     expect read_view() == joined
   })
@@ -445,18 +441,17 @@ test "a record that can't be read stops the pass if links have been lost" {
 
 test "a record that can't be read is reported and replaced if no link has been lost" {
   with_joined_runs(() => {
-    main_host()
-      .run_function(() => file_details.chmod("store/published.json", 0) catch e { panic("{e}") })
-    expect points.status().stderr == unreadable_record
+    scenes.set_mode("store/published.json", 0)
+    expect status().stderr == unreadable_record
     deliver(2, [1])
     expect try_publish().stderr == unreadable_record
-    expect read_view() == [(3, 2), (4, 0)] and points.status().exit_code == 0
+    expect read_view() == [(3, 2), (4, 0)] and status().exit_code == 0
   })
 }
 
 test "whatever fails in a store's first pass, a restart finishes the work" {
   set_time_limit(300s)
-  scenarios.run(main.main, autostart: false, () => {
+  with_tool(() => {
     deliver(0, [1])
     _ = simulate(() => try_publish())
     publish()

@@ -1,17 +1,16 @@
 // These tests run the real main beside a model that's rerun for the same start.
 import io
 import server/scenarios { CommandResult, main_host, write_file }
-import ./main
-import ./points {
-  is_current, is_rerun, put_field, put_hour, put_totals, run_a, run_b, series, status,
-}
+import ./points { is_current, is_rerun, put_field, put_hour, put_totals, run_a, run_b, series }
 import ./samples { npy }
-import ./scenes { during_a_pass, publish, remove_all, try_publish }
+import ./scenes {
+  deny, during_a_pass, open_to_write, publish, remove_all, status, try_publish, with_tool,
+}
 
 with scenarios
 
 fn with_two_hours(scene: fn()) {
-  scenarios.run(main.main, autostart: false, () => {
+  with_tool(() => {
     put_totals(run_a, [1.0, 2.0])
     publish()
     scene()
@@ -79,10 +78,6 @@ test "any difference is reported as a rerun, whatever else is wrong with the new
   })
 }
 
-fn open_to_write(file: Path) -> io.File {
-  main_host().run_function(() => io.open_to_write(file) catch e { panic("{e}") })
-}
-
 test "an hour is held up while the total before it is unfinished or bad" {
   with_two_hours(() => {
     put_hour(run_a, 3, 3.0)
@@ -116,7 +111,7 @@ test "a rerun that arrives at any point in a pass gives no rain" {
   set_time_limit(300s)
   with_two_hours(() => {
     put_field(run_a, 3, "wind", 1.0)
-    during_a_pass(() => put_totals(run_a, [5.0, 10.0, 15.0]))
+    _ = during_a_pass(() => put_totals(run_a, [5.0, 10.0, 15.0]))
     expect series("rain") == [1.0, 1.0]
   })
 }
@@ -130,7 +125,7 @@ fn put_first_hour(wind: F32, t2m: F32) {
 }
 
 fn with_t2m(scene: fn()) {
-  scenarios.run(main.main, autostart: false, () => {
+  with_tool(() => {
     put_first_hour(wind: 1.0, t2m: 3.0)
     publish("-f t2m")
     scene()
@@ -200,7 +195,7 @@ test "a rerun that arrives at any point in a pass restores nothing" {
   set_time_limit(300s)
   with_t2m(() => {
     scenarios.remove_file("{first_hour}/wind.npy")
-    during_a_pass(() => put_first_hour(wind: 7.0, t2m: 4.0))
+    _ = during_a_pass(() => put_first_hour(wind: 7.0, t2m: 4.0))
     if scenarios.read_file_bytes("{first_hour}/wind.npy") is some(wind) {
       expect wind == npy([1.0])
     }
@@ -217,7 +212,7 @@ fn reported_at(lead: Int) -> CommandResult {
 }
 
 test "a reported total holds up the next hour until the original is delivered, and no longer" {
-  scenarios.run(main.main, autostart: false, () => {
+  with_tool(() => {
     option = each("--clear", "")
     put_totals(run_a, [1.0, 2.0, 3.0])
     publish(option)
@@ -280,7 +275,7 @@ fn stored_files() -> List<List<Text>> {
 }
 
 fn check_removals(losses: [(Lead, Loss)], removed: [Lead]) {
-  scenarios.run(main.main, autostart: false, () => {
+  with_tool(() => {
     put_totals(run_a, [1.0, 2.0, 3.0])
     publish()
     for (lead, loss) in losses { lose(lead, loss) }
@@ -359,7 +354,7 @@ test "a reported file is forgotten once its stored copy has gone" {
 
 test "an original that arrives at any point in a pass isn't cleared before it has freed its run" {
   set_time_limit(300s)
-  scenarios.run(main.main, autostart: false, () => {
+  with_tool(() => {
     put_totals(run_a, [1.0])
     publish("--clear")
     put_rerun(2)
@@ -370,7 +365,7 @@ test "an original that arrives at any point in a pass isn't cleared before it ha
     }
 
     write_file("draft", npy([1.0]))
-    during_a_pass(() => scenes.move("draft", "in/2025010700/001/rain_total.npy"), "--clear")
+    _ = during_a_pass(() => scenes.move("draft", "in/2025010700/001/rain_total.npy"), "--clear")
     if scenarios.read_file_bytes("draft") is not none { return }
 
     put_hour(run_a, 2, 2.0)
@@ -382,7 +377,7 @@ test "an original that arrives at any point in a pass isn't cleared before it ha
 test "notes that can't be read or saved are reported, and don't stop another run" {
   with_two_hours(() => {
     scenes.make_folder("store/reruns")
-    main_host().edit_disk(disk => { disk.denied = ["store/reruns"] })
+    deny(["store/reruns"])
     put_rerun(3)
     unlisted = "forecast: store/reruns: access is denied\n"
     expect try_publish().stderr

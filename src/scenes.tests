@@ -6,9 +6,13 @@ import io
 import sim
 import server/scenarios { CommandResult, main_host, run_command, write_file }
 import ./grids
+import ./main
 import ./samples { npy }
 
 pub const options = "--inbox in --store store -f wind"
+
+// Gives the scene a new machine, on which its commands run the real main.
+pub fn with_tool(scene: fn()) { scenarios.run(main.main, autostart: false, scene) }
 
 pub fn name_of(time: Int) -> Text { "20270107{time.zero_pad(2)}" }
 pub fn folder_of(run: Int, lead: Int) -> Text { "{name_of(run)}/{lead.zero_pad(3)}" }
@@ -54,11 +58,31 @@ pub fn publish(more: Str = "") {
   expect outcome.stderr == "" and outcome.exit_code == 0
 }
 
-// Does something in the middle of a pass, at each of its file operations in turn.
-pub fn during_a_pass(act: concurrent fn(), more: Str = "") {
-  operation = each(1..=400)
-  (_, acted) = sim.pause_at_file_operation(operation, 1m, () => try_publish(more), _ => act())
-  if operation == 400 { expect acted is none }  // So no operation was left out.
+pub fn status() -> CommandResult { run_command("status --store store") }
+
+pub fn try_rain(from: Str, to: Str, out: Str = "sum.npy") -> CommandResult {
+  run_command("rain --store store --from {from} --to {to} --out {out}")
+}
+
+// Does something in the middle of a command, at each of its file operations in turn. There have to
+// be fewer than `operations`. Returns both results, or none for the act's if the command had ended.
+pub fn during<T>(
+  command: concurrent fn() -> CommandResult,
+  act: concurrent fn() -> T,
+  operations: Int,
+) -> (CommandResult, T?) {
+  operation = each(1..=operations)
+  outcomes = sim.pause_at_file_operation(operation, 1m, command, _ => act())
+  if operation == operations { expect outcomes.1 is none }  // So no operation was left out.
+  outcomes
+}
+
+pub fn during_a_pass<T>(
+  act: concurrent fn() -> T,
+  more: Str = "",
+  operations: Int = 400,
+) -> (CommandResult, T?) {
+  during(() => try_publish(more), act, operations)
 }
 
 pub fn names_in(folder: Path) -> List<Text> {
@@ -83,6 +107,23 @@ pub fn move(from: Path, to: Path) {
 
 pub fn make_folder(path: Path) {
   main_host().run_function(() => io.make_folders(path) catch e { panic("{e}") })
+}
+
+pub fn make_link(link: Path, target: Path) {
+  main_host().run_function(() => file_details.make_symlink(target, link) catch e { panic("{e}") })
+}
+
+pub fn open_to_write(file: Path) -> io.File {
+  main_host().run_function(() => io.open_to_write(file) catch e { panic("{e}") })
+}
+
+pub fn set_mode(path: Path, mode: Int) {
+  main_host().run_function(() => file_details.chmod(path, mode) catch e { panic("{e}") })
+}
+
+// Denies access to just these paths, until it's called again.
+pub fn deny(paths: List<Text>) {
+  main_host().edit_disk(disk => { disk.denied = paths })
 }
 
 // Puts a link in the store, in place of whatever is there.

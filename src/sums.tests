@@ -1,38 +1,33 @@
 // These tests run the real main's rain command.
-import file_details
 import io
 import sim
-import server/scenarios { CommandResult, read_file_bytes, run_command, write_file }
-import ./main
+import server/scenarios { CommandResult, read_file_bytes, write_file }
 import ./points { at, publish_two_views, put_hours, run_a, run_b, run_c }
 import ./samples { npy }
-import ./scenes { names_in, publish, remove_all, try_publish }
+import ./scenes { deny, make_link, names_in, publish, remove_all, try_publish, with_tool }
 
 with scenarios
 
-fn with_tool(scene: fn()) { scenarios.run(main.main, autostart: false, scene) }
-
-fn command(from: Int, to: Int, out: Str = "sum.npy") -> Text {
-  "rain --store store --from {at(from)} --to {at(to)} --out {out}"
+fn try_sum(from: Int, to: Int, out: Str = "sum.npy") -> CommandResult {
+  scenes.try_rain(at(from), at(to), out)
 }
 
 fn expect_sum(from: Int, to: Int, values: [F32]) {
-  outcome = run_command(command(from, to))
+  outcome = try_sum(from, to)
   expect outcome.stderr == "" and outcome.exit_code == 0
   expect read_file_bytes("sum.npy") == npy(values)
 }
 
 fn expect_refusal(from: Int, to: Int, message: Str) {
   before = read_file_bytes("sum.npy")
-  expect run_command(command(from, to))
-    == CommandResult { exit_code: 1, stderr: "forecast: {message}\n" }
+  expect try_sum(from, to) == CommandResult { exit_code: 1, stderr: "forecast: {message}\n" }
   expect read_file_bytes("sum.npy") == before
 }
 
 test "rain is summed across the joins, and its stretches are printed" {
   with_tool(() => {
     publish_two_views()
-    expect run_command(command(0, 12)) == CommandResult {
+    expect try_sum(0, 12) == CommandResult {
       stdout: """
         rain from view 2
           2025010701 to 2025010706 from run 2025010700
@@ -44,7 +39,7 @@ test "rain is summed across the joins, and its stretches are printed" {
 
     expect read_file_bytes("sum.npy") == npy([39.0])
     expect_sum(8, 10, [11.0])
-    expect run_command(command(8, 10)).stdout
+    expect try_sum(8, 10).stdout
       == "rain from {points.view_text(2, [(9, 9, run_b), (10, 10, run_a)])}"
   })
 }
@@ -131,7 +126,7 @@ test "each kind of trouble with an hour is named, and doesn't matter outside its
       }
       3 => {
         file = "{hour}/{each("rain.npy", "manifest.json")}"
-        scenarios.main_host().edit_disk(disk => { disk.denied = [file] })
+        deny([file])
         "can't be read: access is denied"
       }
       4 => {
@@ -143,7 +138,7 @@ test "each kind of trouble with an hour is named, and doesn't matter outside its
         "isn't in view 2"
       }
       else => {
-        scenarios.main_host().edit_disk(disk => { disk.denied = ["store/published.json"] })
+        deny(["store/published.json"])
         scenes.plant("views/000002/2025010708", "../../runs/2025010700/008")
         "has been lost from view 2"
       }
@@ -193,24 +188,15 @@ test "a sum that's too large for float32 is refused" {
 test "a bad time, or a period that has no hours, is a wrong command line" {
   with_tool(() => {
     publish_two_views()
-    wrong = each(
-      command(0, 30).replace(at(0), "2025010724"),
-      command(0, 12).replace(at(12), "20250108"),
-      command(8, 8),
-      command(9, 8),
-    )
-    expect run_command(wrong).exit_code == 2 and read_file_bytes("sum.npy") is none
+    (from, to) = each(("2025010724", at(30)), (at(0), "20250108"), (at(8), at(8)), (at(9), at(8)))
+    expect scenes.try_rain(from, to).exit_code == 2 and read_file_bytes("sum.npy") is none
   })
 }
 
 test "a file inside the store is refused" {
   with_tool(() => {
     publish_two_views()
-    scenarios.main_host()
-      .run_function(() => file_details.make_symlink("store/sum.npy", "link") catch e {
-        panic("{e}")
-      })
-
+    make_link("link", "store/sum.npy")
     out = each(
       "store/current/2025010707/rain.npy",
       "store/sum.npy",
@@ -218,7 +204,7 @@ test "a file inside the store is refused" {
       "store",
       "link",
     )
-    expect run_command(command(0, 12, out))
+    expect try_sum(0, 12, out)
       == CommandResult { exit_code: 1, stderr: "forecast: the output can't be inside the store\n" }
     expect scenes.values_in("store/current/2025010707/rain.npy") == [10.0]
     expect not names_in("store").has("sum.npy")
@@ -232,7 +218,7 @@ test "whatever fails, the file has the old sum or the new one" {
     publish()
     if each(false, true) { expect_sum(0, 1, [1.0]) }
     before = read_file_bytes("sum.npy")
-    outcome = simulate(() => run_command(command(0, 2)))
+    outcome = simulate(() => try_sum(0, 2))
     after = read_file_bytes("sum.npy")
     expect after == npy([2.0]) or (after == before and outcome.exit_code != 0)
   })
@@ -252,10 +238,7 @@ fn lock_current_exclusively() -> io.Lock {
 
 // View 1 has 1 mm at 07 and at 08. Views 2 and 3 come before one of the sum's file operations.
 fn sum_during(flips: concurrent fn()) {
-  operation = each(1..=150)
-  (outcome, flipped) =
-    sim.pause_at_file_operation(operation, 1m, () => run_command(command(6, 8)), _ => flips())
-  if operation == 150 { expect flipped is none }  // So no operation was left out.
+  (outcome, _) = scenes.during(() => try_sum(6, 8), flips, operations: 150)
   (view, amount) = if outcome.stdout.starts_with("rain from view 1") {
     (points.view_text(1, [(7, 8, "2025010705")]), F32(2))
   } else {

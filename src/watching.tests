@@ -1,12 +1,10 @@
-import io
 import server/scenarios { HostProcess, set_disk_fault, start_command, wait }
-import ./main
-import ./scenes { deliver, read_view, remove_all, try_publish }
+import ./scenes { deliver, move, read_view, remove_all, try_publish, with_tool }
 
 with scenarios
 
 fn with_watcher(scene: fn(HostProcess)) {
-  scenarios.run(main.main, autostart: false, () => {
+  with_tool(() => {
     deliver(0, [1, 2, 3])
     watcher = start_command("watch {scenes.options}")
     wait(2s)
@@ -76,12 +74,7 @@ test "whichever folder is removed or moved away, readers get the next hour at th
   with_watcher(_ => {
     lost: Path =
       each("store", "store/runs", "store/runs/2027010700", "store/views", "store/views/000001")
-    if each(true, false) {
-      remove_all(lost)
-    } else {
-      scenarios.main_host()
-        .run_function(() => io.rename(lost, "elsewhere") catch e { panic("{e}") })
-    }
+    if each(true, false) { remove_all(lost) } else { move(lost, "elsewhere") }
 
     if each(true, false) { scenarios.write_file("store/README", "") }
     deliver(1, [1])
@@ -98,7 +91,7 @@ test "a second publisher is turned away" {
 }
 
 test "each pass that clears files says so, even if the last one cleared as many" {
-  scenarios.run(main.main, autostart: false, () => {
+  with_tool(() => {
     deliver(0, [1])
     watcher = start_command("watch {scenes.options} --clear")
     for lead in 2..=4 {

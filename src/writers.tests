@@ -2,9 +2,8 @@
 import io
 import sim
 import server/scenarios { main_host, write_file }
-import ./main
 import ./samples { npy }
-import ./scenes { publish, read_view, try_publish }
+import ./scenes { publish, read_view, with_tool }
 
 with scenarios
 
@@ -28,18 +27,14 @@ fn finish_writing(file: io.File) {
 
 test "a file that's opened for writing at any point in a pass isn't published unfinished" {
   set_time_limit(120s)
-  scenarios.run(main.main, autostart: false, () => {
+  with_tool(() => {
     scenes.deliver_total(0, 1)
     write_file(wind_file, whole_wind()[..header_size])
-    operation = each(1..=200)
-    (_, writer) = sim.pause_at_file_operation(
-      operation,
-      1m,
-      () => try_publish(),
-      _ => main_host().run_function(() => begin_writing() catch e { panic("{e}") }),
+    (_, writer) = scenes.during_a_pass(
+      () => main_host().run_function(() => begin_writing() catch e { panic("{e}") }),
+      operations: 200,
     )
 
-    if operation == 200 { expect writer is none }  // So no operation was left out.
     if writer is some(file) { finish_writing(file) } else { write_file(wind_file, whole_wind()) }
     _ = take writer
     publish()
