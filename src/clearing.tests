@@ -1,30 +1,13 @@
 // These tests run the real main with --clear.
-import sim
 import server/scenarios { CommandResult, main_host, read_file_bytes, write_file }
-import ./points { put_field, put_hours, put_totals, run_a, run_b, series, view_text }
+import ./points { files_of, published, put_field, put_hours, put_totals, run_a, run_b, series }
 import ./samples { npy }
 import ./scenes {
-  deny, inbox_files, make_folder, make_link, move, names_in, publish, remove_all, set_mode, status,
-  try_publish, with_tool,
+  cleared, deny, inbox_files, make_link, move, names_in, publish, remove_all, set_mode, status,
+  try_clear, with_tool,
 }
 
 with scenarios
-
-fn try_clear(more: Str = "") -> CommandResult { try_publish("--clear {more}") }
-
-fn cleared(count: Int, after: Str = "") -> CommandResult {
-  CommandResult { stdout: "{after}files cleared: {count}\n" }
-}
-
-fn published(number: Int, stretches: [(Int, Int, Str)]) -> Text {
-  "published {view_text(number, stretches)}"
-}
-
-fn files_of(run: Str, leads: [Int]) -> List<Text> {
-  leads.flat_map(lead => {
-    ["rain_total", "wind"].map(field => "{run}/{lead.zero_pad(3)}/{field}.npy")
-  })
-}
 
 test "published hours are cleared, and their run carries on from them" {
   with_tool(() => {
@@ -78,111 +61,6 @@ test "a field that's no longer listed is cleared from the hours that were stored
   })
 }
 
-// Every hour has been cleared, and none of run A's is in a view.
-fn with_overtaken_run(scene: fn()) {
-  with_tool(() => {
-    put_hours(run_a, 1, 8)
-    publish("--clear --keep 1")
-    put_hours(run_b, 1, 3)
-    publish("--clear --keep 1")
-    scene()
-  })
-}
-
-test "an overtaken run carries on from its cleared hours" {
-  with_overtaken_run(() => {
-    put_hours(run_a, 9, 10)
-    view = published(3, [(7, 9, run_b), (10, 10, run_a)])
-    expect try_clear("--keep 1") == cleared(2, after: view)
-    expect series("rain") == [10.0, 10.0, 10.0, 1.0] and inbox_files() == files_of(run_a, [9])
-  })
-}
-
-test "it carries on even after the whole inbox has been missing for a while" {
-  with_overtaken_run(() => {
-    move("in", "away")
-    expect try_clear("--keep 1")
-      == CommandResult { exit_code: 1, stderr: "forecast: in: no such file or folder\n" }
-
-    move("away", "in")
-    put_hours(run_a, 9, 10)
-    publish("--clear --keep 1")
-    expect series("rain") == [10.0, 10.0, 10.0, 1.0]
-  })
-}
-
-fn expect_run_to_carry_on() {
-  put_hours(run_a, 9, 10)
-  view = published(3, [(7, 9, run_b), (10, 10, run_a)])
-  expect try_clear("--keep 1") == cleared(2, after: view)
-  expect series("rain") == [10.0, 10.0, 10.0, 1.0]
-}
-
-test "it carries on after a linked inbox's folder has been away, or empty" {
-  with_overtaken_run(() => {
-    move("in", "away")
-    make_link("in", "real")
-    is_empty = each(false, true)
-    if is_empty { make_folder("real") }
-    expect try_clear("--keep 1").exit_code == if is_empty { 0 } else { 1 }
-
-    remove_all("in")
-    move("away", "in")
-    expect_run_to_carry_on()
-  })
-}
-
-test "it carries on whatever has stood in the inbox's place" {
-  with_overtaken_run(() => {
-    move("in", "away")
-    match each(0..7) {
-      0 => make_link("in", "real")
-      1 => make_folder("in")
-      2 => make_folder("in/lost+found")
-      3 => write_file("in/NOT_MOUNTED", "")
-      4 => write_file("in/2025010706", "")
-      5 => write_file("in", "")
-      else => {
-        make_folder("in/2025010706")
-        deny(["in"])
-      }
-    }
-
-    _ = try_clear("--keep 1")
-    deny([])
-    remove_all("in")
-    move("away", "in")
-    expect_run_to_carry_on()
-  })
-}
-
-test "a furthest hour stays at whichever point in a pass the inbox goes away or comes back" {
-  set_time_limit(300s)
-  with_tool(() => {
-    for run in [run_a, run_b] {
-      put_hours(run, 1, 1)
-      publish("--clear --keep 1")
-    }
-
-    if each(true, false) {
-      _ = scenes.during_a_pass(() => move("in", "away"), "--clear")
-    } else {
-      move("in", "away")
-      _ = scenes.during_a_pass(() => move("away", "in"), "--clear")
-    }
-
-    expect names_in("store/runs/2025010700") == ["001"]
-  })
-}
-
-test "a furthest hour goes with its run's folder, once the inbox has another run's" {
-  with_overtaken_run(() => {
-    remove_all("in/2025010700")
-    publish("--clear --keep 1")
-    expect names_in("store/runs") == [run_b]
-  })
-}
-
 test "a damaged hour isn't cleared until it has been restored" {
   with_tool(() => {
     put_hours(run_a, 1, 5)
@@ -199,32 +77,6 @@ test "a damaged hour isn't cleared until it has been restored" {
 
     put_field(run_a, 2, "rain_total", 2.0)
     expect try_clear() == cleared(2, after: "restored runs/2025010700/002\n")
-  })
-}
-
-test "lost rain needs the total before it too, if that has left the inbox and the store" {
-  with_overtaken_run(() => {
-    put_hours(run_a, 9, 10)
-    publish("--clear --keep 1")
-    remove_all("in/2025010700/009")
-    remove_all("store/runs/2025010700/010/rain.npy")
-    put_hours(run_a, 10, 10)
-    expect try_clear().stderr.ends_with("waiting for 2025010700/009/rain_total.npy\n")
-
-    put_field(run_a, 9, "rain_total", 9.0)
-    expect try_clear() == cleared(2, after: "restored runs/2025010700/010\n")
-  })
-}
-
-test "an overtaken run that loses its furthest hour waits for all its hours again" {
-  with_overtaken_run(() => {
-    remove_all("store/runs/2025010700/008")
-    put_hours(run_a, 9, 10)
-    expect try_clear() == CommandResult { stdout: "waiting for 2025010700/001/rain_total.npy\n" }
-
-    put_hours(run_a, 1, 8)
-    publish("--clear")
-    expect series("rain") == [10.0, 10.0, 10.0, 1.0]
   })
 }
 

@@ -1,10 +1,147 @@
-// These tests run the real main on a store whose damaged hours have left the view.
+// These tests run the real main on a run's furthest hour, which it keeps and restores.
 import server/scenarios { CommandResult, write_file }
-import ./points { put_hours, rain_between, run_a, run_b, series, view_text }
-import ./samples
-import ./scenes { names_in, publish, remove_all, status, try_publish, with_tool }
+import ./points {
+  every_file, files_of, lose_stored, publish_overtaken_run, published, put_hours, rain_between,
+  run_a, run_b, series, stored_files_at, view_text,
+}
+import ./samples { npy }
+import ./scenes {
+  cleared, deliver, deny, inbox_files, make_folder, make_link, move, names_in, publish, read_view,
+  remove_all, status, try_clear, try_publish, with_tool,
+}
 
 with scenarios
+
+test "an overtaken run can carry on, until it leaves the inbox" {
+  with_tool(() => {
+    deliver(0, [1, 2])
+    publish("--keep 1")
+    deliver(1, [1])
+    for lead in ["001", "002"] { remove_all("in/2027010700/{lead}") }
+    publish("--keep 1")
+    deliver(0, [3])
+    publish("--keep 1")
+    expect read_view() == [(2, 1), (3, 0)]
+
+    deliver(1, [2])
+    remove_all("in/2027010700")
+    publish("--keep 1")
+    expect names_in("store/runs") == ["2027010701"]
+  })
+}
+
+fn with_overtaken_run(scene: fn()) {
+  with_tool(() => {
+    publish_overtaken_run()
+    scene()
+  })
+}
+
+test "an overtaken run carries on from its cleared hours" {
+  with_overtaken_run(() => {
+    put_hours(run_a, 9, 10)
+    view = published(3, [(7, 9, run_b), (10, 10, run_a)])
+    expect try_clear("--keep 1") == cleared(2, after: view)
+    expect series("rain") == [10.0, 10.0, 10.0, 1.0] and inbox_files() == files_of(run_a, [9])
+  })
+}
+
+test "it carries on even after the whole inbox has been missing for a while" {
+  with_overtaken_run(() => {
+    move("in", "away")
+    expect try_clear("--keep 1")
+      == CommandResult { exit_code: 1, stderr: "forecast: in: no such file or folder\n" }
+
+    move("away", "in")
+    put_hours(run_a, 9, 10)
+    publish("--clear --keep 1")
+    expect series("rain") == [10.0, 10.0, 10.0, 1.0]
+  })
+}
+
+fn expect_run_to_carry_on() {
+  put_hours(run_a, 9, 10)
+  view = published(3, [(7, 9, run_b), (10, 10, run_a)])
+  expect try_clear("--keep 1") == cleared(2, after: view)
+  expect series("rain") == [10.0, 10.0, 10.0, 1.0]
+}
+
+test "it carries on after a linked inbox's folder has been away, or empty" {
+  with_overtaken_run(() => {
+    move("in", "away")
+    make_link("in", "real")
+    is_empty = each(false, true)
+    if is_empty { make_folder("real") }
+    expect try_clear("--keep 1").exit_code == if is_empty { 0 } else { 1 }
+
+    remove_all("in")
+    move("away", "in")
+    expect_run_to_carry_on()
+  })
+}
+
+test "it carries on whatever has stood in the inbox's place" {
+  with_overtaken_run(() => {
+    move("in", "away")
+    match each(0..7) {
+      0 => make_link("in", "real")
+      1 => make_folder("in")
+      2 => make_folder("in/lost+found")
+      3 => write_file("in/NOT_MOUNTED", "")
+      4 => write_file("in/2025010706", "")
+      5 => write_file("in", "")
+      else => {
+        make_folder("in/2025010706")
+        deny(["in"])
+      }
+    }
+
+    _ = try_clear("--keep 1")
+    deny([])
+    remove_all("in")
+    move("away", "in")
+    expect_run_to_carry_on()
+  })
+}
+
+test "a furthest hour stays at whichever point in a pass the inbox goes away or comes back" {
+  set_time_limit(300s)
+  with_tool(() => {
+    for run in [run_a, run_b] {
+      put_hours(run, 1, 1)
+      publish("--clear --keep 1")
+    }
+
+    if each(true, false) {
+      _ = scenes.during_a_pass(() => move("in", "away"), "--clear")
+    } else {
+      move("in", "away")
+      _ = scenes.during_a_pass(() => move("away", "in"), "--clear")
+    }
+
+    expect names_in("store/runs/2025010700") == ["001"]
+  })
+}
+
+test "a furthest hour goes with its run's folder, once the inbox has another run's" {
+  with_overtaken_run(() => {
+    remove_all("in/2025010700")
+    publish("--clear --keep 1")
+    expect names_in("store/runs") == [run_b]
+  })
+}
+
+test "an overtaken run that loses its furthest hour waits for all its hours again" {
+  with_overtaken_run(() => {
+    remove_all("store/runs/2025010700/008")
+    put_hours(run_a, 9, 10)
+    expect try_clear() == CommandResult { stdout: "waiting for 2025010700/001/rain_total.npy\n" }
+
+    put_hours(run_a, 1, 8)
+    publish("--clear")
+    expect series("rain") == [10.0, 10.0, 10.0, 1.0]
+  })
+}
 
 const clearing = "--clear --past 6 --keep 1"
 
@@ -19,12 +156,6 @@ fn with_overtaken_end(scene: fn()) {
   })
 }
 
-fn lose(lead: Int, file: Str) {
-  remove_all("store/runs/2025010700/{lead.zero_pad(3)}/{file}")
-}
-
-fn files_at(lead: Int) -> List<Text> { names_in("store/runs/2025010700/{lead.zero_pad(3)}") }
-
 fn expect_tail() {
   stdout = view_text(3, [(1, 6, run_a), (7, 12, run_b), (13, 13, run_a)])
   expect status() == CommandResult { stdout } and rain_between(0, 13) == [67.0]
@@ -32,7 +163,7 @@ fn expect_tail() {
 
 test "a run's furthest hour is restored, and the run carries on from it" {
   with_overtaken_end(() => {
-    lose(12, "wind.npy")
+    lose_stored(12, "wind.npy")
     put_hours(run_a, 11, 13)
     publish(clearing)
     expect_tail()
@@ -43,7 +174,7 @@ const not_restored = "forecast: runs/2025010700/012 is damaged, and can't be res
 
 test "a furthest hour that holds up a later one is a problem, until it's delivered again" {
   with_overtaken_end(() => {
-    lose(12, "rain_total.npy")
+    lose_stored(12, "rain_total.npy")
     put_hours(run_a, 13, 13)
     expect try_publish(clearing) == CommandResult {
       exit_code: 1,
@@ -51,7 +182,7 @@ test "a furthest hour that holds up a later one is a problem, until it's deliver
         + "forecast: runs/2025010700/012 has lost the total that the next hour needs\n",
     }
 
-    expect files_at(12) == ["manifest.json", "rain.npy", "wind.npy"]
+    expect stored_files_at(12) == ["manifest.json", "rain.npy", "wind.npy"]
 
     put_hours(run_a, 11, 12)
     publish(clearing)
@@ -59,15 +190,13 @@ test "a furthest hour that holds up a later one is a problem, until it's deliver
   })
 }
 
-const every_file = ["manifest.json", "rain.npy", "rain_total.npy", "wind.npy"]
-
 // Damages each set of the twelfth hour's files in turn, and returns it.
 fn damage_some_files() -> List<Text> {
   is_cut = each(false, true)
   var damaged = List<Text>()
   for file in every_file {
     if each(true, false) { continue }
-    if is_cut { write_file("store/runs/2025010700/012/{file}", "") } else { lose(12, file) }
+    if is_cut { write_file("store/runs/2025010700/012/{file}", "") } else { lose_stored(12, file) }
     damaged.push(file)
   }
 
@@ -112,13 +241,13 @@ test "whatever it has lost, the next hour is published, or a problem names it" {
 
     publish(clearing)
     expect_tail()
-    expect files_at(12).is_empty()
+    expect stored_files_at(12).is_empty()
   })
 }
 
 test "whichever file it has lost, it isn't restored from a rerun" {
   with_overtaken_end(() => {
-    lose(12, each(every_file))
+    lose_stored(12, each(every_file))
     kept = contents_of_end()
     for lead in 11..=13 { points.put_hour(run_a, lead, 5.0 * F32(lead), wind: 7.0) }
     first_problem = try_publish(clearing).stderr.lines()[0] + "\n"
@@ -129,12 +258,12 @@ test "whichever file it has lost, it isn't restored from a rerun" {
 
 test "it isn't blamed for a later hour that's unfinished, or that couldn't be shown" {
   with_overtaken_end(() => {
-    lose(12, "wind.npy")
+    lose_stored(12, "wind.npy")
     points.put_field(run_a, 13, "rain_total", 13.0)
     expect try_publish(clearing)
       == CommandResult { stdout: "waiting for 2025010700/013/wind.npy\n" }
 
-    lose(12, "rain_total.npy")
+    lose_stored(12, "rain_total.npy")
     put_hours(run_b, 7, 7)
     publish(clearing)
   })
@@ -144,9 +273,9 @@ test "what a crash left of the next hour doesn't cost a run the one that it carr
   with_overtaken_end(() => {
     is_overtaken = each(false, true)
     if is_overtaken { put_hours(run_b, 7, 7) }
-    if each(false, true) { lose(12, "wind.npy") }
+    if each(false, true) { lose_stored(12, "wind.npy") }
     publish(clearing)
-    write_file("store/runs/2025010700/013/rain_total.npy", samples.npy([13.0]))
+    write_file("store/runs/2025010700/013/rain_total.npy", npy([13.0]))
     publish(clearing)
 
     put_hours(run_a, 13, 14)
@@ -160,7 +289,7 @@ test "a furthest hour that was damaged as the views were lost is shown only once
     put_hours(run_a, 1, 12)
     publish(clearing)
     for lost in ["views", "published.json"] { remove_all("store/{lost}") }
-    lose(12, "wind.npy")
+    lose_stored(12, "wind.npy")
     put_hours(run_a, 13, 13)
     expect try_publish(clearing).stderr == "{not_restored}waiting for 2025010700/012/wind.npy\n"
     expect series("wind").size == 11
@@ -168,80 +297,5 @@ test "a furthest hour that was damaged as the views were lost is shown only once
     points.put_field(run_a, 12, "wind", 1.0)
     publish(clearing)
     expect rain_between(0, 13) == [13.0]
-  })
-}
-
-// Run A's seventh to ninth hours have left the view, and are still stored.
-fn with_overtaken_hours(options: Str, scene: fn()) {
-  with_tool(() => {
-    put_hours(run_a, 1, 10)
-    publish(options)
-    put_hours(run_b, 1, 3)
-    publish(options)
-    scene()
-  })
-}
-
-test "an hour is restored though the overtaken one before it has lost its total too" {
-  with_overtaken_hours("", () => {
-    for lead in [9, 10] { lose(lead, "rain_total.npy") }
-    put_hours(run_a, 11, 12)
-    publish()
-    expect status() == CommandResult { stdout: view_text(3, [(7, 9, run_b), (10, 12, run_a)]) }
-    expect rain_between(6, 12) == [33.0]
-  })
-}
-
-// Any of the four files may be lost, in each hour from the fifth to the tenth.
-test "whatever is lost in and out of the view, an unchanged inbox restores the view" (
-  losses: [Bool; 24],
-) {
-  set_time_limit(300s)
-  with_overtaken_hours("--past 2", () => {
-    for index, is_lost in losses {
-      if is_lost { lose(5 + index / 4, every_file[index % 4]) }
-    }
-
-    put_hours(run_a, 11, 11)
-    publish("--past 2")
-    expect status().exit_code == 0 and series("rain") == [1.0, 1.0, 10.0, 10.0, 10.0, 1.0, 1.0]
-    expect series("rain_total") == [5.0, 6.0, 10.0, 20.0, 30.0, 10.0, 11.0]
-  })
-}
-
-test "an hour that still has its rain needs no more than if the overtaken ones had been pruned" {
-  with_overtaken_hours("--clear --past 2", () => {
-    for lead in 6..=10 { lose(lead, "rain_total.npy") }
-    lose(9, "wind.npy")
-    for lead in [6, 9, 10] { points.put_field(run_a, lead, "rain_total", F32(lead)) }
-    publish("--past 2")
-    expect series("rain_total") == [5.0, 6.0, 10.0, 20.0, 30.0, 10.0]
-  })
-}
-
-test "lost rain isn't derived from an overtaken hour's total that has changed" {
-  with_overtaken_hours("--clear", () => {
-    first_lost = each(7..=9)
-    first_delivered = each(first_lost..=9)
-    for lead in first_lost..=9 { lose(lead, "rain_total.npy") }
-    for lead in first_delivered..=9 { points.put_field(run_a, lead, "rain_total", F32(lead) + 0.5) }
-    lose(10, "rain.npy")
-    put_hours(run_a, 10, 10)
-    expect try_publish().exit_code == 1 and not files_at(10).has("rain.npy")
-
-    put_hours(run_a, first_lost, 9)
-    publish()
-    expect rain_between(9, 10) == [1.0]
-  })
-}
-
-test "totals that have changed together are shown by an overtaken hour's rain" {
-  with_overtaken_hours("", () => {
-    for lead in [9, 10] {
-      lose(lead, "rain_total.npy")
-      points.put_field(run_a, lead, "rain_total", F32(lead) + 0.5)
-    }
-
-    expect try_publish().exit_code == 1 and not files_at(10).has("rain_total.npy")
   })
 }

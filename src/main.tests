@@ -1,5 +1,4 @@
 // These tests run the real main on a simulated machine.
-import sim
 import server/scenarios { CommandResult, check_concurrent, run_command, write_file }
 import ./samples { npy }
 import ./scenes {
@@ -203,24 +202,6 @@ test "an hour is pruned once the last view that uses it has gone" {
     expect names_in("store/views") == ["000002", "000003"]
     expect names_in("store/runs/2027010700") == ["003"]
     expect read_view("store/views/000002") == [(2, 1), (3, 0)]
-  })
-}
-
-test "an overtaken run can carry on, until it leaves the inbox" {
-  with_tool(() => {
-    deliver(0, [1, 2])
-    publish("--keep 1")
-    deliver(1, [1])
-    for lead in ["001", "002"] { remove_all("in/2027010700/{lead}") }
-    publish("--keep 1")
-    deliver(0, [3])
-    publish("--keep 1")
-    expect read_view() == [(2, 1), (3, 0)]
-
-    deliver(1, [2])
-    remove_all("in/2027010700")
-    publish("--keep 1")
-    expect names_in("store/runs") == ["2027010701"]
   })
 }
 

@@ -41,12 +41,42 @@ pub fn view_text(number: Int, stretches: [(Int, Int, Str)]) -> Text {
   text
 }
 
+pub fn published(number: Int, stretches: [(Int, Int, Str)]) -> Text {
+  "published {view_text(number, stretches)}"
+}
+
 // View 1 has twelve hours of run A, and view 2 has three of run B in their midst.
 pub fn publish_two_views(options: Str = "--past 6") {
   put_hours(run_a, 1, 12)
   scenes.publish(options)
   put_hours(run_b, 1, 3)
   scenes.publish(options)
+}
+
+// Every hour is cleared, and none of run A's is left in a view.
+pub fn publish_overtaken_run() {
+  put_hours(run_a, 1, 8)
+  scenes.publish("--clear --keep 1")
+  put_hours(run_b, 1, 3)
+  scenes.publish("--clear --keep 1")
+}
+
+// The files that these hours are delivered as.
+pub fn files_of(run: Str, leads: [Int]) -> List<Text> {
+  leads.flat_map(lead => {
+    ["rain_total", "wind"].map(field => "{run}/{lead.zero_pad(3)}/{field}.npy")
+  })
+}
+
+pub const every_file = ["manifest.json", "rain.npy", "rain_total.npy", "wind.npy"]
+
+// Removes a file from one of run A's stored hours.
+pub fn lose_stored(lead: Int, file: Str) {
+  scenes.remove_all("store/runs/2025010700/{lead.zero_pad(3)}/{file}")
+}
+
+pub fn stored_files_at(lead: Int) -> List<Text> {
+  scenes.names_in("store/runs/2025010700/{lead.zero_pad(3)}")
 }
 
 // A field's value in each hour of the current view.

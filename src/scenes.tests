@@ -58,6 +58,12 @@ pub fn publish(more: Str = "") {
   expect outcome.stderr == "" and outcome.exit_code == 0
 }
 
+pub fn try_clear(more: Str = "") -> CommandResult { try_publish("--clear {more}") }
+
+pub fn cleared(count: Int, after: Str = "") -> CommandResult {
+  CommandResult { stdout: "{after}files cleared: {count}\n" }
+}
+
 pub fn status() -> CommandResult { run_command("status --store store") }
 
 pub fn try_rain(from: Str, to: Str, out: Str = "sum.npy") -> CommandResult {

@@ -1,6 +1,5 @@
 // These tests run the real main's rain command.
 import io
-import sim
 import server/scenarios { CommandResult, read_file_bytes, write_file }
 import ./points { at, publish_two_views, put_hours, run_a, run_b, run_c }
 import ./samples { npy }

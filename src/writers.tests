@@ -1,6 +1,5 @@
 // These tests run the real main beside a model that writes its files in place.
 import io
-import sim
 import server/scenarios { main_host, write_file }
 import ./samples { npy }
 import ./scenes { publish, read_view, with_tool }
