@@ -1,8 +1,9 @@
-// These tests run the real main on a store whose links have been lost or changed.
+// These tests run the real main on a store whose views or links have been lost or changed.
 import server/scenarios { CommandResult, write_file }
-import ./points { is_current, put_totals, run_a, run_b, series }
+import ./points { is_current, put_hours, put_totals, run_a, run_b, series, tolerant, view_text }
 import ./scenes {
-  move, names_in, plant, publish, remove_all, status, targets_in, try_publish, with_tool,
+  make_folder, move, names_in, plant, publish, remove_all, status, targets_in, try_publish,
+  with_tool,
 }
 
 with scenarios
@@ -258,5 +259,46 @@ test "a foreign current stops the pass" {
     points.put_hour(run_b, 4, 8.0)
     expect try_publish("--keep 1") == CommandResult { exit_code: 1, stderr: not_made("current") }
     expect names_in("store/views") == ["000001", "000002"]
+  })
+}
+
+const no_higher = "forecast: no view can follow store/views/9223372036854775807, "
+  + "which has the highest number\n"
+
+test "a view that has the highest number is a problem until it's removed" {
+  with_tool(() => {
+    put_totals(run_a, [-3e38, 3e38])
+    _ = try_publish(tolerant)
+    make_folder("store/views/9223372036854775807")
+    put_hours(run_b, 1, 1)
+    expect try_publish(tolerant) == CommandResult { exit_code: 1, stderr: no_higher }
+    expect is_current(1)
+
+    remove_all("store/views/9223372036854775807")
+    stdout = "published {view_text(2, [(7, 7, run_b)])}"
+    expect try_publish(tolerant) == CommandResult { stdout }
+  })
+}
+
+test "the highest number is used, and is reported whichever of its traces is left" {
+  with_tool(() => {
+    put_hours(run_a, 1, 1)
+    publish()
+    make_folder("store/views/9223372036854775806")
+    publish()
+    expect is_current(Int.max_value())
+
+    traces = ["views", "current", "published.json"]
+    kept = each(traces)
+    for name in traces {
+      if name != kept { remove_all("store/{name}") }
+    }
+
+    put_hours(run_a, 2, 2)
+    expect try_publish() == CommandResult { exit_code: 1, stderr: no_higher }
+
+    remove_all("store/{kept}")
+    publish()
+    expect is_current(1) and series("rain") == [1.0, 1.0]
   })
 }

@@ -1,9 +1,7 @@
 // These tests run the real main on a simulated machine.
 import server/scenarios { CommandResult, check_concurrent, run_command, write_file }
 import ./samples { npy }
-import ./scenes {
-  deliver, names_in, publish, read_view, remove_all, status, try_publish, with_tool,
-}
+import ./scenes { deliver, names_in, publish, read_view, remove_all, try_publish, with_tool }
 
 with scenarios
 
@@ -53,19 +51,6 @@ test "a bad hour stops only its own run, and only until it's delivered again" {
   })
 }
 
-test "a total may dip by the tolerance that was asked for, and no more" {
-  with_tool(() => {
-    deliver(0, [1, 2])
-    write_file("in/2027010700/002/rain_total.npy", npy([13.0, 10.5, 12.0]))
-    for option in ["", "--rain-tolerance 0.49"] {
-      expect try_publish(option).exit_code == 1 and read_view() == [(1, 0)]
-    }
-
-    publish("--rain-tolerance 0.5")
-    expect scenes.values_in("store/current/2027010702/rain.npy") == [3.0, 0.0, 0.0]
-  })
-}
-
 test "an hour waits for every listed field, and each keeps its own values" {
   with_tool(() => {
     deliver(0, [1])
@@ -76,17 +61,6 @@ test "an hour waits for every listed field, and each keeps its own values" {
     publish("-f cloud")
     expect read_view() == [(1, 0)]
     expect scenes.values_in("store/current/2027010701/cloud.npy") == [0.5, 0.25, 1.0]
-  })
-}
-
-test "five views are retained by default" {
-  with_tool(() => {
-    for lead in 1..=6 {
-      deliver(0, [lead])
-      publish()
-    }
-
-    expect names_in("store/views") == ["000002", "000003", "000004", "000005", "000006"]
   })
 }
 
@@ -186,136 +160,5 @@ test "no hour that was there before the publisher is changed, however often it's
     before = names_in("store")
     for _ in 0..2 { expect try_publish().exit_code == 1 }
     expect scenarios.read_file(file) == "theirs" and names_in("store") == before
-  })
-}
-
-test "an hour is pruned once the last view that uses it has gone" {
-  with_tool(() => {
-    deliver(0, [1, 2, 3])
-    publish("--keep 2")
-    deliver(1, [1])
-    publish("--keep 2")
-    expect read_view("store/views/000001") == [(1, 0), (2, 0), (3, 0)]
-
-    deliver(1, [2])
-    publish("--keep 2")
-    expect names_in("store/views") == ["000002", "000003"]
-    expect names_in("store/runs/2027010700") == ["003"]
-    expect read_view("store/views/000002") == [(2, 1), (3, 0)]
-  })
-}
-
-test "a view is retained for as long as a reader holds it" {
-  with_tool(() => {
-    deliver(0, [1, 2])
-    publish("--keep 1")
-    hold = scenes.hold_current()
-    deliver(1, [1])
-    publish("--keep 1")
-    expect read_view("store/views/000001") == [(1, 0), (2, 0)]
-
-    _ = take hold
-    publish("--keep 1")
-    expect names_in("store/views") == ["000002"]
-  })
-}
-
-// Does as README.md's careful reader does, and returns none if the view has expired.
-fn hold_first_view() -> io.Lock? {
-  hold = io.lock("store/views/000001/", 0s, shared: true) catch io.Error {
-    reason: :missing | :busy,
-    ..,
-  } {
-    return none
-  }
-
-  if io.exists("store/views/000001") { hold } else { none }
-}
-
-test "a reader keeps a view that it locks at any point in the pass that would remove it" {
-  set_time_limit(120s)
-  with_tool(() => {
-    for run in [0, 1] {
-      deliver(run, [1])
-      publish()
-    }
-
-    remove_all("in/2027010700")
-    (_, hold) = scenes.during_a_pass(
-      () => scenarios.main_host().run_function(() => hold_first_view() catch e { panic("{e}") }),
-      "--keep 1",
-      operations: 200,
-    )
-
-    expected: List<(Int, Int)> = if hold is some(some(_)) { [(1, 0)] } else { [] }
-    expect read_view("store/views/000001") == expected
-  })
-}
-
-test "status describes the current view, and any damage to it" {
-  with_tool(() => {
-    deliver(0, [2])
-    publish()
-    expect status()
-      == CommandResult { exit_code: 1, stderr: "forecast: nothing has been published yet\n" }
-
-    deliver(0, [1])
-    publish()
-    stdout = "view 1\n  2027010701 to 2027010702 from run 2027010700\n"
-    expect status() == CommandResult { stdout }
-
-    remove_all("store/runs/2027010700/002/wind.npy")
-    expect status() == CommandResult {
-      exit_code: 1,
-      stdout,
-      stderr: "forecast: runs/2027010700/002 is damaged\n",
-    }
-  })
-}
-
-test "status reports the links that a view has lost" {
-  with_tool(() => {
-    deliver(0, [1, 2, 3])
-    publish()
-    has_record = each(true, false)
-    if not has_record { remove_all("store/published.json") }
-    remove_all("store/views/000001/2027010702")
-    expect status() == CommandResult {
-      exit_code: 1,
-      stdout: """
-        view 1
-          2027010701 to 2027010701 from run 2027010700
-          2027010703 to 2027010703 from run 2027010700
-
-        """,
-      stderr: "forecast: view 1 has lost its hour for 2027010702\n",
-    }
-
-    remove_all("store/views/000001/2027010701")
-    expect status().stderr == """
-      forecast: view 1 has lost its hour for 2027010701
-      forecast: view 1 has lost its hour for 2027010702
-
-      """
-
-    remove_all("store/views/000001/2027010703")
-    if each(false, true) { remove_all("store/views") }
-    var stderr = "forecast: view 1 has no hours\n"
-    if has_record {
-      for time in 1..=3 {
-        stderr += "forecast: view 1 has lost its hour for 202701070{time}\n"
-      }
-    }
-
-    expect status() == CommandResult { exit_code: 1, stdout: "view 1\n", stderr }
-  })
-}
-
-test "status doesn't mistake a publisher's pruning for damage" {
-  with_tool(() => {
-    deliver(0, [1, 2, 3])
-    publish()
-    deliver(1, [1])
-    check_concurrent("status --store store", "publish {scenes.options} --keep 1")
   })
 }

@@ -7,6 +7,7 @@ pub const run_a = "2025010700"
 pub const run_b = "2025010706"
 pub const run_c = "2025010712"
 pub const run_d = "2025010718"
+pub const tolerant = "--rain-tolerance 3.3e38"
 pub const is_rerun = "differs from its stored copy, so it may be from a rerun\n"
 
 pub fn put_field(run: Str, lead: Int, field: Str, value: F32) {
