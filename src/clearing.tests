@@ -1,5 +1,5 @@
 // These tests run the real main with --clear.
-import server/scenarios { CommandResult, main_host, read_file_bytes, write_file }
+import server/scenarios { CommandResult, main_host, read_file_bytes, run_command, write_file }
 import ./points { files_of, published, put_field, put_hours, put_totals, run_a, run_b, series }
 import ./samples { npy }
 import ./scenes {
@@ -58,6 +58,34 @@ test "a field that's no longer listed is cleared from the hours that were stored
     put_field(run_a, 1, "t2m", 3.0)
     publish("--field t2m")
     expect try_clear() == cleared(3) and inbox_files().is_empty()
+  })
+}
+
+test "a field that's listed twice is cleared once, and the total may be the only field" {
+  with_tool(() => {
+    put_hours(run_a, 1, 1)
+    expect try_clear("--field wind --field rain_total")
+      == cleared(2, after: published(1, [(1, 1, run_a)]))
+
+    put_hours(run_a, 2, 2)
+    expect run_command("publish --inbox in --store store --clear --field rain_total")
+      == cleared(1, after: published(2, [(1, 2, run_a)]))
+    expect names_in("store/current/2025010702") == ["manifest.json", "rain.npy", "rain_total.npy"]
+    expect inbox_files() == ["2025010700/002/wind.npy"] and status().exit_code == 0
+  })
+}
+
+test "hour 0, and a lead that's spelled another way, aren't published, awaited or cleared" {
+  with_tool(() => {
+    fields = ["rain_total", "wind"]
+    for lead in ["000", "0002", "2"] {
+      for field in fields { write_file("in/2025010700/{lead}/{field}.npy", npy([2.0])) }
+    }
+
+    others = inbox_files()
+    put_hours(run_a, 1, 1)
+    expect try_clear() == cleared(2, after: published(1, [(1, 1, run_a)]))
+    expect inbox_files() == others and others.size == 6
   })
 }
 

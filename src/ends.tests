@@ -1,13 +1,13 @@
 // These tests run the real main on a run's furthest hour, which it keeps and restores.
 import server/scenarios { CommandResult, write_file }
 import ./points {
-  every_file, files_of, lose_stored, publish_overtaken_run, published, put_hours, rain_between,
-  run_a, run_b, series, stored_files_at, view_text,
+  every_file, files_of, lose_stored, publish_overtaken_run, publish_two_views, published, put_hours,
+  rain_between, run_a, run_b, series, stored_files_at, view_text,
 }
 import ./samples { npy }
 import ./scenes {
   cleared, deliver, deny, inbox_files, make_folder, make_link, move, names_in, publish, read_view,
-  remove_all, status, try_clear, try_publish, with_tool,
+  remove_all, set_mode, status, try_clear, try_publish, with_tool,
 }
 
 with scenarios
@@ -27,6 +27,35 @@ test "an overtaken run can carry on, until it leaves the inbox" {
     remove_all("in/2027010700")
     publish("--keep 1")
     expect names_in("store/runs") == ["2027010701"]
+  })
+}
+
+test "without --clear, no hour is pruned while the inbox can't be searched for its run" {
+  with_tool(() => {
+    publish_two_views("")
+    set_mode("in", 0)
+    outcome = try_publish("--keep 1")
+    expect outcome.exit_code == 1 and outcome.stderr.contains("\"in/2025010706\": access is denied")
+    expect names_in("store/runs/2025010700").size == 12
+  })
+}
+
+test "a run waits for overtaken hours that were removed before it had taken them" {
+  with_tool(() => {
+    put_hours(run_a, 1, 6)
+    publish("--clear")
+    put_hours(run_b, 1, 3)
+    publish("--clear")
+    put_hours(run_a, 7, 9)
+    expect try_clear() == CommandResult {}
+
+    for file in files_of(run_a, [7, 8, 9]) { scenarios.remove_file("in/{file}") }
+    put_hours(run_a, 10, 10)
+    expect try_clear() == CommandResult { stdout: "waiting for 2025010700/007/rain_total.npy\n" }
+
+    put_hours(run_a, 7, 9)
+    expect try_clear() == cleared(2, after: published(3, [(7, 9, run_b), (10, 10, run_a)]))
+    expect series("rain") == [10.0, 10.0, 10.0, 1.0]
   })
 }
 

@@ -1,6 +1,8 @@
 // These tests run the real main on a store whose views or links have been lost or changed.
 import server/scenarios { CommandResult, write_file }
-import ./points { is_current, put_hours, put_totals, run_a, run_b, series, tolerant, view_text }
+import ./points {
+  is_current, published, put_hours, put_totals, run_a, run_b, series, tolerant, view_text,
+}
 import ./scenes {
   make_folder, move, names_in, plant, publish, remove_all, status, targets_in, try_publish,
   with_tool,
@@ -86,6 +88,20 @@ test "the record is enough to show that a folder is a store" {
     for lost in ["views", "current"] { remove_all("store/{lost}") }
     publish()
     expect status() == CommandResult { stdout: "view 3\n{both_runs}" }
+  })
+}
+
+test "a store that has only its record gets back its hours, in a new view" {
+  with_tool(() => {
+    put_totals(run_a, [1.0, 2.0])
+    publish()
+    saved = `{"view":1,"hours":["2025010700/001","2025010700/002"],"checksum":1225702019}` + "\n"
+    expect scenarios.read_file("store/published.json") == saved
+
+    remove_all("store")
+    write_file("store/published.json", saved)
+    restored = "restored runs/2025010700/001\nrestored runs/2025010700/002\n"
+    expect try_publish() == CommandResult { stdout: restored + published(2, [(1, 2, run_a)]) }
   })
 }
 

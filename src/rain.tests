@@ -1,5 +1,5 @@
 import server/scenarios { CommandResult, write_file }
-import ./points { put_totals, run_a, series, tolerant, view_text }
+import ./points { put_totals, rain_between, run_a, series, tolerant, view_text }
 import ./samples { npy, row }
 import ./scenes { deliver, publish, read_view, try_publish, with_tool }
 
@@ -35,6 +35,14 @@ test "a total may dip by the tolerance that was asked for, and no more" with sce
 
     publish("--rain-tolerance 0.5")
     expect scenes.values_in("store/current/2027010702/rain.npy") == [3.0, 0.0, 0.0]
+  })
+}
+
+test "a total's recovery from a dip counts as rain" with scenarios {
+  with_tool(() => {
+    put_totals(run_a, [1.0, 0.9375, 1.0])
+    publish()
+    expect series("rain") == [1.0, 0.0, 0.0625] and rain_between(0, 3) == [1.0625]
   })
 }
 

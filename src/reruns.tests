@@ -1,7 +1,9 @@
 // These tests run the real main beside a model that's rerun for the same start.
 import io
 import server/scenarios { CommandResult, main_host, write_file }
-import ./points { is_current, is_rerun, put_field, put_hour, put_totals, run_a, run_b, series }
+import ./points {
+  is_current, is_rerun, published, put_field, put_hour, put_totals, run_a, run_b, series,
+}
 import ./samples { npy }
 import ./scenes {
   deny, during_a_pass, open_to_write, publish, remove_all, status, try_publish, with_tool,
@@ -65,6 +67,27 @@ test "a stored total that has been overwritten stops its run until it's deleted"
     remove_all("store/runs/2025010700/002/rain_total.npy")
     publish()
     expect series("rain") == [1.0, 1.0, 1.0]
+  })
+}
+
+test "a corrected total is taken for a rerun, until its stored hour is deleted" {
+  with_tool(() => {
+    put_totals(run_a, [1.0, 500.0, 3.0])
+    expect try_publish() == CommandResult {
+      exit_code: 1,
+      stdout: published(1, [(1, 2, run_a)]),
+      stderr: "forecast: 2025010700/003/rain_total.npy falls by more than the rain tolerance\n",
+    }
+
+    put_field(run_a, 2, "rain_total", 2.0)
+    expect try_publish() == reported_at(2)
+    expect scenes.names_in("store/reruns") == ["2025010700.002.rain_total"]
+    expect scenarios.read_file("store/reruns/2025010700.002.rain_total") == ""
+
+    remove_all("store/runs/2025010700/002")
+    stdout = "restored runs/2025010700/002\n" + published(2, [(1, 3, run_a)])
+    expect try_publish() == CommandResult { stdout }
+    expect series("rain") == [1.0, 1.0, 1.0] and scenes.names_in("store/reruns").is_empty()
   })
 }
 

@@ -1,8 +1,8 @@
 // These tests run the real main on damaged hours, to see what it takes from the inbox for them.
 import server/scenarios { CommandResult, main_host, write_file }
 import ./points {
-  every_file, lose_stored, publish_overtaken_run, put_field, put_hours, rain_between, run_a, run_b,
-  series, stored_files_at, view_text,
+  every_file, lose_stored, publish_overtaken_run, put_field, put_hours, put_totals, rain_between,
+  run_a, run_b, series, stored_files_at, view_text,
 }
 import ./samples { npy }
 import ./scenes {
@@ -189,6 +189,19 @@ test "whatever fails while an hour is restored, its surviving files stay" {
     publish()
     main_host().power_loss()
     expect_steady_rain()
+  })
+}
+
+test "restoring a total beside a fall that was let through needs the raised tolerance again" {
+  with_tool(() => {
+    put_totals(run_a, [1.0, 0.5, 3.0])
+    publish("--rain-tolerance 1")
+    lose_stored(1, "rain_total.npy")
+    outcome = try_publish()
+    expect outcome.exit_code == 1 and outcome.stderr.ends_with("2025010700/001/{has_changed}")
+    expect try_publish("--rain-tolerance 1")
+      == CommandResult { stdout: "restored runs/2025010700/001\n" }
+    expect rain_between(0, 3) == [3.5]
   })
 }
 

@@ -145,12 +145,14 @@ pub fn plant(link: Str, target: Str) {
   })
 }
 
+pub fn target_of(link: Path) -> Text {
+  target = main_host().run_function(() => file_details.link_target(link) catch e { panic("{e}") })
+  target.utf8_lossy()
+}
+
 // Where each of a view's links leads, whether or not the hour is there, such as 2027010700/001.
 pub fn targets_in(view: Path = "store/current") -> List<Text> {
-  names_in(view).map(name => main_host().run_function(() => {
-    target = file_details.link_target("{view}/{name}") catch e { panic("{e}") }
-    copy target.utf8_lossy().trim_prefix("../../runs/")
-  }))
+  names_in(view).map(name => copy target_of("{view}/{name}").trim_prefix("../../runs/"))
 }
 
 // Takes a reader's lock on the current view, until the result is dropped.

@@ -3,7 +3,9 @@ import io
 import server/scenarios { CommandResult, read_file_bytes, write_file }
 import ./points { at, publish_two_views, put_hours, run_a, run_b, run_c }
 import ./samples { npy }
-import ./scenes { deny, make_link, names_in, publish, remove_all, try_publish, with_tool }
+import ./scenes {
+  deny, make_link, names_in, publish, remove_all, target_of, try_publish, with_tool,
+}
 
 with scenarios
 
@@ -207,6 +209,21 @@ test "a file inside the store is refused" {
       == CommandResult { exit_code: 1, stderr: "forecast: the output can't be inside the store\n" }
     expect scenes.values_in("store/current/2025010707/rain.npy") == [10.0]
     expect not names_in("store").has("sum.npy")
+  })
+}
+
+test "a link leads to the file that's replaced, and a missing folder isn't made" {
+  with_tool(() => {
+    put_hours(run_a, 1, 2)
+    publish()
+    write_file("real.npy", "")
+    make_link("link.npy", "real.npy")
+    expect try_sum(0, 2, "link.npy").exit_code == 0
+    expect target_of("link.npy") == "real.npy" and read_file_bytes("real.npy") == npy([2.0])
+
+    outcome = try_sum(0, 2, "nowhere/sum.npy")
+    expect outcome.exit_code == 1 and outcome.stderr.contains("nowhere/sum.npy")
+    expect not names_in(".").has("nowhere")
   })
 }
 
