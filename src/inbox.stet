@@ -92,6 +92,11 @@ pub spec fn keeps_all(fields: Map<Text, Grid>, surviving: Map<Text, Grid>) -> Bo
   }
 }
 
+// Whether the hour's rain has to be derived, to replace it or to check a total against it.
+pub fn needs_rain(surviving: Map<Text, Grid>) -> Bool {
+  not (surviving.has(total_field) and surviving.has(rain_field))
+}
+
 // `surviving` is what's left of the hour's stored copy, if that's damaged. Readers may have seen
 // those fields, so they stay, and the inbox gives only the rest.
 pub fn Inbox.check_hour(

@@ -93,7 +93,7 @@ fn Intake.holds_up_run(self, end: Hour, accepted: [Hour]) -> Bool {
 
   obstacle = obstacle_to(() => {
     _ = @total_at(end)
-    @compare_total(end)
+    reruns.check_total(@store, @source, end)
   })
 
   obstacle is not none or not accepted.has(end)
@@ -154,15 +154,6 @@ spec fn was_derived(hour: Hour, grid: Grid) -> Bool {
   any rain.hourly(total, _, _) returned amounts { total.hour == hour and identical(amounts, grid) }
 }
 
-// Whether the store was asked for this hour's total, and had none that differs from the inbox's.
-spec fn was_total_compared(hour: Hour) -> Bool {
-  any runs.read_field(_, source, field) returned stored {
-    source == hour
-      and field == total_field
-      and if stored is some(grid) { reruns.was_unchanged(hour, total_field, grid) }
-  }
-}
-
 // Makes the hour whole. The model may have changed it since it was stored, so what survives of that
 // copy stays. Any other files in the hour's folder are what a crash left, and are replaced.
 fn Intake.copy_in(self, hour: Hour, was_published: Bool) {
@@ -172,7 +163,9 @@ fn Intake.copy_in(self, hour: Hour, was_published: Bool) {
 
   // Rain is stored only if the store and the inbox weren't found to differ on the total before it.
   claim before runs.add(_, _) {
-    if rain.hourly called and hour.previous() is some(previous) { was_total_compared(previous) }
+    if rain.hourly called and hour.previous() is some(previous) {
+      reruns.was_total_compared(previous)
+    }
   }
 
   // Every field that's stored was read from this hour's folders, or is the rain derived for it.
@@ -204,7 +197,7 @@ fn Intake.copy_in(self, hour: Hour, was_published: Bool) {
 
   // A field that was found to survive keeps its values.
   claim before runs.add(_, checked) {
-    every Intake.surviving_fields(_, source) returned surviving {
+    every runs.surviving_fields(_, source) returned surviving {
       source != hour or every field, grid in surviving {
         if checked.fields.get(field) is some(kept) { identical(kept, grid) or grid == kept }
       }
@@ -219,9 +212,10 @@ fn Intake.copy_in(self, hour: Hour, was_published: Bool) {
   had_fields = runs.recorded_fields(@store, hour)
   was_stored = was_published or had_fields is not none
   checks = Checks { ..@checks, fields: had_fields else @checks.fields }
-  surviving = if was_stored { @surviving_fields(hour) } else { Map() }
+  surviving = if was_stored { runs.surviving_fields(@store, hour) } else { Map() }
   checked = @read_hour(hour, checks, only_listed(surviving, checks), was_stored) catch holdup {
-    @refuse_rerun(hour, surviving)  // A rerun may be the cause, so it's reported first.
+    // A rerun may be the cause, so it's reported first.
+    reruns.check_hour(@store, @source, hour, surviving)
     fail holdup
   }
 
@@ -243,7 +237,7 @@ fn Intake.copy_in(self, hour: Hour, was_published: Bool) {
   }
 
   // This comes after the reads, so that it sees a rerun that began during them.
-  @refuse_rerun(hour, surviving)
+  reruns.check_hour(@store, @source, hour, surviving)
   prove every field, grid in checked.fields {
     if field != rain_field and surviving.get(field) is some(kept) and identical(kept, grid) {
       reruns.was_unchanged(hour, field, kept)
@@ -259,10 +253,6 @@ fn only_listed(surviving: Map<Text, Grid>, checks: Checks) -> Map<Text, Grid> {
   claim every field, _ in surviving { result.has(field) == checks.needs(field) }
 
   surviving.filter((field, _) => checks.needs(field))
-}
-
-fn needs_rain(surviving: Map<Text, Grid>) -> Bool {
-  not (surviving.has(total_field) and surviving.has(rain_field))
 }
 
 fn Intake.read_hour(
@@ -295,62 +285,12 @@ fn Intake.read_hour(
       }
   }
 
-  if not needs_rain(surviving) { return @source.complete_hour(hour, surviving, checks) }
+  if not inbox.needs_rain(surviving) { return @source.complete_hour(hour, surviving, checks) }
 
   has_rain = surviving.has(rain_field)
   checked = @source.check_hour(hour, @total_before(hour, was_stored, has_rain), checks, surviving)
   if not surviving.has(total_field) { @check_next_hour(checked.total(), has_rain) }
   checked
-}
-
-// A rerun has the same folders as the original, so only its values can give it away.
-fn Intake.refuse_rerun(self, hour: Hour, surviving: Map<Text, Grid>) {
-  claim if succeeds {
-    every field, grid in surviving {
-      field == rain_field or reruns.was_unchanged(hour, field, grid)
-    }
-  }
-
-  claim if succeeds and needs_rain(surviving) and hour.previous() is some(previous) {
-    was_total_compared(previous)
-  }
-
-  claim every Intake.surviving_fields(_, earlier) returned _ { earlier.valid < hour.valid }
-
-  for field, grid in surviving {
-    if field != rain_field { reruns.check(@store, @source, hour, field, grid) }
-  }
-
-  if needs_rain(surviving) and hour.previous() is some(previous) { @compare_total(previous) }
-}
-
-// If the store has lost this total, the inbox's stands in, so its own hour mustn't show a rerun.
-// Removing that stand-in doesn't hide a rerun that was noted behind it.
-fn Intake.compare_total(self, hour: Hour) {
-  claim if succeeds { was_total_compared(hour) }
-  claim every Intake.surviving_fields(_, source) returned _ { source.valid <= hour.valid }
-
-  if runs.read_field(@store, hour, total_field) is some(stored) {
-    reruns.check(@store, @source, hour, total_field, stored)
-  } else if @source.has(hour, total_field) or reruns.is_noted_up_to(@store, hour) {
-    @refuse_rerun(hour, @surviving_fields(hour))
-  }
-}
-
-fn Intake.surviving_fields(self, hour: Hour) -> Map<Text, Grid> {
-  claim if succeeds {
-    every field, grid in result { runs.was_found(hour, field, grid) }
-  }
-
-  claim if succeeds { inbox.are_finite(result) }
-
-  var surviving = Map<Text, Grid>()
-  names: List<Text> = [total_field, rain_field]
-  for field in names + runs.delivered_fields(@store, hour) {
-    if runs.read_field(@store, hour, field) is some(grid) { surviving[field] = grid }
-  }
-
-  surviving
 }
 
 // If the next hour is stored already, its rain came from the total that this one had then.

@@ -165,6 +165,23 @@ pub fn read_total(store: io.Folder, hour: Hour) -> rain.Total? {
   rain.Total { hour, grid: try read_field(store, hour, inbox.total_field) }
 }
 
+// What's left of the hour, leaving out any file that's damaged.
+pub fn surviving_fields(store: io.Folder, hour: Hour) -> Map<Text, Grid> {
+  claim if succeeds {
+    every field, grid in result { was_found(hour, field, grid) }
+  }
+
+  claim if succeeds { inbox.are_finite(result) }
+
+  var surviving = Map<Text, Grid>()
+  names: List<Text> = [inbox.total_field, inbox.rain_field]
+  for field in names + delivered_fields(store, hour) {
+    if read_field(store, hour, field) is some(grid) { surviving[field] = grid }
+  }
+
+  surviving
+}
+
 pub spec fn was_synced(path: Str) -> Bool {
   any io.Folder.sync(_, synced) returned _ { synced == path }
 }
