@@ -9,6 +9,7 @@ import ./notices { Notice }
 import ./rain
 import ./reruns
 import ./runs
+import ./totals { History, Trust }
 
 pub data Intake {
   source: Inbox,
@@ -92,7 +93,7 @@ fn Intake.holds_up_run(self, end: Hour, accepted: [Hour]) -> Bool {
   if not @window.wanted(begun, accepted).any(hour => hour.valid > end.valid) { return false }
 
   obstacle = obstacle_to(() => {
-    _ = @total_at(end)
+    _ = @trust_for(:never_stored).choose_total(end)
     reruns.check_total(@store, @source, end)
   })
 
@@ -213,7 +214,8 @@ fn Intake.copy_in(self, hour: Hour, was_published: Bool) {
   was_stored = was_published or had_fields is not none
   checks = Checks { ..@checks, fields: had_fields else @checks.fields }
   surviving = if was_stored { runs.surviving_fields(@store, hour) } else { Map() }
-  checked = @read_hour(hour, checks, only_listed(surviving, checks), was_stored) catch holdup {
+  history = totals.history_of(was_stored, has_rain: surviving.has(rain_field))
+  checked = @read_hour(hour, checks, only_listed(surviving, checks), history) catch holdup {
     // A rerun may be the cause, so it's reported first.
     reruns.check_hour(@store, @source, hour, surviving)
     fail holdup
@@ -260,7 +262,7 @@ fn Intake.read_hour(
   hour: Hour,
   checks: Checks,
   surviving: Map<Text, Grid>,
-  was_stored: Bool,
+  history: History,
 ) -> CheckedHour {
   proved require inbox.are_finite(surviving)
 
@@ -287,80 +289,12 @@ fn Intake.read_hour(
 
   if not inbox.needs_rain(surviving) { return @source.complete_hour(hour, surviving, checks) }
 
-  has_rain = surviving.has(rain_field)
-  checked = @source.check_hour(hour, @total_before(hour, was_stored, has_rain), checks, surviving)
-  if not surviving.has(total_field) { @check_next_hour(checked.total(), has_rain) }
+  trust = @trust_for(history)
+  checked = @source.check_hour(hour, trust.total_before(hour), checks, surviving)
+  if not surviving.has(total_field) { trust.check_next_hour(checked.total()) }
   checked
 }
 
-// If the next hour is stored already, its rain came from the total that this one had then.
-// If this one `has_rain` left, that checks its total too, and makes up for a total that's gone.
-fn Intake.check_next_hour(self, total: rain.Total, has_rain: Bool) {
-  next = total.hour.next() else return
-  stored_total = runs.read_total(@store, next)
-  stored_rain = runs.read_field(@store, next, rain_field)
-  if stored_total is none and stored_rain is none { return }
-  if stored_total is none and has_rain and @is_gone_for_good(next) { return }
-
-  next_total = stored_total else @source.read_total(next)
-  @check_rain(next_total, total, stored_rain, total.hour)
-}
-
-// Whether the inbox lacks the total of an hour that has left the view, and so won't be restored.
-fn Intake.is_gone_for_good(self, hour: Hour) -> Bool {
-  not @view.shows(hour) and not @source.has(hour, total_field)
-}
-
-// Refuses the suspect's total unless one total can follow the other, and gives any stored rain.
-fn Intake.check_rain(self, total: rain.Total, before: rain.Total?, stored: Grid?, suspect: Hour) {
-  proved require before?.hour == total.hour.previous()
-
-  amounts = rain.hourly(total, before, @checks.rain_tolerance) catch _ {
-    fail inbox.changed_total(suspect)
-  }
-
-  if stored is some(kept) and kept != amounts { fail inbox.changed_total(suspect) }
-}
-
-// An hour that has left the view isn't restored, so a restore doesn't wait for it.
-fn Intake.total_before(self, hour: Hour, was_stored: Bool, has_rain: Bool) -> rain.Total? {
-  previous = try hour.previous()
-  if not was_stored or @view.shows(previous) { return @total_at(previous) }
-  if runs.read_total(@store, previous) is some(stored) { return stored }
-
-  stand_in = @source.read_total(previous)
-  @check_earlier_hours(stand_in, has_rain)
-  stand_in
-}
-
-// Checks a total from the inbox against its own hour's stored rain. If the total before it has to
-// come from the inbox too, that's checked in turn. As above, the restored hour's own rain makes up
-// for a total that's gone.
-fn Intake.check_earlier_hours(self, stand_in: rain.Total, has_rain: Bool) {
-  var total = stand_in
-  while runs.read_field(@store, total.hour, rain_field) is some(stored_rain) {
-    invariant identical(total, stand_in) or inbox.was_delivered(total.hour, total_field, total.grid)
-
-    previous = total.hour.previous() else return @check_rain(total, none, stored_rain, total.hour)
-    if runs.read_total(@store, previous) is some(stored) {
-      return @check_rain(total, stored, stored_rain, total.hour)
-    }
-
-    if has_rain and @is_gone_for_good(previous) { return }
-    before = @source.read_total(previous)
-    @check_rain(total, before, stored_rain, total.hour)
-    total = before
-  }
-}
-
-// The stored total is preferred, since it's the one that readers were given.
-fn Intake.total_at(self, hour: Hour) -> rain.Total {
-  if runs.read_total(@store, hour) is some(stored) { return stored }
-
-  // Only restoring that hour shows whether the inbox still has the total that its rain came from.
-  if runs.read_field(@store, hour, rain_field) is not none {
-    fail Holdup.refused(runs.path_of(hour), "has lost the total that the next hour needs")
-  }
-
-  @source.read_total(hour)
+fn Intake.trust_for(self, history: History) -> Trust {
+  Trust { source: @source, store: @store, view: @view, tolerance: @checks.rain_tolerance, history }
 }
