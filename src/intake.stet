@@ -1,32 +1,12 @@
 // Brings each run's hours from the inbox into the store, in order and without a gap.
-import io
+import ./copying { Copier, has_grown, obstacle_to }
 import ./ends
-import ./grids { Grid }
 import ./hours { Hour, Time, time_name }
-import ./inbox { CheckedHour, Checks, Holdup, Inbox, rain_field, total_field }
-import ./join { View, Window }
+import ./inbox { Inbox }
+import ./join { Window }
 import ./notices { Notice }
-import ./rain
-import ./reruns
-import ./runs
-import ./totals { History, Trust }
 
-pub data Intake {
-  source: Inbox,
-  store: read io.Folder,
-  checks: Checks,
-  window: Window,
-  view: View,  // what readers would get before any delivery
-  damaged_ends: List<Hour>,
-}
-
-// Whether the accepted hours have gained just those that were copied in, and no gap.
-pub spec fn has_grown(was: [Hour], now: [Hour], window: Window) -> Bool {
-  (every hour in was { now.has(hour) })
-    and (every Intake.copy_in(_, hour, _) returned _ { now.has(hour) })
-    and (every hour in now { was.has(hour) or Intake.copy_in(hour: hour) returned _ })
-    and (join.is_unbroken(now, window) or not join.is_unbroken(was, window))
-}
+pub data Intake { copier: read Copier, window: Window, damaged_ends: List<Hour> }
 
 spec fn has_had_turn(run: Time) -> Bool {
   Intake.extend_run(run: run) called or any Clock.now returned now { now.seconds() < run * 3600 }
@@ -44,7 +24,7 @@ pub fn Intake.extend_runs(self, edit accepted: List<Hour>, edit log: List<Notice
     }
   }
 
-  found = @source.runs()
+  found = @copier.source.runs()
   for index, run in found {
     invariant every done in found[..index] { has_had_turn(done) }
 
@@ -62,18 +42,6 @@ pub fn Intake.extend_runs(self, edit accepted: List<Hour>, edit log: List<Notice
   }
 }
 
-// Replaces the files that a published hour has lost, from the same run. Returns whether it's whole.
-pub fn Intake.restore(self, hour: Hour, edit log: List<Notice>) -> Bool {
-  path = runs.path_of(hour)
-  if obstacle_to(() => @copy_in(hour, was_published: true)) is some(obstacle) {
-    log.push(:problem("{path} is damaged, and can't be restored: {obstacle.message()}"))
-    return false
-  }
-
-  log.push(:news("restored {path}"))
-  true
-}
-
 // Readers don't have this hour, so its damage is a problem only if it holds up a later one.
 fn Intake.restore_end(self, end: Hour, edit accepted: List<Hour>, edit log: List<Notice>) {
   claim has_grown(old accepted, accepted, @window)
@@ -82,35 +50,18 @@ fn Intake.restore_end(self, end: Hour, edit accepted: List<Hour>, edit log: List
   if not is_next and not accepted.has(end) { return }  // It's behind a gap.
 
   var outcome = List<Notice>()
-  is_restored = @restore(end, edit outcome)
+  is_restored = @copier.restore(end, edit outcome)
   if is_restored { accepted.push_unique(end) }
   if is_restored or @holds_up_run(end, accepted) { log.append(outcome) }
 }
 
 // Whether the run has begun a later hour that could be shown, but can't get past this damaged one.
 fn Intake.holds_up_run(self, end: Hour, accepted: [Hour]) -> Bool {
-  begun = @source.begun_hours(end.run) catch _ { return false }  // The run's turn reports that.
+  // The run's turn reports that.
+  begun = @copier.source.begun_hours(end.run) catch _ { return false }
   if not @window.wanted(begun, accepted).any(hour => hour.valid > end.valid) { return false }
 
-  obstacle = obstacle_to(() => {
-    _ = @trust_for(:never_stored).choose_total(end)
-    reruns.check_total(@store, @source, end)
-  })
-
-  obstacle is not none or not accepted.has(end)
-}
-
-// Does the work, and says what stopped it, if anything did.
-fn obstacle_to(work: fn() fails Holdup | io.Error) -> Notice? {
-  work() catch failure {
-    return match failure {
-      Holdup(:awaited(file)) => :news("waiting for {file}")
-      Holdup(:refused(file, reason)) => :problem("{file} {reason}")
-      io.Error(cause) => :problem(cause.unquoted())
-    }
-  }
-
-  none
+  not @copier.can_follow(end) or not accepted.has(end)
 }
 
 fn Intake.extend_run(self, run: Time, edit accepted: List<Hour>) {
@@ -128,7 +79,7 @@ fn Intake.extend_run(self, run: Time, edit accepted: List<Hour>) {
 
   claim has_grown(old accepted, accepted, @window)
 
-  wanted = @window.wanted(@source.begun_hours(run), accepted)
+  wanted = @window.wanted(@copier.source.begun_hours(run), accepted)
   last = wanted.max_by(hour => hour.valid) else return
   var reach = ends.furthest_hour(accepted, run)?.valid else run
   while reach < last.valid {
@@ -136,165 +87,8 @@ fn Intake.extend_run(self, run: Time, edit accepted: List<Hour>) {
       or any reached in accepted { reached.run == run and reached.valid == reach }
 
     hour = Hour { run, valid: reach + 1 }
-    @copy_in(hour, was_published: false)
+    @copier.copy_in(hour, was_published: false)
     accepted.push(hour)
     reach = hour.valid
   }
-}
-
-spec fn was_read(hour: Hour, field: Str, grid: Grid) -> Bool {
-  inbox.was_delivered(hour, field, grid) or runs.was_found(hour, field, grid)
-}
-
-spec fn were_read(total: rain.Total, before: rain.Total?) -> Bool {
-  was_read(total.hour, total_field, total.grid)
-    and if before is some(earlier) { was_read(earlier.hour, total_field, earlier.grid) }
-}
-
-spec fn was_derived(hour: Hour, grid: Grid) -> Bool {
-  any rain.hourly(total, _, _) returned amounts { total.hour == hour and identical(amounts, grid) }
-}
-
-// Makes the hour whole. The model may have changed it since it was stored, so what survives of that
-// copy stays. Any other files in the hour's folder are what a crash left, and are replaced.
-fn Intake.copy_in(self, hour: Hour, was_published: Bool) {
-  // A total's label is the hour whose file it was read from. `hourly` requires the labels to be one
-  // run's, and an hour apart.
-  claim before rain.hourly(total, before, _) { were_read(total, before) }
-
-  // Rain is stored only if the store and the inbox weren't found to differ on the total before it.
-  claim before runs.add(_, _) {
-    if rain.hourly called and hour.previous() is some(previous) {
-      reruns.was_total_compared(previous)
-    }
-  }
-
-  // Every field that's stored was read from this hour's folders, or is the rain derived for it.
-  claim before runs.add(_, checked) {
-    checked.hour == hour and every field, grid in checked.fields {
-      was_read(hour, field, grid) or (field == rain_field and was_derived(hour, grid))
-    }
-  }
-
-  // It has its total, its rain, and every field that it had before, or else every listed one.
-  claim before runs.add(_, checked) {
-    checked.fields.has(rain_field)
-      and checked.fields.get(total_field) is some(total)
-      and any runs.recorded_fields(_, asked) returned recorded {
-        asked == hour and every field in (recorded else @checks.fields) {
-          checked.fields.get(field) is some(grid) and grid.shape == total.shape
-        }
-      }
-  }
-
-  // They're all of one delivery: none but the rain differs from a file that's in the inbox.
-  claim before runs.add(_, checked) {
-    every field, grid in checked.fields {
-      field == rain_field
-        or inbox.was_delivered(hour, field, grid)
-        or reruns.was_unchanged(hour, field, grid)
-    }
-  }
-
-  // A field that was found to survive keeps its values.
-  claim before runs.add(_, checked) {
-    every runs.surviving_fields(_, source) returned surviving {
-      source != hour or every field, grid in surviving {
-        if checked.fields.get(field) is some(kept) { identical(kept, grid) or grid == kept }
-      }
-    }
-  }
-
-  claim if succeeds {
-    runs.is_whole(hour: hour) returned true or runs.add returned _
-  }
-
-  if runs.is_whole(@store, hour) { return }
-  had_fields = runs.recorded_fields(@store, hour)
-  was_stored = was_published or had_fields is not none
-  checks = Checks { ..@checks, fields: had_fields else @checks.fields }
-  surviving = if was_stored { runs.surviving_fields(@store, hour) } else { Map() }
-  history = totals.history_of(was_stored, has_rain: surviving.has(rain_field))
-  checked = @read_hour(hour, checks, only_listed(surviving, checks), history) catch holdup {
-    // A rerun may be the cause, so it's reported first.
-    reruns.check_hour(@store, @source, hour, surviving)
-    fail holdup
-  }
-
-  prove every field, grid in checked.fields {
-    (surviving.get(field) is some(kept) and identical(kept, grid))
-      or (checks.needs(field) and inbox.was_delivered(hour, field, grid))
-      or (field == rain_field and was_derived(hour, grid))
-  }
-
-  prove every field, grid in checked.fields {
-    if surviving.get(field) is some(kept) and identical(kept, grid) {
-      runs.was_found(hour, field, grid)
-    }
-  }
-
-  prove every field, _ in checked.fields { checks.needs(field) }
-  prove every field, grid in surviving {
-    if checked.fields.get(field) is some(kept) { identical(kept, grid) or grid == kept }
-  }
-
-  // This comes after the reads, so that it sees a rerun that began during them.
-  reruns.check_hour(@store, @source, hour, surviving)
-  prove every field, grid in checked.fields {
-    if field != rain_field and surviving.get(field) is some(kept) and identical(kept, grid) {
-      reruns.was_unchanged(hour, field, kept)
-    }
-  }
-
-  runs.add(@store, checked)
-}
-
-// An hour that has lost its manifest may have other fields, which its new one leaves out.
-fn only_listed(surviving: Map<Text, Grid>, checks: Checks) -> Map<Text, Grid> {
-  claim every field, grid in result { surviving.get(field) is some(kept) and identical(kept, grid) }
-  claim every field, _ in surviving { result.has(field) == checks.needs(field) }
-
-  surviving.filter((field, _) => checks.needs(field))
-}
-
-fn Intake.read_hour(
-  self,
-  hour: Hour,
-  checks: Checks,
-  surviving: Map<Text, Grid>,
-  history: History,
-) -> CheckedHour {
-  proved require inbox.are_finite(surviving)
-
-  claim before rain.hourly(total, before, _) { were_read(total, before) }
-  claim if succeeds {
-    result.hour == hour and inbox.keeps_all(result.fields, surviving)
-  }
-
-  claim if succeeds {
-    every field, grid in result.fields {
-      (surviving.get(field) is some(kept) and identical(kept, grid))
-        or (checks.needs(field) and inbox.was_delivered(hour, field, grid))
-        or (field == rain_field and was_derived(hour, grid))
-    }
-  }
-
-  claim if succeeds {
-    result.fields.has(rain_field)
-      and result.fields.get(total_field) is some(total)
-      and every field in checks.fields {
-        result.fields.get(field) is some(grid) and grid.shape == total.shape
-      }
-  }
-
-  if not inbox.needs_rain(surviving) { return @source.complete_hour(hour, surviving, checks) }
-
-  trust = @trust_for(history)
-  checked = @source.check_hour(hour, trust.total_before(hour), checks, surviving)
-  if not surviving.has(total_field) { trust.check_next_hour(checked.total()) }
-  checked
-}
-
-fn Intake.trust_for(self, history: History) -> Trust {
-  Trust { source: @source, store: @store, view: @view, tolerance: @checks.rain_tolerance, history }
 }

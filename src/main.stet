@@ -2,9 +2,9 @@
 import cli
 import io
 import ./clearing
+import ./copying { Copier }
 import ./hours { Time }
 import ./inbox { Checks, FieldName, Inbox }
-import ./intake { Intake }
 import ./join
 import ./notices { Notice }
 import ./pruning
@@ -29,8 +29,8 @@ claim never uses views.flip except [Publisher.publish]
 claim never uses Publisher.publish except [Publisher.update]
 
 // The claims on copying an hour in cover all the rain that's derived, and every hour that's stored.
-claim never uses rain.hourly except [Intake.copy_in]
-claim never uses runs.add except [Intake.copy_in]
+claim never uses rain.hourly except [Copier.copy_in]
+claim never uses runs.add except [Copier.copy_in]
 
 // The claims on clearing cover every change to the inbox.
 claim never uses Inbox.open_to_clear except [clearing.clear_inbox]

@@ -3,6 +3,7 @@
 import error
 import io
 import ./clearing
+import ./copying { Copier }
 import ./ends
 import ./hours { Hour, Time }
 import ./inbox { Checks, Inbox }
@@ -138,7 +139,7 @@ fn Publisher.update(self, edit log: List<Notice>) {
   // The inbox is tried first, and the view takes up every hour that was stored from it.
   claim before Publisher.publish(_, _, next, _) {
     Publisher.take_deliveries called
-      and every Intake.copy_in(_, hour, _) returned _ { next.is_up_to(hour.run, hour.valid) }
+      and every Copier.copy_in(_, hour, _) returned _ { next.is_up_to(hour.run, hour.valid) }
   }
 
   // It takes up every whole hour in the store that begins its run, or follows one that it shows.
@@ -172,7 +173,7 @@ fn Publisher.update(self, edit log: List<Notice>) {
     last runs.survey returned stored and every at, hour in next.by_time {
       shown.view.by_time.get(at) == hour
         or stored.whole.has(hour)
-        or Intake.copy_in(hour: hour) returned _
+        or Copier.copy_in(hour: hour) returned _
     }
   }
 
@@ -222,7 +223,7 @@ fn Publisher.update(self, edit log: List<Notice>) {
   prove every _, hour in next.by_time { accepted.has(hour) }
   prove every _, hour in so_far.by_time { accepted.has(hour) }
   prove every hour in accepted { next.is_up_to(hour.run, hour.valid) }
-  prove every Intake.copy_in(_, hour, _) returned _ { accepted.has(hour) }
+  prove every Copier.copy_in(_, hour, _) returned _ { accepted.has(hour) }
   proof join.stays_overtaken(so_far, next)
   if not unreadable.all(hour => next.can_do_without(hour)) {
     fail error.other("nothing is published, since the view may need an hour that can't be read")
@@ -257,28 +258,29 @@ fn Publisher.take_deliveries(
   proved require every hour in damaged { accepted.has(hour) }
   proved require window.floor == join.before_all_time
     or any hour in accepted { window.floor <= hour.run }
-  claim intake.has_grown(old accepted, accepted, window)
+  claim copying.has_grown(old accepted, accepted, window)
   claim if succeeds {
-    Intake.extend_runs returned _ and every hour in damaged { Intake.restore(hour: hour) called }
+    Intake.extend_runs returned _ and every hour in damaged { Copier.restore(hour: hour) called }
   }
 
-  work = Intake {
+  copier = Copier {
     source: Inbox.open(@settings.inbox),
     store: @store,
     checks: @settings.checks,
-    window,
     view: window.view_of(accepted),
-    damaged_ends,
   }
 
   // This comes first, since a restore may replace a stored copy that has gone.
-  reruns.forget_settled(@store, work.source, edit log) catch e { log.push(:problem(e.unquoted())) }
-  for hour in damaged { _ = work.restore(hour, edit log) }
-  work.extend_runs(edit accepted, edit log)
+  reruns.forget_settled(@store, copier.source, edit log) catch e {
+    log.push(:problem(e.unquoted()))
+  }
+
+  for hour in damaged { _ = copier.restore(hour, edit log) }
+  Intake { copier, window, damaged_ends }.extend_runs(edit accepted, edit log)
 
   // A run carries on from its furthest hour, so that didn't bring back any that are lost before it.
   for hour in window.view_of(accepted).lost_hours() {
-    if work.restore(hour, edit log) { accepted.push(hour) }
+    if copier.restore(hour, edit log) { accepted.push(hour) }
   }
 }
 
