@@ -46,13 +46,19 @@ pub fn Inbox.runs(self) -> List<Time> {
   @folder.list_names().filter_map(name => hours.parse_time(name)).sorted().reversed()
 }
 
-// An inbox is away if it can't be reached, or has no run's folder, as an empty mount point hasn't.
-// One listing gives both answers, since the inbox may go or come back at any moment.
-pub fn runs_unless_away(path: Path) -> List<Time>? {
-  entries = io.Folder.open_to_read(path).list() catch _ { return none }
-  found = entries.filter(entry => hours.parse_time(entry.name) is not none)
-  if not found.any(entry => entry.stat.kind is :folder) { return none }
-  found.filter_map(entry => hours.parse_time(entry.name))
+// Those of these runs that have left the inbox. If it `may_be_away`, none has left while it can't
+// be reached, or has no run's folder, as an empty mount point hasn't.
+pub fn departed(path: Path, known: [Time], may_be_away: Bool) -> List<Time> {
+  if not may_be_away {
+    return known.filter(run => not io.exists("{path}/{hours.time_name(run)}"))
+  }
+
+  // One listing gives both answers, since the inbox may go or come back at any moment.
+  entries = Inbox.open(path).folder.list() catch _ { return [] }
+  is_there =
+    entries.any(entry => entry.stat.kind is :folder and hours.parse_time(entry.name) is not none)
+  names = Set.of(entries.map(entry => entry.name))
+  known.filter(run => is_there and not names.has(hours.time_name(run)))
 }
 
 // The hours that have begun to arrive, whatever is missing before them.

@@ -287,19 +287,8 @@ fn Publisher.take_deliveries(
 // The runs of these hours that may yet carry on, since they're in the view or the inbox.
 fn Publisher.growing_runs(self, stored: [Hour], view: View) -> List<Time> {
   stored_runs = Set.of(stored.map(hour => hour.run)).keys()
-  in_inbox = @runs_in_inbox(stored_runs) else return stored_runs
-  stored_runs.filter(run => in_inbox.has(run) or view.has_run(run))
-}
-
-// Those of these runs that the inbox still has. A cleared run can't be copied in again, so with
-// --clear this is none, and not empty, while the inbox is away.
-fn Publisher.runs_in_inbox(self, stored_runs: [Time]) -> List<Time>? {
-  if not @settings.clear {
-    return stored_runs.filter(run => io.exists("{@settings.inbox}/{hours.time_name(run)}"))
-  }
-
-  listed = try inbox.runs_unless_away(@settings.inbox)
-  stored_runs.filter(run => listed.has(run))
+  departed = inbox.departed(@settings.inbox, stored_runs, may_be_away: @settings.clear)
+  stored_runs.filter(run => not departed.has(run) or view.has_run(run))
 }
 
 fn Publisher.publish(self, latest: Latest, next: View, edit log: List<Notice>) {
