@@ -1,12 +1,12 @@
 // Brings each run's hours from the inbox into the store, in order and without a gap.
 import ./copying { Copier, has_grown, obstacle_to }
-import ./ends
+import ./ends { Ends }
 import ./hours { Hour, Time, time_name }
 import ./inbox { Inbox }
 import ./join { Window }
 import ./notices { Notice }
 
-pub data Intake { copier: read Copier, window: Window, damaged_ends: List<Hour> }
+pub data Intake { copier: read Copier, window: Window, ends: read Ends }
 
 spec fn has_had_turn(run: Time) -> Bool {
   Intake.extend_run(run: run) called or any Clock.now returned now { now.seconds() < run * 3600 }
@@ -34,34 +34,9 @@ pub fn Intake.extend_runs(self, edit accepted: List<Hour>, edit log: List<Notice
       continue
     }
 
-    if @damaged_ends.first_where(hour => hour.run == run) is some(end) {
-      @restore_end(end, edit accepted, edit log)
-    }
-
+    @ends.restore(run, @copier, @window, edit accepted, edit log)
     if obstacle_to(() => @extend_run(run, edit accepted)) is some(obstacle) { log.push(obstacle) }
   }
-}
-
-// Readers don't have this hour, so its damage is a problem only if it holds up a later one.
-fn Intake.restore_end(self, end: Hour, edit accepted: List<Hour>, edit log: List<Notice>) {
-  claim has_grown(old accepted, accepted, @window)
-
-  is_next = end.previous() is some(previous) and accepted.has(previous)
-  if not is_next and not accepted.has(end) { return }  // It's behind a gap.
-
-  var outcome = List<Notice>()
-  is_restored = @copier.restore(end, edit outcome)
-  if is_restored { accepted.push_unique(end) }
-  if is_restored or @holds_up_run(end, accepted) { log.append(outcome) }
-}
-
-// Whether the run has begun a later hour that could be shown, but can't get past this damaged one.
-fn Intake.holds_up_run(self, end: Hour, accepted: [Hour]) -> Bool {
-  // The run's turn reports that.
-  begun = @copier.source.begun_hours(end.run) catch _ { return false }
-  if not @window.wanted(begun, accepted).any(hour => hour.valid > end.valid) { return false }
-
-  not @copier.can_follow(end) or not accepted.has(end)
 }
 
 fn Intake.extend_run(self, run: Time, edit accepted: List<Hour>) {

@@ -4,8 +4,8 @@ import error
 import io
 import ./clearing
 import ./copying { Copier }
-import ./ends
-import ./hours { Hour, Time }
+import ./ends { Ends }
+import ./hours { Hour }
 import ./inbox { Checks, Inbox }
 import ./intake { Intake }
 import ./join { View, Window }
@@ -203,28 +203,25 @@ fn Publisher.update(self, edit log: List<Notice>) {
   unbroken_in = if is_rebuilding { shown.window(0) } else { window }
   join.accept_unbroken(edit accepted, stored.whole, unbroken_in)
 
-  // A damaged end that's overtaken would never be shown, so its run can carry on from what's left.
-  so_far = window.view_of(accepted)
-  damaged_ends = ends.damaged(stored, so_far)
-  restorable = damaged_ends.filter(end => so_far.has_run(end.run))
-  join.accept_unbroken(edit accepted, restorable.filter(end => so_far.overtakes(end)), unbroken_in)
+  run_ends = Ends.find(stored, window.view_of(accepted))
+  join.accept_unbroken(edit accepted, run_ends.overtaken(), unbroken_in)
   prove every hour in accepted {
-    shown.shows(hour) or stored.whole.has(hour) or so_far.overtakes(hour)
+    shown.shows(hour) or stored.whole.has(hour) or run_ends.view.overtakes(hour)
   }
 
   // Each step goes on even if the last one failed. What's stored can be published while the inbox
   // is out of reach, and a full disk needs pruning most.
-  @take_deliveries(window, damaged, restorable, edit accepted, edit log) catch e {
+  @take_deliveries(window, damaged, run_ends, edit accepted, edit log) catch e {
     log.push(:problem(e.unquoted()))
   }
 
   join.accept_unbroken(edit accepted, stored.whole, unbroken_in)  // A delivery may close a gap.
   next = shown.advance(accepted, @settings.past)
   prove every _, hour in next.by_time { accepted.has(hour) }
-  prove every _, hour in so_far.by_time { accepted.has(hour) }
+  prove every _, hour in run_ends.view.by_time { accepted.has(hour) }
   prove every hour in accepted { next.is_up_to(hour.run, hour.valid) }
   prove every Copier.copy_in(_, hour, _) returned _ { accepted.has(hour) }
-  proof join.stays_overtaken(so_far, next)
+  proof join.stays_overtaken(run_ends.view, next)
   if not unreadable.all(hour => next.can_do_without(hour)) {
     fail error.other("nothing is published, since the view may need an hour that can't be read")
   }
@@ -233,8 +230,7 @@ fn Publisher.update(self, edit log: List<Notice>) {
 
   stranded = stored.whole.filter(hour => not accepted.has(hour))
   pruning.expire_views(@store, @settings.keep)
-  growing_ends = @growing_runs(accepted + damaged_ends, next)
-    .flat_map(run => ends.needed_by(run, accepted, stored, damaged_ends))
+  growing_ends = run_ends.to_keep(stored, accepted, next, @settings.inbox, @settings.clear)
   pruning.prune_hours(@store, next.in_order() + stranded + unreadable + growing_ends)
 }
 
@@ -251,7 +247,7 @@ fn Publisher.take_deliveries(
   self,
   window: Window,
   damaged: [Hour],
-  damaged_ends: [Hour],
+  run_ends: Ends,
   edit accepted: List<Hour>,
   edit log: List<Notice>,
 ) {
@@ -276,19 +272,12 @@ fn Publisher.take_deliveries(
   }
 
   for hour in damaged { _ = copier.restore(hour, edit log) }
-  Intake { copier, window, damaged_ends }.extend_runs(edit accepted, edit log)
+  Intake { copier, window, ends: run_ends }.extend_runs(edit accepted, edit log)
 
   // A run carries on from its furthest hour, so that didn't bring back any that are lost before it.
   for hour in window.view_of(accepted).lost_hours() {
     if copier.restore(hour, edit log) { accepted.push(hour) }
   }
-}
-
-// The runs of these hours that may yet carry on, since they're in the view or the inbox.
-fn Publisher.growing_runs(self, stored: [Hour], view: View) -> List<Time> {
-  stored_runs = Set.of(stored.map(hour => hour.run)).keys()
-  departed = inbox.departed(@settings.inbox, stored_runs, may_be_away: @settings.clear)
-  stored_runs.filter(run => not departed.has(run) or view.has_run(run))
 }
 
 fn Publisher.publish(self, latest: Latest, next: View, edit log: List<Notice>) {
