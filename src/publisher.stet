@@ -4,12 +4,11 @@ import error
 import io
 import ./clearing
 import ./copying { Copier }
-import ./ends { Ends }
-import ./hours { Hour }
 import ./inbox { Checks, Inbox }
 import ./intake { Intake }
 import ./join { View, Window }
 import ./notices { Notice }
+import ./planning { Plan }
 import ./pruning
 import ./record { Record }
 import ./reruns
@@ -184,54 +183,21 @@ fn Publisher.update(self, edit log: List<Notice>) {
 
   claim if succeeds { Publisher.publish called }
 
-  latest = views.latest(@store, @load_record(edit log))
-  for link in latest.foreign { log.push(:problem("{views.foreign(@store, link)}")) }
-  shown = latest.view
-  stored = runs.survey(@store)
-  for hour, cause in stored.unreadable {
-    log.push(:problem("{runs.path_of(hour)} can't be read: {cause.reason}"))
-  }
-
-  unreadable = stored.unreadable.keys()
-  var accepted = shown.in_order()
-  damaged = accepted.filter(hour => not stored.whole.has(hour) and not unreadable.has(hour))
-
-  // If every view is lost, so is its cutoff, and a pruned past hour can't be told from a lost one.
-  // A gap in the past then strands nothing, lest an older run fill in.
-  is_rebuilding = shown.by_time.is_empty() and not stored.whole.is_empty()
-  window = shown.window(@settings.past)
-  unbroken_in = if is_rebuilding { shown.window(0) } else { window }
-  join.accept_unbroken(edit accepted, stored.whole, unbroken_in)
-
-  run_ends = Ends.find(stored, window.view_of(accepted))
-  join.accept_unbroken(edit accepted, run_ends.overtaken(), unbroken_in)
-  prove every hour in accepted {
-    shown.shows(hour) or stored.whole.has(hour) or run_ends.view.overtakes(hour)
-  }
+  latest = @latest_view(edit log)
+  var plan = Plan(latest.view, @survey(edit log), @settings.past)
 
   // Each step goes on even if the last one failed. What's stored can be published while the inbox
   // is out of reach, and a full disk needs pruning most.
-  @take_deliveries(window, damaged, run_ends, edit accepted, edit log) catch e {
-    log.push(:problem(e.unquoted()))
-  }
-
-  join.accept_unbroken(edit accepted, stored.whole, unbroken_in)  // A delivery may close a gap.
-  next = shown.advance(accepted, @settings.past)
-  prove every _, hour in next.by_time { accepted.has(hour) }
-  prove every _, hour in run_ends.view.by_time { accepted.has(hour) }
-  prove every hour in accepted { next.is_up_to(hour.run, hour.valid) }
-  prove every Copier.copy_in(_, hour, _) returned _ { accepted.has(hour) }
-  proof join.stays_overtaken(run_ends.view, next)
-  if not unreadable.all(hour => next.can_do_without(hour)) {
-    fail error.other("nothing is published, since the view may need an hour that can't be read")
-  }
-
+  @take_deliveries(edit plan, edit log) catch e { log.push(:problem(e.unquoted())) }
+  next = plan.next_view()
   @publish(latest, next, edit log) catch e { log.push(:problem("{e}")) }
+  @prune(plan, next)
+}
 
-  stranded = stored.whole.filter(hour => not accepted.has(hour))
-  pruning.expire_views(@store, @settings.keep)
-  growing_ends = run_ends.to_keep(stored, accepted, next, @settings.inbox, @settings.clear)
-  pruning.prune_hours(@store, next.in_order() + stranded + unreadable + growing_ends)
+fn Publisher.latest_view(self, edit log: List<Notice>) -> Latest {
+  latest = views.latest(@store, @load_record(edit log))
+  for link in latest.foreign { log.push(:problem("{views.foreign(@store, link)}")) }
+  latest
 }
 
 // A record that can't be read may yet be whole, so it's given up only if no link seems to be lost.
@@ -243,27 +209,29 @@ fn Publisher.load_record(self, edit log: List<Notice>) -> Record? {
   }
 }
 
-fn Publisher.take_deliveries(
-  self,
-  window: Window,
-  damaged: [Hour],
-  run_ends: Ends,
-  edit accepted: List<Hour>,
-  edit log: List<Notice>,
-) {
-  proved require every hour in damaged { accepted.has(hour) }
-  proved require window.floor == join.before_all_time
-    or any hour in accepted { window.floor <= hour.run }
-  claim copying.has_grown(old accepted, accepted, window)
-  claim if succeeds {
-    Intake.extend_runs returned _ and every hour in damaged { Copier.restore(hour: hour) called }
+fn Publisher.survey(self, edit log: List<Notice>) -> runs.Survey {
+  stored = runs.survey(@store)
+  for hour, cause in stored.unreadable {
+    log.push(:problem("{runs.path_of(hour)} can't be read: {cause.reason}"))
   }
 
+  stored
+}
+
+fn Publisher.take_deliveries(self, edit plan: Plan, edit log: List<Notice>) {
+  proved require every _, hour in plan.shown.by_time { plan.accepted.has(hour) }
+  claim copying.has_grown(old plan.accepted, plan.accepted, plan.window())
+  claim if succeeds {
+    Intake.extend_runs returned _
+      and every hour in plan.damaged() { Copier.restore(hour: hour) called }
+  }
+
+  window = plan.window()
   copier = Copier {
     source: Inbox.open(@settings.inbox),
     store: @store,
     checks: @settings.checks,
-    view: window.view_of(accepted),
+    view: window.view_of(plan.accepted),
   }
 
   // This comes first, since a restore may replace a stored copy that has gone.
@@ -271,12 +239,12 @@ fn Publisher.take_deliveries(
     log.push(:problem(e.unquoted()))
   }
 
-  for hour in damaged { _ = copier.restore(hour, edit log) }
-  Intake { copier, window, ends: run_ends }.extend_runs(edit accepted, edit log)
+  for hour in plan.damaged() { _ = copier.restore(hour, edit log) }
+  Intake { copier, window, ends: plan.ends }.extend_runs(edit plan.accepted, edit log)
 
   // A run carries on from its furthest hour, so that didn't bring back any that are lost before it.
-  for hour in window.view_of(accepted).lost_hours() {
-    if copier.restore(hour, edit log) { accepted.push(hour) }
+  for hour in window.view_of(plan.accepted).lost_hours() {
+    if copier.restore(hour, edit log) { plan.accepted.push(hour) }
   }
 }
 
@@ -351,4 +319,10 @@ fn Publisher.add_view(self, latest: Latest, next: View) -> Int {
   number = views.number_after(@store, max(highest, latest.number else 0))
   views.add(@store, number, next)
   number
+}
+
+fn Publisher.prune(self, plan: Plan, next: View) {
+  pruning.expire_views(@store, @settings.keep)
+  ends = plan.ends.to_keep(plan.stored, plan.accepted, next, @settings.inbox, @settings.clear)
+  pruning.prune_hours(@store, next.in_order() + plan.undecided() + ends)
 }
