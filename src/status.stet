@@ -1,9 +1,8 @@
 // Reports on the current view. It takes no lock, so it can run beside a publisher.
 import io
-import ./hours { Hour, time_name }
-import ./join
+import ./hours { time_name }
 import ./notices { Notice }
-import ./record { Record }
+import ./record
 import ./runs
 import ./views
 
@@ -25,12 +24,12 @@ fn inspect(store: io.Folder, number: Int) -> List<Notice> {
     none
   }
 
-  (links, lost) = check_view(store, number, recorded)
+  links = views.check_links_if_any(store, number, recorded)
   linked = links.hours
   findings.push(:news(notices.describe_view(number, linked)))
   for link in links.foreign { findings.push(:problem("{views.foreign(store, link)}")) }
   if linked.is_empty() { findings.push(:problem("view {number} has no hours")) }
-  for hour in lost {
+  for hour in links.lost() {
     findings.push(:problem("view {number} has lost its hour for {time_name(hour.valid)}"))
   }
 
@@ -39,19 +38,4 @@ fn inspect(store: io.Folder, number: Int) -> List<Notice> {
   }
 
   findings
-}
-
-// Returns a view's links, and the hours that it has lost.
-pub fn check_view(store: io.Folder, number: Int, recorded: Record?) -> (views.Links, List<Hour>) {
-  is_there = store.exists(views.path_of(number))
-  links = if is_there { views.check_links(store, number, recorded) } else { views.Links {} }
-  unlinked = if recorded is some(known) and known.number == number {
-    known.view.in_order().filter(hour => not links.hours.has(hour))
-  } else {
-    []
-  }
-
-  // Without a record, or in a view that was recorded with a gap, only later hours show what's lost.
-  lost = unlinked + join.join(links.hours + unlinked).lost_hours()
-  (links, lost)
 }

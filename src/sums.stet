@@ -9,7 +9,6 @@ import ./join { View }
 import ./notices { Notice }
 import ./record { Record }
 import ./runs
-import ./status
 import ./views
 
 // The times after `from`, up to and including `to`.
@@ -101,7 +100,8 @@ fn of_view(store: io.Folder, number: Int, recorded: Record?, period: Period) -> 
     }
   }
 
-  (links, lost) = status.check_view(store, number, recorded)
+  links = views.check_links_if_any(store, number, recorded)
+  lost = links.lost()
   view = join.join(links.hours)
   var counted = List<Hour>(), shape: Shape? = none, sums = List<F64>()
   for at in period.from + 1..period.to + 1 {

@@ -110,9 +110,8 @@ pub fn latest(store: io.Folder, recorded: Record?) -> Latest {
   }
 
   links = if highest is some(number) { check_links(store, number, recorded) } else { Links {} }
-  is_recorded = recorded is some(known) and known.number == highest
-  view = match recorded {
-    some(known) if is_recorded => known.view
+  is_recorded = links.recorded is not none
+  view = links.recorded else match recorded {
     some(known) => known.view.followed_by(links.hours)
     none => join.join(links.hours)
   }
@@ -138,10 +137,20 @@ pub fn current(store: io.Folder) -> Int? {
   number
 }
 
-// What's in a view's folder.
+// What's in a view's folder, and what should be.
 pub data Links {
   hours: List<Hour> = [],    // in order of time
   foreign: List<Text> = [],  // the paths of any links that the publisher didn't make
+  recorded: View? = none,    // what the record has, if this is the recorded view
+}
+
+// The hours that the view should have links to, and doesn't.
+pub fn Links.lost(self) -> List<Hour> {
+  expected: List<Hour> = if @recorded is some(view) { view.in_order() } else { [] }
+  unlinked = expected.filter(hour => not @hours.has(hour))
+
+  // Without a record, or in a view that was recorded with a gap, only later hours show what's lost.
+  unlinked + join.join(@hours + unlinked).lost_hours()
 }
 
 // Fails if there's a link that might lead to some other hour.
@@ -162,16 +171,28 @@ pub fn linked_hours(store: io.Folder, number: Int) -> List<Hour> {
   links.hours
 }
 
-// If this view is the recorded one, even a link of the right form may be known to be foreign.
+// Reads a view's links, and weighs them against the record.
 pub fn check_links(store: io.Folder, number: Int, recorded: Record?) -> Links {
-  var links = read_links(store, number)
-  if recorded is some(known) and known.number == number {
-    others = links.hours.filter(hour => not known.view.shows(hour))
-    links.foreign += others.map(hour => link_path(number, hours.time_name(hour.valid)))
-    links.hours.retain(hour => known.view.shows(hour))
-  }
+  weigh(read_links(store, number), number, recorded)
+}
 
-  links
+// The same, but a view whose folder has gone has no links, and isn't a failure.
+pub fn check_links_if_any(store: io.Folder, number: Int, recorded: Record?) -> Links {
+  links = if store.exists(path_of(number)) { read_links(store, number) } else { Links {} }
+  weigh(links, number, recorded)
+}
+
+// If this view is the recorded one, even a link of the right form may be known to be foreign.
+fn weigh(take links: Links, number: Int, recorded: Record?) -> Links {
+  known = recorded else return links
+  if known.number != number { return links }
+
+  others = links.hours.filter(hour => not known.view.shows(hour))
+  Links {
+    hours: links.hours.filter(hour => known.view.shows(hour)),
+    foreign: links.foreign + others.map(hour => link_path(number, hours.time_name(hour.valid))),
+    recorded: known.view,
+  }
 }
 
 spec fn Links.accounts_for(self, number: Int, name: Str) -> Bool {
