@@ -1,9 +1,10 @@
-// Removes from the inbox the files that readers have been given.
+// Finds the files in the inbox that readers have been given, and has them removed.
 import io
 import ./hours { Hour }
-import ./inbox { FieldName, Inbox }
+import ./inbox { FieldName }
 import ./notices { Notice }
 import ./record
+import ./removing { Remover }
 import ./reruns
 import ./runs
 import ./views
@@ -15,15 +16,15 @@ data Delivery { hour: Hour, field: FieldName }
 // got. A file that can't be cleared doesn't hold up the others.
 pub fn clear_inbox(path: Path, store: io.Folder, edit log: List<Notice>) {
   // A file is cleared only if `current` led to a view with a link to its hour, and that was whole.
-  claim before Inbox.remove_if_same(_, hour, _, _) { was_given(hour) }
+  claim before Remover.remove_if_same(_, hour, _, _) { was_given(hour) }
 
   // By then a power cut can't take the hour, or the flip, from readers.
-  claim before Inbox.remove_if_same(_, hour, _, _) {
+  claim before Remover.remove_if_same(_, hour, _, _) {
     runs.was_synced("") and any runs.sync(_, synced) returned _ { synced.has(hour) }
   }
 
   // It's a field that the hour was stored with, and it's compared with that field's stored copy.
-  claim before Inbox.remove_if_same(_, hour, field, stored) {
+  claim before Remover.remove_if_same(_, hour, field, stored) {
     was_stored_with(hour, field) and runs.was_found(hour, field, stored)
   }
 
@@ -37,12 +38,12 @@ pub fn clear_inbox(path: Path, store: io.Folder, edit log: List<Notice>) {
   claim if fails { Delivery.clear never called }
 
   given = given_hours(store)
-  source = Inbox.open_to_clear(path) catch e {
+  remover = Remover.open(path) catch e {
     log.push_unique(:problem(e.unquoted()))
     return
   }
 
-  due = uncleared(source, store, given, edit log)
+  due = uncleared(remover, store, given, edit log)
   if due.is_empty() { return }
 
   // A process that restored an hour, or flipped the view, may have been killed before its sync.
@@ -52,7 +53,7 @@ pub fn clear_inbox(path: Path, store: io.Folder, edit log: List<Notice>) {
   for index, file in due {
     invariant every done in due[..index] { Delivery.clear(done) called }
 
-    if file.clear(source, store, edit log) { count += 1 }
+    if file.clear(remover, store, edit log) { count += 1 }
   }
 
   if count > 0 { log.push(:tally("files cleared: {count}")) }
@@ -86,7 +87,7 @@ spec fn was_stored_with(hour: Hour, field: Str) -> Bool {
 
 // The files that these hours were stored from, and that the inbox still has.
 fn uncleared(
-  source: Inbox,
+  remover: Remover,
   store: io.Folder,
   given: [Hour],
   edit log: List<Notice>,
@@ -101,7 +102,7 @@ fn uncleared(
   for hour in given {
     for field in runs.recorded_fields(store, hour) else [] {
       file = Delivery { hour, field }
-      is_there = source.has_uncleared(hour, field) catch e {
+      is_there = remover.has_uncleared(hour, field) catch e {
         log.push(file.problem("{e.reason}"))
         continue
       }
@@ -114,7 +115,7 @@ fn uncleared(
 }
 
 // Returns whether it was removed.
-fn Delivery.clear(self, source: Inbox, store: io.Folder, edit log: List<Notice>) -> Bool {
+fn Delivery.clear(self, remover: Remover, store: io.Folder, edit log: List<Notice>) -> Bool {
   stored = {
     // An original that has only just arrived stays until the next pass has seen it end the rerun.
     if reruns.is_noted(store, @hour, @field) { return false }
@@ -125,7 +126,7 @@ fn Delivery.clear(self, source: Inbox, store: io.Folder, edit log: List<Notice>)
   }
 
   grid = stored else return false
-  source.remove_if_same(@hour, @field, grid) catch e {
+  remover.remove_if_same(@hour, @field, grid) catch e {
     log.push(@problem("{e.reason}"))
     false
   }

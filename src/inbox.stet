@@ -1,4 +1,4 @@
-// The folder that the model fills, as RUN/LEAD/FIELD.npy, and the checks on each hour in it.
+// Reads the folder that the model fills, as RUN/LEAD/FIELD.npy, and checks each hour in it.
 import io
 import ./bounded
 import ./grids { Grid }
@@ -38,8 +38,6 @@ pub spec fn are_finite(fields: Map<Text, Grid>) -> Bool {
 pub type Inbox { folder: io.Folder }
 
 pub fn Inbox.open(path: Path) -> Inbox { Inbox { folder: io.Folder.open_to_read(path) } }
-
-pub fn Inbox.open_to_clear(path: Path) -> Inbox { Inbox { folder: io.Folder.open_to_edit(path) } }
 
 // Newest first.
 pub fn Inbox.runs(self) -> List<Time> {
@@ -278,12 +276,12 @@ fn Inbox.read_field(self, hour: Hour, field: Str) -> Grid {
   }
 
   // A file that's finished and well formed is never refused.
-  claim every Inbox.read_if_finished returned contents {
+  claim every read_if_finished returned contents {
     if contents is some(finished) and grids.decode(finished) succeeds { succeeds }
   }
 
   file = file_name(hour, field)
-  contents = @read_if_finished(file) catch e {
+  contents = read_if_finished(@folder, file) catch e {
     if e.reason is :too_large { fail Holdup.refused(file, grids.Flaw.too_large.message) }
     fail Holdup.refused(file, "can't be read: {e.reason}")
   }
@@ -293,10 +291,10 @@ fn Inbox.read_field(self, hour: Hour, field: Str) -> Grid {
 }
 
 // A writer may give a file its full size before its values, so one that's still open has to wait.
-fn Inbox.read_if_finished(self, file: Str) -> List<u8>? {
-  before = try @folder.stat(file)
-  if @folder.is_open_for_writing(file) == true { return none }
-  contents = @folder.read(file, bounded.max_bytes) catch io.Error {
+pub fn read_if_finished(folder: io.Folder, file: Str) -> List<u8>? {
+  before = try folder.stat(file)
+  if folder.is_open_for_writing(file) == true { return none }
+  contents = folder.read(file, bounded.max_bytes) catch io.Error {
     reason: :missing | :changed,
     ..,
   } {
@@ -304,86 +302,6 @@ fn Inbox.read_if_finished(self, file: Str) -> List<u8>? {
   }
 
   // A writer that has begun meanwhile either still has the file open, or has changed it.
-  if @folder.is_open_for_writing(file) == true or @folder.stat(file) != before { return none }
+  if folder.is_open_for_writing(file) == true or folder.stat(file) != before { return none }
   contents
-}
-
-// Removes the field's file if it's what was stored, and returns whether it did. Any other has to
-// stay, since it may be the only sign of a rerun.
-pub fn Inbox.remove_if_same(self, hour: Hour, field: Str, stored: Grid) -> Bool {
-  // No delivery is lost: what's removed has the stored values, or the model has replaced it.
-  claim before io.Folder.remove(_, path, _) {
-    path == aside(file_name(hour, field))
-      and (was_read_as(path, stored) or any io.Folder.rename_new(_, from, _, _, _) failed e {
-        from == path and e.reason is :exists
-      })
-  }
-
-  // No other file is touched.
-  claim before io.Folder.rename(_, from, to, _, _) {
-    from == "{hour.name()}/{field}.npy" and to == aside(from)
-  }
-
-  claim before io.Folder.rename_new(_, from, to, _, _) {
-    to == "{hour.name()}/{field}.npy" and from == aside(to)
-  }
-
-  claim never uses files except [
-    files.read,
-    io.Folder.remove,
-    io.Folder.rename,
-    io.Folder.rename_new,
-  ]
-
-  file = file_name(hour, field)
-  @put_back(file)
-  if not @holds(file, stored) { return false }
-
-  // The model may replace it at any moment, so it's checked again under a name that's ours alone.
-  @folder.rename(file, aside(file), durable: false) catch io.Error { reason: :missing, .. } {
-    return false
-  }
-
-  {
-    if @holds(aside(file), stored) {
-      @folder.remove(aside(file))
-      return true
-    }
-  } catch e {
-    @put_back(file)
-    fail e
-  }
-
-  @put_back(file)
-  false
-}
-
-// A file's name while it's being cleared.
-fn aside(file: Str) -> Text { "{file}.clearing" }
-
-// Whether the field has a file, or one that a crash left aside.
-pub fn Inbox.has_uncleared(self, hour: Hour, field: Str) -> Bool {
-  @has(hour, field) or @folder.exists(aside(file_name(hour, field)))
-}
-
-// Undoes setting a file aside. If the model has delivered another since, that one replaces it.
-fn Inbox.put_back(self, file: Str) {
-  if not @folder.exists(aside(file)) { return }
-  @folder.rename_new(aside(file), file) catch io.Error { reason: :exists, .. } {
-    @folder.remove(aside(file))
-  }
-}
-
-spec fn was_read_as(file: Str, grid: Grid) -> Bool {
-  any io.Folder.read(_, path, _) returned contents {
-    path == file and grids.decode(contents) succeeds and grids.decode(contents) == grid
-  }
-}
-
-// Whether the file is finished, and has this grid.
-fn Inbox.holds(self, file: Str, grid: Grid) -> Bool {
-  contents = @read_if_finished(file) catch io.Error { reason: :too_large, .. } { return false }
-  finished = contents else return false
-  found = grids.decode(finished) catch grids.Flaw(_) { return false }
-  found == grid
 }

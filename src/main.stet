@@ -4,12 +4,13 @@ import io
 import ./clearing
 import ./copying { Copier }
 import ./hours { Time }
-import ./inbox { Checks, FieldName, Inbox }
+import ./inbox { Checks, FieldName }
 import ./join
 import ./notices { Notice }
 import ./pruning
 import ./publisher { Publisher, Settings }
 import ./rain
+import ./removing { Remover }
 import ./reruns
 import ./runs
 import ./status
@@ -33,8 +34,8 @@ claim never uses rain.hourly except [Copier.copy_in]
 claim never uses runs.add except [Copier.copy_in]
 
 // The claims on clearing cover every change to the inbox.
-claim never uses Inbox.open_to_clear except [clearing.clear_inbox]
-claim never uses Inbox.remove_if_same except [clearing.clear_inbox]
+claim never uses Remover.open except [clearing.clear_inbox]
+claim never uses Remover.remove_if_same except [clearing.clear_inbox]
 claim never uses clearing.clear_inbox except [Publisher.pass]
 
 // No file of over 1 GiB is ever taken into memory.
@@ -57,8 +58,8 @@ claim never uses files except [
   views.flip,
   views.remove_unless_held,
   views.empty_trash,
-  Inbox.open_to_clear,
-  Inbox.remove_if_same,
+  Remover.open,
+  Remover.remove_if_same,
   views.hold,
   sums.write,
 ]
