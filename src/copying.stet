@@ -133,35 +133,17 @@ pub fn Copier.copy_in(self, hour: Hour, was_published: Bool) {
   checks = Checks { ..@checks, fields: had_fields else @checks.fields }
   surviving = if was_stored { runs.surviving_fields(@store, hour) } else { Map() }
   history = totals.history_of(was_stored, has_rain: surviving.has(rain_field))
-  checked = @read_hour(hour, checks, only_listed(surviving, checks), history) catch holdup {
+  checked = @read_hour(hour, checks, surviving, history) catch holdup {
     // A rerun may be the cause, so it's reported first.
     reruns.check_hour(@store, @source, hour, surviving)
     fail holdup
   }
 
-  prove every field, grid in checked.fields {
-    (surviving.get(field) is some(kept) and identical(kept, grid))
-      or (checks.needs(field) and inbox.was_delivered(hour, field, grid))
-      or (field == rain_field and was_derived(hour, grid))
-  }
-
-  prove every field, grid in checked.fields {
-    if surviving.get(field) is some(kept) and identical(kept, grid) {
-      runs.was_found(hour, field, grid)
-    }
-  }
-
-  prove every field, _ in checked.fields { checks.needs(field) }
-  prove every field, grid in surviving {
-    if checked.fields.get(field) is some(kept) { identical(kept, grid) or grid == kept }
-  }
-
   // This comes after the reads, so that it sees a rerun that began during them.
   reruns.check_hour(@store, @source, hour, surviving)
-  prove every field, grid in checked.fields {
-    if field != rain_field and surviving.get(field) is some(kept) and identical(kept, grid) {
-      reruns.was_unchanged(hour, field, kept)
-    }
+
+  prove if rain.hourly called and hour.previous() is some(previous) {
+    reruns.was_total_compared(previous)
   }
 
   runs.add(@store, checked)
@@ -185,8 +167,11 @@ fn Copier.read_hour(
   proved require inbox.are_finite(surviving)
 
   claim before rain.hourly(total, before, _) { were_read(total, before) }
+  claim if rain.hourly called { inbox.needs_rain(surviving) }
   claim if succeeds {
-    result.hour == hour and inbox.keeps_all(result.fields, surviving)
+    result.hour == hour and every field, grid in surviving {
+      if result.fields.get(field) is some(kept) { identical(kept, grid) or grid == kept }
+    }
   }
 
   claim if succeeds {
@@ -205,10 +190,11 @@ fn Copier.read_hour(
       }
   }
 
-  if not inbox.needs_rain(surviving) { return @source.complete_hour(hour, surviving, checks) }
+  listed = only_listed(surviving, checks)
+  if not inbox.needs_rain(surviving) { return @source.complete_hour(hour, listed, checks) }
 
   trust = @trust_for(history)
-  checked = @source.check_hour(hour, trust.total_before(hour), checks, surviving)
+  checked = @source.check_hour(hour, trust.total_before(hour), checks, listed)
   if not surviving.has(total_field) { trust.check_next_hour(checked.total()) }
   checked
 }

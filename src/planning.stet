@@ -35,6 +35,11 @@ pub fn Plan.window(self) -> Window { @shown.window(@past) }
 
 // The published hours that have lost files.
 pub fn Plan.damaged(self) -> List<Hour> {
+  claim every hour in result { @shown.shows(hour) }
+  claim every _, hour in @shown.by_time {
+    result.has(hour) or @stored.whole.has(hour) or @stored.unreadable.has(hour)
+  }
+
   @shown.in_order().filter(hour => not @stored.whole.has(hour) and not @stored.unreadable.has(hour))
 }
 

@@ -185,11 +185,21 @@ fn Publisher.update(self, edit log: List<Notice>) {
 
   latest = @latest_view(edit log)
   var plan = Plan(latest.view, @survey(edit log), @settings.past)
+  prove every hour in plan.accepted {
+    plan.shown.shows(hour) or plan.stored.whole.has(hour) or plan.ends.view.overtakes(hour)
+  }
+
+  prove every _, hour in plan.ends.view.by_time { plan.accepted.has(hour) }
 
   // Each step goes on even if the last one failed. What's stored can be published while the inbox
   // is out of reach, and a full disk needs pruning most.
   @take_deliveries(edit plan, edit log) catch e { log.push(:problem(e.unquoted())) }
   next = plan.next_view()
+  prove every _, hour in next.by_time { plan.accepted.has(hour) }
+  prove every _, hour in plan.ends.view.by_time { plan.accepted.has(hour) }
+  prove every hour in plan.accepted { next.is_up_to(hour.run, hour.valid) }
+  prove every Copier.copy_in(_, hour, _) returned _ { plan.accepted.has(hour) }
+  proof join.stays_overtaken(plan.ends.view, next)
   @publish(latest, next, edit log) catch e { log.push(:problem("{e}")) }
   @prune(plan, next)
 }
@@ -222,8 +232,11 @@ fn Publisher.take_deliveries(self, edit plan: Plan, edit log: List<Notice>) {
   proved require every _, hour in plan.shown.by_time { plan.accepted.has(hour) }
   claim copying.has_grown(old plan.accepted, plan.accepted, plan.window())
   claim if succeeds {
-    Intake.extend_runs returned _
-      and every hour in plan.damaged() { Copier.restore(hour: hour) called }
+    Intake.extend_runs returned _ and every _, hour in plan.shown.by_time {
+      plan.stored.whole.has(hour)
+        or plan.stored.unreadable.has(hour)
+        or Copier.restore(hour: hour) called
+    }
   }
 
   window = plan.window()
@@ -239,7 +252,11 @@ fn Publisher.take_deliveries(self, edit plan: Plan, edit log: List<Notice>) {
     log.push(:problem(e.unquoted()))
   }
 
-  for hour in plan.damaged() { _ = copier.restore(hour, edit log) }
+  damaged = plan.damaged()
+  prove every hour in damaged { plan.accepted.has(hour) }
+  for hour in damaged { _ = copier.restore(hour, edit log) }
+  prove every Copier.copy_in(_, hour, _) returned _ { plan.accepted.has(hour) }
+  prove every hour in damaged { Copier.restore(hour: hour) called }
   Intake { copier, window, ends: plan.ends }.extend_runs(edit plan.accepted, edit log)
 
   // A run carries on from its furthest hour, so that didn't bring back any that are lost before it.
