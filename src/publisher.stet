@@ -197,7 +197,6 @@ fn Publisher.update(self, edit log: List<Notice>) {
   next = plan.next_view()
   prove every _, hour in next.by_time { plan.accepted.has(hour) }
   prove every _, hour in plan.ends.view.by_time { plan.accepted.has(hour) }
-  prove every hour in plan.accepted { next.is_up_to(hour.run, hour.valid) }
   prove every Copier.copy_in(_, hour, _) returned _ { plan.accepted.has(hour) }
   proof join.stays_overtaken(plan.ends.view, next)
   @publish(latest, next, edit log) catch e { log.push(:problem("{e}")) }

@@ -105,6 +105,7 @@ fn of_view(store: io.Folder, number: Int, recorded: Record?, period: Period) -> 
   view = join.join(links.hours)
   var counted = List<Hour>(), shape: Shape? = none, sums = List<F64>()
   for at in period.from + 1..period.to + 1 {
+    // Each earlier time has been read once.
     invariant runs.read_field.calls.size == at - period.from - 1
     invariant (shape is none) == (at == period.from + 1)
     invariant if shape is some(first) { sums.size == first.rows * first.columns }
